@@ -1,0 +1,42 @@
+import ./outcome { Outcome }
+
+// Judges a reply to five items, of which the fourth is bad.
+fn judged(promise: Promise, take outcomes: List<Outcome<Int>>) -> List<Symptom?> {
+  solos: List<Solo<Int>> = [:ok(1), :ok(2), :ok(3), :failed("bad"), :ok(5)]
+  symptoms(promise, solos, :outcomes(outcomes))
+}
+
+test "each promise accepts its own spread of a failure, and none of the others" {
+  skipped: Outcome<Int> = :failed("skipped")
+  kept: List<(Promise, List<Outcome<Int>>)> = [
+    (:per_item, [:ok(1), :ok(2), :ok(3), :failed("bad"), :ok(5)]),
+    (:stops_at_first_failure, [:ok(1), :ok(2), :ok(3), :failed("bad"), skipped]),
+    (:per_chunk(2), [:ok(1), :ok(2), skipped, :failed("bad"), :ok(5)]),
+    (:all_or_nothing, [skipped, skipped, skipped, skipped, skipped]),
+  ]
+
+  for (promised, _) in kept {
+    for (actual, outcomes) in kept {
+      expect judged(promised, outcomes).all(symptom => symptom is none) == (promised == actual)
+    }
+  }
+}
+
+test "each way of being wrong has its symptom" {
+  expect judged(:per_item, [:ok(1), :ok(9), :failed("bad"), :ok(4), :ok(5)])
+    == [none, :wrong_answer, :needless_failure, :lost_failure, none]
+  expect judged(:stops_at_first_failure, [:ok(1), :ok(2), :ok(3), :failed("other"), :ok(5)])
+    == [none, none, none, :wrong_reason, :partial_success]
+}
+
+test "a missing or a surplus outcome is wrong even where every item has to fail" {
+  failures = List.filled(each(0, 4, 6), Outcome<Int>.failed("bad"))
+  expect judged(:all_or_nothing, failures) == List.filled(5, some(Symptom.miscounted))
+}
+
+test "a rejected call is a failure of every item" {
+  solos: List<Solo<Int>> = [:ok(1), :rejected("item 0 is bad")]
+  expect symptoms(:all_or_nothing, solos, :rejected("item 1 is bad")) == [none, none]
+  expect symptoms(:per_item, solos, :rejected("item 1 is bad")) == [:needless_failure, none]
+  expect symptoms(:all_or_nothing, solos[..1], :rejected("too long")) == [:needless_failure]
+}
