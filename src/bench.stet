@@ -1,0 +1,72 @@
+// Calls the function under test. Only this module can make a Trial, so each one is the record of a
+// real call.
+
+import ./judge { Length, Promise, Symptom }
+import ./outcome { Outcome, Reply, Solo }
+
+// The samples, each with its solo result. Elsewhere a batch is a list of indexes into them.
+pub type Bench<Item: Owned + Copy, Answer: Owned + Copy + Equal> {
+  samples: List<Item>,
+  pub readonly solos: List<Solo<Answer>>,
+  promise: Promise,
+} where solos.size == samples.size
+
+// One batch, and what the function made of it. Each list has an entry for each submitted item.
+pub type Trial<Item: Owned + Copy, Answer: Owned + Copy + Equal> {
+  pub readonly batch: List<Size>,  // Each item's index among the samples.
+  pub readonly items: List<Item>,
+  pub readonly solos: List<Solo<Answer>>,
+  pub readonly symptoms: List<Symptom?>,  // These are none for the items that came out right.
+  pub readonly reply: Reply<Answer>,
+} where items.size == batch.size and solos.size == batch.size and symptoms.size == batch.size
+
+// The sample at this index got different results alone, so there's nothing to hold a batch to.
+pub data UnstableSample { index: Size }
+
+UnstableSample is Shown {
+  fn text(self) -> Text {
+    "sample {@index} doesn't get the same result each time that it's alone"
+  }
+}
+
+// Establishes the solo results, and then confirms each of them `repeats` times.
+pub fn establish<Item: Owned + Copy, Answer: Owned + Copy + Equal, E: Shown>(
+  samples: [Item],
+  promise: Promise,
+  repeats: Length,
+  run: fn([Item]) -> List<Outcome<Answer>> fails E,
+) -> Bench<Item, Answer> fails UnstableSample {
+  solos = List.filled_by(samples.size, index => call(samples[index..index + 1], run).into_solo())
+  for _ in 0..repeats {
+    // Going backward shows up a result that depends on the call before it.
+    for index, solo in reverse solos {
+      if call(samples[index..index + 1], run).into_solo() != solo { fail UnstableSample { index } }
+    }
+  }
+
+  Bench { samples: copy samples, solos, promise }
+}
+
+pub fn Bench.submit<Item: Owned + Copy, Answer: Owned + Copy + Equal, E: Shown>(
+  self,
+  batch: [Size],
+  run: fn([Item]) -> List<Outcome<Answer>> fails E,
+) -> Trial<Item, Answer> {
+  items = batch.map(index => @samples[index])
+  solos = batch.map(index => @solos[index])
+  reply = call(items, run)
+  symptoms = judge.symptoms(@promise, solos, reply)
+  Trial { batch: copy batch, items, solos, symptoms, reply }
+}
+
+fn call<Item, Answer, E: Shown>(
+  items: [Item],
+  run: fn([Item]) -> List<Outcome<Answer>> fails E,
+) -> Reply<Answer> {
+  outcomes = run(items) catch failure { return :rejected("{failure}") }
+  :outcomes(outcomes)
+}
+
+pub fn Trial.is_right(self) -> Bool { @symptoms.all(symptom => symptom is none) }
+
+pub fn Trial.is_right_at(self, position: Size) -> Bool { @symptoms[position] is none }
