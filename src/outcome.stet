@@ -20,8 +20,7 @@ pub fn Reply.accounts_for(self, size: Size) -> Bool {
 
 pub fn Reply.into_solo<Answer: Copy>(take self) -> Solo<Answer> {
   match self {
-    :outcomes([:ok(answer)]) => :ok(answer)
-    :outcomes([:failed(reason)]) => :failed(reason)
+    :outcomes([outcome]) => outcome.as_solo()
     :outcomes(outcomes) => :miscounted(outcomes.size)
     :rejected(reason) => :rejected(reason)
   }
@@ -30,11 +29,10 @@ pub fn Reply.into_solo<Answer: Copy>(take self) -> Solo<Answer> {
 // A bad item is one that has no answer even when it's alone.
 pub fn Solo.is_bad(self) -> Bool { self is not :ok(_) }
 
-// Whether this is exactly the outcome that the item got alone.
-pub fn Solo.is_same_as<Answer: Equal>(self, outcome: Outcome<Answer>) -> Bool {
+// The solo result of an item that gets this outcome alone.
+pub fn Outcome.as_solo<Answer: Copy>(self) -> Solo<Answer> {
   match self {
-    :ok(alone) => outcome is :ok(answer) and answer == alone
-    :failed(alone) => outcome is :failed(reason) and reason == alone
-    :rejected(_) | :miscounted(_) => false
+    :ok(answer) => :ok(answer)
+    :failed(reason) => :failed(reason)
   }
 }
