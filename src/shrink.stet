@@ -1,0 +1,63 @@
+// Cuts a batch down while it still shows the same fault.
+
+import ./bench { Trial }
+
+// A fault that needs a long batch survives no cut, and trying every place would take a call for
+// each item. This many still tries every place in a short batch.
+const cuts_per_width = 8
+
+// Returns a trial that's no longer than the given one, and still passes `shows_fault`.
+pub fn shrink<Item: Owned + Copy, Answer: Owned + Copy + Equal>(
+  take trial: Trial<Item, Answer>,
+  submit: fn([Size]) -> Trial<Item, Answer>,
+  shows_fault: fn(Trial<Item, Answer>) -> Bool,
+) -> Trial<Item, Answer> {
+  var smallest = trial
+  loop {
+    decreases smallest.batch.size
+
+    size_before = smallest.batch.size
+    for width in reverse widths(size_before) {
+      while cut(smallest.batch, width, submit, shows_fault) is some(smaller) {
+        decreases smallest.batch.size
+
+        smallest = smaller
+      }
+    }
+
+    if smallest.batch.size == size_before { return smallest }
+  }
+}
+
+// The powers of two below a length. Cutting by these can keep a length odd, or a multiple of eight,
+// where halving it wouldn't.
+fn widths(length: Size) -> List<Size> {
+  var found = List<Size>(), width = 1
+  while width < length {
+    found.push(width)
+    width *= 2
+  }
+
+  found
+}
+
+// Looks for a run of `width` items that the fault doesn't need. The runs that it tries are spread
+// evenly from one end of the batch to the other.
+fn cut<Item: Owned + Copy, Answer: Owned + Copy + Equal>(
+  batch: [Size],
+  width: Size,
+  submit: fn([Size]) -> Trial<Item, Answer>,
+  shows_fault: fn(Trial<Item, Answer>) -> Bool,
+) -> Trial<Item, Answer>? {
+  remaining = batch.size - width
+  if remaining < 1 { return none }
+
+  gaps = min(remaining, cuts_per_width - 1)
+  for step in reverse 0..gaps + 1 {
+    start = remaining * step / gaps
+    trial = submit(batch[..start] + batch[start + width..])
+    if shows_fault(trial) { return trial }
+  }
+
+  none
+}

@@ -1,0 +1,38 @@
+import ./outcome { Outcome }
+
+fn echo(numbers: [Int]) -> List<Outcome<Int>> { numbers.map(number => Outcome.ok(number)) }
+
+fn shrunk(batch: [Size], shows_fault: fn([Size]) -> Bool) -> List<Size> {
+  digits = bench.establish([0, 1, 2, 3], :per_item, 1, echo)
+  shrink(
+    digits.submit(batch, echo),
+    next => digits.submit(next, echo),
+    trial => shows_fault(trial.batch),
+  ).batch
+}
+
+test "two items that are far apart are brought together" {
+  var batch = List.filled(300, Size(0))
+  batch[each(0, 17, 149)] = 1
+  batch[each(150, 256, 299)] = 2
+  expect shrunk(batch, left => left.has(1) and left.has(2)) == [1, 2]
+}
+
+test "a fault that needs a length is cut to exactly that length" {
+  needed = each(1, 2, 65, 100, 299, 300)
+  expect shrunk(List.filled(300, Size(0)), left => left.size >= needed).size == needed
+}
+
+test "a fault in odd lengths gets past the even ones" {
+  expect shrunk(List.filled(127, Size(0)), left => left.size > 1 and left.size % 2 == 1).size == 3
+}
+
+type Digit = Size where it <= 3
+
+test "no item can be left out of a short example" (digits: List<Digit>) {
+  batch = digits.map(digit => Size(digit))
+  if batch.sum() < 5 { return }
+
+  left = shrunk(batch, rest => rest.sum() >= 5)
+  expect left.sum() >= 5 and left.all(digit => left.sum() - digit < 5)
+}
