@@ -1,0 +1,44 @@
+// Finds the neighbor that spoils an item's result, by replacing neighbors and never removing them.
+// Removing one would change the batch's length too, and that could be the real cause.
+
+import ./bench { Trial }
+
+// Two batches that differ only at the position `neighbor`. The item at `victim` is wrong in one,
+// and right in the other.
+pub type Blame<Item: Owned + Copy, Answer: Owned + Copy + Equal> {
+  pub readonly victim: Size,
+  pub readonly neighbor: Size,
+  pub readonly spoiled: Trial<Item, Answer>,
+  pub readonly restored: Trial<Item, Answer>,
+}
+
+// Given a batch that spoils the victim and one that doesn't, brings the two together by bisection
+// until one neighbor makes the difference. That finds a culprit even if the first batch has many.
+// Returns none if they end up the same, which means that the function isn't repeatable.
+pub fn isolate<Item: Owned + Copy, Answer: Owned + Copy + Equal>(
+  victim: Size,
+  take wrong: Trial<Item, Answer>,
+  take right: Trial<Item, Answer>,
+  submit: fn([Size]) -> Trial<Item, Answer>,
+) -> Blame<Item, Answer>? {
+  require victim < wrong.batch.size and wrong.batch.size == right.batch.size
+  require wrong.batch[victim] == right.batch[victim]
+  require not wrong.is_right_at(victim) and right.is_right_at(victim)
+
+  var spoiled = wrong, restored = right
+  var low = 0, high = Int(spoiled.batch.size)
+  while high - low > 1 {
+    middle = low + (high - low) / 2
+    trial = submit(restored.batch[..middle] + spoiled.batch[middle..])
+    if trial.is_right_at(victim) {
+      restored = trial
+      high = middle
+    } else {
+      spoiled = trial
+      low = middle
+    }
+  }
+
+  if spoiled.batch[low] == restored.batch[low] { return none }
+  Blame { victim, neighbor: low, spoiled, restored }
+}
