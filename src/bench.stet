@@ -70,3 +70,14 @@ fn call<Item, Answer, E: Shown>(
 pub fn Trial.is_right(self) -> Bool { @symptoms.all(symptom => symptom is none) }
 
 pub fn Trial.is_right_at(self, position: Size) -> Bool { @symptoms[position] is none }
+
+// The one outcome of the item at this position, or none if the reply has the wrong number of them.
+pub fn Trial.outcome(self, position: Size) -> Outcome<Answer>? {
+  require position < @items.size
+
+  if not @reply.accounts_for(@items.size) { return none }
+  match @reply {
+    :outcomes(outcomes) => outcomes[position]
+    :rejected(reason) => :failed(reason)
+  }
+}

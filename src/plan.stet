@@ -10,8 +10,9 @@ pub data Options {
   max_length: Length? = none,
   // How many other samples each one is paired with, and are tried in place of its neighbors.
   partners: Length = 16,
-  // How many more times a solo result or an example has to come out the same to be believed.
-  repeats: Length = 3,
+  // How many more times a solo result or an example has to come out the same to be believed. At
+  // 10, a coin toss gets a neighbor blamed for under one discrepancy in a million.
+  repeats: Length = 10,
   seed: Int = 0,
 }
 

@@ -1,0 +1,198 @@
+// Works out why a batch went wrong.
+
+import ./alignment { Shift }
+import ./bench { Trial }
+import ./blame { Blame }
+import ./judge { Length, Symptom }
+import ./plan { Batch, Options }
+import ./shrink
+
+pub table Kind    | title: Str {
+  permutation     | "Permutation"
+  shift           | "Shift"
+  neighbor_effect | "Neighbor effect"
+  size_effect     | "Size effect"
+  miscount        | "Miscount"
+  broken_promise  | "Broken promise"
+  unrepeatable    | "Unrepeatable"
+}
+
+// A kind of discrepancy, with its evidence.
+pub type Cause<Item: Owned + Copy, Answer: Owned + Copy + Equal> =
+  | permutation
+  | shift(Shift)
+  | neighbor_effect(Blame<Item, Answer>)
+  | size_effect(SizeEffect)
+  | miscount        // An item doesn't get exactly one outcome even when it's alone.
+  | broken_promise  // Items succeed that were promised to fail, and nothing else is wrong.
+  | unrepeatable    // The same batch doesn't always get the same verdict.
+
+// The item at `victim` is right alone, and at this length is wrong among all the neighbors that
+// were tried. They may still have changed which wrong outcome it got.
+pub data SizeEffect { victim: Size, varies_with_neighbors: Bool }
+
+pub type Diagnosis<Item: Owned + Copy, Answer: Owned + Copy + Equal> {
+  pub readonly cause: Cause<Item, Answer>,
+  pub readonly symptom: Symptom,
+  pub readonly example: Trial<Item, Answer>,
+}
+
+pub fn Cause.kind(self) -> Kind {
+  match self {
+    :permutation => :permutation
+    :shift(_) => :shift
+    :neighbor_effect(_) => :neighbor_effect
+    :size_effect(_) => :size_effect
+    :miscount => :miscount
+    :broken_promise => :broken_promise
+    :unrepeatable => :unrepeatable
+  }
+}
+
+// Shrinks a trial that went wrong, and classifies what's left. `good` has the samples that succeed
+// alone.
+pub fn diagnose<Item: Owned + Copy, Answer: Owned + Copy + Equal>(
+  take trial: Trial<Item, Answer>,
+  good: [Size],
+  options: Options,
+  submit: fn([Size]) -> Trial<Item, Answer>,
+) -> Diagnosis<Item, Answer> {
+  require not trial.is_right()
+
+  symptom = main_symptom(trial)
+  kind = visible_cause(trial)?.kind()
+  example = shrink.shrink(trial, submit, smaller => {
+    if smaller.is_right() { return false }
+    if kind is none {
+      main_symptom(smaller) == symptom
+    } else {
+      visible_cause(smaller)?.kind() == kind
+    }
+  })
+
+  cause = visible_cause(example) else return experiment(example, good, options, submit)
+  Diagnosis { cause, symptom: main_symptom(example), example }
+}
+
+// A partial success comes last, since it only follows from another fault if a bad item got through.
+fn main_symptom<Item: Owned + Copy, Answer: Owned + Copy + Equal>(
+  trial: Trial<Item, Answer>,
+) -> Symptom {
+  require not trial.is_right()
+
+  for found in trial.symptoms {
+    if found is some(symptom) and symptom != :partial_success { return symptom }
+  }
+
+  :partial_success
+}
+
+// The cause of a wrong reply, if the reply shows it with no further calls.
+fn visible_cause<Item: Owned + Copy, Answer: Owned + Copy + Equal>(
+  trial: Trial<Item, Answer>,
+) -> Cause<Item, Answer>? {
+  require not trial.is_right()
+
+  if trial.solos is [solo] {
+    // An item that's wrong alone either never had a solo result, or no longer gets it.
+    return if solo is :miscounted(_) { :miscount } else { :unrepeatable }
+  }
+
+  :outcomes(outcomes) = trial.reply else return none
+  if alignment.is_permuted(trial.solos, outcomes) { return :permutation }
+  if alignment.find_shift(trial.solos, outcomes) is some(shift) { return :shift(shift) }
+  if main_symptom(trial) == :partial_success { :broken_promise } else { none }
+}
+
+// Tells a neighbor effect from a size effect, by keeping the length and changing the neighbors.
+fn experiment<Item: Owned + Copy, Answer: Owned + Copy + Equal>(
+  take example: Trial<Item, Answer>,
+  good: [Size],
+  options: Options,
+  submit: fn([Size]) -> Trial<Item, Answer>,
+) -> Diagnosis<Item, Answer> {
+  require not example.is_right()
+
+  symptom = main_symptom(example)
+  if not is_repeatable(example, options.repeats, submit) { return unrepeatable(example) }
+
+  // A culprit may spoil its own result too, and then no neighbor of its own can cure it. So the
+  // victims at both ends are tried.
+  first = example.symptoms.find_where(found => found == symptom) else panic("an item has it")
+  last = example.symptoms.find_last_where(found => found == symptom) else panic("an item has it")
+  var varies_with_neighbors = false
+  for victim in Set.of([first, last]) {
+    for batch in other_company(example.batch, victim, good, options.partners) {
+      trial = submit(batch)
+      if trial.is_right_at(victim) {
+        return blame_neighbor(victim, example, trial, options.repeats, submit)
+          else unrepeatable(example)
+      }
+
+      if victim == first and trial.outcome(victim) != example.outcome(victim) {
+        varies_with_neighbors = true
+      }
+    }
+  }
+
+  effect = SizeEffect { victim: first, varies_with_neighbors }
+  Diagnosis { cause: :size_effect(effect), symptom, example }
+}
+
+// Batches of the same length that keep the victim in its place, among other neighbors. Those are
+// all good samples. A bad one could seem to be a cure just by excusing a failure, or by being
+// filtered out and so shortening the batch.
+fn other_company(batch: [Size], victim: Size, good: [Size], partners: Length) -> List<Batch> {
+  require victim < batch.size
+
+  sample = batch[victim]
+  others = good.filter(other => other != sample)
+  count = min(partners, others.size)
+  var fillings = List.filled_by(count, step => List.filled(1, others[step * others.size / count]))
+  if good.has(sample) { fillings.push([sample]) }
+  if others.size > 1 { fillings.push(others) }
+
+  fillings.map(filling => {
+    var company = plan.in_turn(filling, batch.size - 1)
+    company.insert(victim, sample)
+    company
+  })
+}
+
+// Returns none if the cure may have been chance.
+fn blame_neighbor<Item: Owned + Copy, Answer: Owned + Copy + Equal>(
+  victim: Size,
+  wrong: Trial<Item, Answer>,
+  right: Trial<Item, Answer>,
+  repeats: Length,
+  submit: fn([Size]) -> Trial<Item, Answer>,
+) -> Diagnosis<Item, Answer>? {
+  found = try blame.isolate(victim, wrong, right, submit)
+  if not is_repeatable(found.restored, repeats, submit) { return none }
+  if not is_repeatable(found.spoiled, repeats, submit) { return none }
+
+  example = found.spoiled
+  symptom = example.symptoms[victim] else panic("a victim has a symptom")
+  Diagnosis { cause: :neighbor_effect(found), symptom, example }
+}
+
+// This compares symptoms and not replies, since a wrong answer may be garbage that's new each time.
+fn is_repeatable<Item: Owned + Copy, Answer: Owned + Copy + Equal>(
+  trial: Trial<Item, Answer>,
+  repeats: Length,
+  submit: fn([Size]) -> Trial<Item, Answer>,
+) -> Bool {
+  for _ in 0..repeats {
+    if submit(trial.batch).symptoms != trial.symptoms { return false }
+  }
+
+  true
+}
+
+fn unrepeatable<Item: Owned + Copy, Answer: Owned + Copy + Equal>(
+  take example: Trial<Item, Answer>,
+) -> Diagnosis<Item, Answer> {
+  require not example.is_right()
+
+  Diagnosis { cause: :unrepeatable, symptom: main_symptom(example), example }
+}

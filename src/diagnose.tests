@@ -1,0 +1,62 @@
+import ./outcome { Outcome }
+
+// Each of the samples 0 to 3 is its own index, and its own answer when it's alone.
+fn diagnosed(batch: [Size], answers: fn([Int]) -> List<Int>) -> Diagnosis<Int, Int> {
+  digits = bench.establish([0, 1, 2, 3], :per_item, 1, succeed)
+  trial = digits.submit(batch, numbers => succeed(answers(numbers)))
+  diagnose(trial, [0, 1, 2, 3], Options {}, next => {
+    digits.submit(next, numbers => succeed(answers(numbers)))
+  })
+}
+
+fn succeed(answers: [Int]) -> List<Outcome<Int>> { answers.map(answer => Outcome.ok(answer)) }
+
+test "a sort is a permutation" {
+  found = diagnosed([0, 1, 3, 2], numbers => numbers.sorted())
+  expect found.cause is :permutation and found.example.items == [3, 2]
+}
+
+test "a duplicate that's dropped is a shift" {
+  found = diagnosed([0, 1, 1, 2], numbers => Set.of(numbers).keys())
+  expect found.cause is :shift(Shift { from: 2, places: -1 }) and found.example.items == [1, 1, 2]
+}
+
+test "a duplicate that's dropped from the end is blamed on its twin" {
+  found = diagnosed([0, 2, 1, 1], numbers => Set.of(numbers).keys())
+  expect found.symptom == :miscounted and found.example.items == [1, 1]
+  expect found.cause is :neighbor_effect(evidence) and evidence.restored.items == [1, 0]
+}
+
+test "a neighbor that only matters in a long batch is still blamed" {
+  found = diagnosed([1, 3, 3, 3, 3, 3, 3], numbers => {
+    numbers.map(number => if numbers.size >= 5 and numbers.has(3) { 3 } else { number })
+  })
+
+  expect found.example.items == [1, 0, 0, 0, 3]
+  expect found.cause is :neighbor_effect(evidence) and evidence.neighbor == 4
+}
+
+test "no neighbor is blamed where only removing one helps" {
+  found = diagnosed([0, 1, 2, 3, 0, 1, 2], numbers => copy numbers.first_items(4))
+  expect found.cause is :size_effect(effect) and not effect.varies_with_neighbors
+  expect found.example.items.size == 5
+}
+
+test "neighbors that change an answer but never restore it are mentioned, and not blamed" {
+  found = diagnosed([0, 1, 2], numbers => {
+    List.filled_by(numbers.size, at => numbers[..at + 1].sum() + at)
+  })
+
+  expect found.cause is :size_effect(SizeEffect { victim: 1, varies_with_neighbors: true })
+}
+
+test "a fault that goes away partway through the search is blamed on nobody" {
+  var faulty_calls = each(1..33)  // The whole search takes 33 calls.
+  found = diagnosed([1, 2], numbers => {
+    if numbers.size == 1 { return copy numbers }
+    faulty_calls -= 1
+    if faulty_calls >= 0 and numbers.has(2) { [9, 9] } else { copy numbers }
+  })
+
+  expect found.cause is :unrepeatable
+}
