@@ -6,10 +6,11 @@ import ./outcome { Outcome, Reply, Solo }
 
 // The samples, each with its solo result. Elsewhere a batch is a list of indexes into them.
 pub type Bench<Item: Owned + Copy, Answer: Owned + Copy + Equal> {
-  samples: List<Item>,
+  pub readonly samples: List<Item>,
   pub readonly solos: List<Solo<Answer>>,
+  solo_replies: List<Reply<Answer>>,
   promise: Promise,
-} where solos.size == samples.size
+} where solos.size == samples.size and solo_replies.size == samples.size
 
 // One batch, and what the function made of it. Each list has an entry for each submitted item.
 pub type Trial<Item: Owned + Copy, Answer: Owned + Copy + Equal> {
@@ -36,7 +37,8 @@ pub fn establish<Item: Owned + Copy, Answer: Owned + Copy + Equal, E: Shown>(
   repeats: Length,
   run: fn([Item]) -> List<Outcome<Answer>> fails E,
 ) -> Bench<Item, Answer> fails UnstableSample {
-  solos = List.filled_by(samples.size, index => call(samples[index..index + 1], run).into_solo())
+  solo_replies = List.filled_by(samples.size, index => call(samples[index..index + 1], run))
+  solos = solo_replies.map(reply => reply.into_solo())
   for _ in 0..repeats {
     // Going backward shows up a result that depends on the call before it.
     for index, solo in reverse solos {
@@ -44,7 +46,7 @@ pub fn establish<Item: Owned + Copy, Answer: Owned + Copy + Equal, E: Shown>(
     }
   }
 
-  Bench { samples: copy samples, solos, promise }
+  Bench { samples: copy samples, solos, solo_replies, promise }
 }
 
 pub fn Bench.submit<Item: Owned + Copy, Answer: Owned + Copy + Equal, E: Shown>(
@@ -53,8 +55,22 @@ pub fn Bench.submit<Item: Owned + Copy, Answer: Owned + Copy + Equal, E: Shown>(
   run: fn([Item]) -> List<Outcome<Answer>> fails E,
 ) -> Trial<Item, Answer> {
   items = batch.map(index => @samples[index])
-  solos = batch.map(index => @solos[index])
   reply = call(items, run)
+  @record(batch, items, reply)
+}
+
+// The call that established this sample's solo result.
+pub fn Bench.solo_trial(self, index: Size) -> Trial<Item, Answer> {
+  @record([index], [@samples[index]], @solo_replies[index])
+}
+
+fn Bench.record(
+  self,
+  batch: [Size],
+  take items: List<Item>,
+  take reply: Reply<Answer>,
+) -> Trial<Item, Answer> {
+  solos = batch.map(index => @solos[index])
   symptoms = judge.symptoms(@promise, solos, reply)
   Trial { batch: copy batch, items, solos, symptoms, reply }
 }

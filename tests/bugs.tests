@@ -1,0 +1,147 @@
+// The usual tricks of bulk functions, each done wrong.
+import batchcheck { check, Options, Outcome, Report, Shift, TooFewGoodSamples, UnstableSample }
+import random
+import ./subjects { kinds, quick, Refused, samples, square, squares }
+
+fn checked(run: fn([Int]) -> List<Outcome<Int>> fails Refused) -> Report<Int, Int> {
+  check(samples, :per_item, run, quick)
+}
+
+test "a correct function has no findings" {
+  report = check(samples, :per_item, squares)
+  expect report.is_independent() and report.batches() > 500
+  expect report.good_samples == 3 and report.bad_samples == 2
+}
+
+test "sorting and not restoring the order is a permutation" {
+  report = checked(numbers => squares(numbers.sorted()))
+  expect kinds(report) == [:permutation] and report.findings[0].example.items == [3, 1]
+}
+
+test "replying in the order that the work finished is a permutation" (seed: Int) {
+  var rng = random.new(seed)
+  report = checked(numbers => squares(rng.sample(numbers, numbers.size)))
+  expect kinds(report) == [:permutation]
+}
+
+test "joining chunks in the wrong order is a permutation just past the limit" {
+  report = checked(numbers => numbers.chunks(8).map(squares).reversed().flat_map(chunk => chunk))
+  expect kinds(report) == [:permutation] and report.findings[0].example.items.size == 9
+}
+
+test "filtering out bad items is a miscount, and shifts the items after them" {
+  report = checked(numbers => squares(numbers.filter(number => number >= 0)))
+  expect kinds(report) == [:miscount, :shift]
+  expect report.findings[0].example.items == [-7]
+  expect report.findings[1].cause is :shift(Shift { from: 1, places: -1 })
+}
+
+test "dropping duplicates is a shift, or at the end a neighbor effect" {
+  report = checked(numbers => squares(Set.of(numbers).keys()))
+  expect kinds(report) == [:neighbor_effect, :shift]
+  expect report.findings.map(finding => finding.example.items) == [[3, 3], [3, 3, 1]]
+}
+
+test "an index that's off by one in long batches is a shift" {
+  report =
+    checked(numbers => squares(if numbers.size > 8 { numbers[1..] + [0] } else { copy numbers }))
+  expect report.findings[0].cause is :shift(Shift { from: 1, places: -1 })
+  expect report.findings[0].example.items.size == 9
+}
+
+test "padding to the largest item is a neighbor effect" {
+  report = checked(numbers => numbers.map(number => {
+    square(if number < 0 { number } else { numbers.max() else number })
+  }))
+
+  expect kinds(report) == [:neighbor_effect]
+  expect report.findings[0].cause is :neighbor_effect(blame)
+    and blame.spoiled.items == [3, 1]
+    and blame.restored.items == [1, 1]
+}
+
+test "size_of brings the smallest and the largest of many samples together" {
+  many = List.filled_by(40, at => (at + 10) * 2 % 41)
+  report = check(
+    many,
+    :per_item,
+    numbers => squares(numbers.map(number => if numbers == [0, 40] { 1 } else { number })),
+    Options { limits: [], partners: 1 },
+    size_of: number => number,
+  )
+
+  expect kinds(report) == [:neighbor_effect]
+}
+
+test "a limit that the tester didn't know of is found exactly" {
+  report = check(samples, :per_item, numbers => squares(numbers.first_items(13)), quick)
+  expect kinds(report) == [:size_effect] and report.findings[0].example.items.size == 14
+}
+
+test "losing the last item of a full chunk is a size effect" {
+  report = checked(numbers => {
+    var outcomes = squares(numbers)
+    if numbers.size % 8 == 0 { _ = outcomes.pop() }
+    outcomes
+  })
+
+  expect kinds(report) == [:size_effect] and report.findings[0].example.items.size == 8
+}
+
+test "padding that's left in the reply is a size effect" {
+  report = checked(numbers => {
+    squares(if numbers.size > 1 and numbers.size % 2 == 1 { numbers + [0] } else { copy numbers })
+  })
+
+  expect kinds(report) == [:size_effect] and report.findings[0].example.items.size == 3
+}
+
+test "a surplus outcome in every reply is reported, though it leaves no solo results" {
+  report = checked(numbers => squares([0] + numbers))
+  expect kinds(report) == [:miscount] and report.batches() == samples.size
+}
+
+fn squares_of_ten_at_most(numbers: [Int]) -> List<Outcome<Int>> {
+  if numbers.size > 10 { fail Refused {} }
+  squares(numbers)
+}
+
+test "refusing long batches is a size effect, unless the tester gives that limit" {
+  expect kinds(check([3, 1], :per_item, squares_of_ten_at_most, quick)) == [:size_effect]
+  expect check([3, 1], :per_item, squares_of_ten_at_most, Options { max_length: 10 })
+    .is_independent()
+}
+
+test "a function that fails at random gets no neighbor blamed" {
+  var rng = random.new(each(0..5))
+  report = checked(numbers => {
+    if numbers.size > 1 and rng.chance(0.5) { fail Refused {} }
+    squares(numbers)
+  })
+
+  expect kinds(report) == [:unrepeatable]
+}
+
+test "a batch that changes later solo results is reported" {
+  var is_poisoned = false
+  report = checked(numbers => {
+    if numbers.size > 8 { is_poisoned = true }
+    if is_poisoned and numbers == [4] { squares([5]) } else { squares(numbers) }
+  })
+
+  expect kinds(report) == [:unrepeatable] and report.findings[0].example.items == [4]
+}
+
+test "a check that could show nothing is refused" {
+  expect check(samples[..0], :per_item, squares) fails TooFewGoodSamples { found: 0 }
+  expect check([-1, -2], :per_item, squares) fails TooFewGoodSamples { found: 0 }
+  expect check([-1, 2], :per_item, squares) fails TooFewGoodSamples { found: 1 }
+}
+
+test "a function that never answers the same way twice is refused" {
+  var calls = 0
+  expect checked(numbers => {
+    calls += 1
+    numbers.map(_ => square(calls))
+  }) fails UnstableSample { .. }
+}
