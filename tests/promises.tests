@@ -1,0 +1,102 @@
+// Failures that spread further than was promised, or not as far.
+import batchcheck { check, Options, Outcome, Promise }
+import sim
+import tasks
+import ./subjects { kinds, quick, Refused, samples, squares }
+
+const promises: List<Promise> = [:per_item, :stops_at_first_failure, :per_chunk(3), :all_or_nothing]
+
+// A function that keeps the given promise.
+fn keeping(promise: Promise, numbers: [Int]) -> List<Outcome<Int>> {
+  first_bad = numbers.find_where(number => number < 0) else return squares(numbers)
+  skipped = List.filled(numbers.size, Outcome<Int>.failed("item {first_bad} is bad"))
+  match promise {
+    :per_item => squares(numbers)
+    :stops_at_first_failure => squares(numbers[..first_bad + 1]) + skipped[first_bad + 1..]
+    :per_chunk(length) =>
+      numbers.chunks(length).map(chunk => keeping(:all_or_nothing, chunk)).join([])
+    :all_or_nothing => skipped
+  }
+}
+
+fn refuses_bad_items(numbers: [Int]) -> List<Outcome<Int>> {
+  if numbers.any(number => number < 0) { fail Refused {} }
+  squares(numbers)
+}
+
+test "a function passes under the promise that it keeps, and under no other" {
+  promised = promises[each(0..4)]
+  kept = promises[each(0..4)]
+  report = check(samples, promised, numbers => keeping(kept, numbers), quick)
+  expect report.is_independent() == (promised == kept)
+}
+
+type FewNumbers = List<i8> where it.size <= 8
+
+test "a kept promise passes with any samples" (promise: Promise, more: FewNumbers, seed: Int) {
+  report = check(more.map(Int) + [1, 2], promise, numbers => keeping(promise, numbers), Options {
+    ..quick,
+    seed,
+  })
+
+  expect report.is_independent()
+}
+
+test "failing the whole call keeps a promise of all or nothing" {
+  expect check(samples, :all_or_nothing, refuses_bad_items, quick).is_independent()
+}
+
+test "a failure that spreads too far is blamed on the bad item" {
+  report = check(samples, promises[each(0..3)], refuses_bad_items, quick)
+  expect kinds(report) == [:neighbor_effect] and report.findings[0].symptom == :needless_failure
+  expect report.findings[0].cause is :neighbor_effect(blame)
+    and blame.spoiled.items[blame.neighbor] < 0
+    and blame.restored.outcome(blame.victim) is some(:ok(_))
+}
+
+test "being atomic only within a chunk breaks a promise of all or nothing" {
+  report = check(samples, :all_or_nothing, numbers => keeping(:per_chunk(8), numbers), quick)
+  expect kinds(report) == [:broken_promise] and report.findings[0].example.items.size == 9
+}
+
+test "the items after a stop still need outcomes" {
+  report = check(samples, :stops_at_first_failure, numbers => {
+    first_bad = numbers.find_where(number => number < 0) else return squares(numbers)
+    squares(numbers[..first_bad + 1])
+  }, quick)
+
+  expect kinds(report) == [:neighbor_effect] and report.findings[0].symptom == :miscounted
+}
+
+test "a bad item that gets through is a lost failure, and not a broken promise" {
+  report = check(samples, :all_or_nothing, numbers => {
+    _ = refuses_bad_items(numbers.first_items(8))
+    squares(numbers.map(number => number.abs()))
+  }, quick)
+
+  expect kinds(report) == [:size_effect] and report.findings[0].symptom == :lost_failure
+  expect report.findings[0].example.items.size == 9
+}
+
+test "a bad item that's given another's reason is a neighbor effect" {
+  report = check(samples, :per_item, numbers => {
+    squares(numbers.map(number => if number < 0 { numbers.min() else number } else { number }))
+  }, quick)
+
+  expect kinds(report) == [:neighbor_effect] and report.findings[0].symptom == :wrong_reason
+}
+
+test "a panic counts as a failure if the tester isolates the call" {
+  sim.allow_panics(1000)
+  report = check(
+    [1, 2],
+    :per_item,
+    numbers => tasks.isolated(() => {
+      if numbers.size > 3 { panic("the buffer is full") }
+      squares(numbers)
+    }),
+    Options { max_length: 4 },
+  )
+
+  expect kinds(report) == [:size_effect] and report.findings[0].example.items.size == 4
+}
