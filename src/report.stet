@@ -3,6 +3,7 @@
 import ./diagnose { Cause, Diagnosis, Kind }
 import ./bench { Trial }
 import ./judge { Symptom }
+import ./wording
 
 // All the discrepancies of one sort, and the smallest example among them.
 pub type Finding<Item: Owned + Copy, Answer: Owned + Copy + Equal> {
@@ -19,6 +20,10 @@ pub type Report<Item: Owned + Copy, Answer: Owned + Copy + Equal> {
   pub readonly findings: List<Finding<Item, Answer>> = [],
 }
 
+pub Report<Item: Owned + Copy + Shown, Answer: Owned + Copy + Equal + Shown> is Shown {
+  fn text(self) -> Text { @describe(wording.quoted, wording.quoted) }
+}
+
 internal fn Report.new(good_samples: Size, bad_samples: Size) -> Report<Item, Answer> {
   Report { good_samples, bad_samples }
 }
@@ -28,6 +33,11 @@ pub fn Report.is_independent(self) -> Bool { @findings.is_empty() }
 
 // How many batches were judged. Those made to shrink or confirm an example aren't counted.
 pub fn Report.batches(self) -> Int { @right_batches + @findings.sum(finding => finding.batches) }
+
+// The report's text, for items or answers that can't be interpolated, or are too long to read.
+pub fn Report.describe(self, show_item: fn(Item) -> Text, show_answer: fn(Answer) -> Text) -> Text {
+  wording.describe(self, show_item, show_answer)
+}
 
 internal fn Report.add_right_batch(edit self) { @right_batches += 1 }
 

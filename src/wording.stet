@@ -1,0 +1,130 @@
+// Writes a report for a person to read.
+
+import unicode
+import ./bench { Trial }
+import ./outcome { Solo }
+import ./report { Finding, Report }
+
+// A longer example is shown only at its ends and where it matters.
+const most_rows_in_full = 8
+
+pub fn describe<Item: Owned + Copy, Answer: Owned + Copy + Equal>(
+  checked: Report<Item, Answer>,
+  show_item: fn(Item) -> Text,
+  show_answer: fn(Answer) -> Text,
+) -> Text {
+  wrong = checked.batches() - checked.right_batches
+  batches = checked.batches().with_noun("batch", "batches")
+  samples = "{checked.good_samples} good and {checked.bad_samples} bad samples"
+  var text = "{wrong} of {batches} went wrong, with {samples}."
+  if checked.bad_samples == 0 {
+    text += "\nNo sample fails alone, so the promise wasn't tested."
+  }
+
+  for finding in checked.findings {
+    count = finding.batches.with_noun("batch", "batches")
+    text += "\n\n{finding.cause.kind().title} in {count}: {finding.symptom.description}.\n"
+    text += explanation(finding, show_item)
+    for line in example_table(finding, show_item, show_answer).lines() { text += "\n  {line}" }
+  }
+
+  text
+}
+
+fn explanation<Item: Owned + Copy, Answer: Owned + Copy + Equal>(
+  finding: Finding<Item, Answer>,
+  show_item: fn(Item) -> Text,
+) -> Text {
+  match finding.cause {
+    :permutation => "The outcomes are the solo results, in another order."
+    :shift(shift) => {
+      distance = shift.places.abs().with_noun("place", "places")
+      direction = if shift.places < 0 { "early" } else { "late" }
+      "From item {shift.from} on, the outcomes come {distance} {direction}."
+    }
+    :neighbor_effect(blame) => {
+      replacement = show_item(blame.restored.items[blame.neighbor])
+      "Item {blame.victim} comes out right if item {blame.neighbor} is replaced by {replacement}."
+    }
+    :size_effect(effect) => {
+      length = finding.example.items.size
+      "In a batch of {length}, item {effect.victim} stayed wrong when its neighbors were replaced"
+        + if effect.varies_with_neighbors { ", though they did change its outcome." } else { "." }
+    }
+    :miscount => "That happens even when the item is alone."
+    :broken_promise => "The failure didn't spread as far as the promise says."
+    :unrepeatable => "The function doesn't always treat the same batch in the same way."
+  }
+}
+
+fn example_table<Item: Owned + Copy, Answer: Owned + Copy + Equal>(
+  finding: Finding<Item, Answer>,
+  show_item: fn(Item) -> Text,
+  show_answer: fn(Answer) -> Text,
+) -> Text {
+  example = finding.example
+  var rows: List<List<Text>> = [["#", "item", "alone", "in this batch"]], next = 0
+  for at in positions_to_show(finding) {
+    if at > next { rows.push(["..."]) }
+    next = at + 1
+
+    replied = show_replied(example, at, show_answer)
+    if example.items.get(at) is some(item) {
+      rows.push(["{at}", show_item(item), show_result(example.solos[at], show_answer), replied])
+    } else {
+      rows.push(["{at}", "(no item)", "", replied])
+    }
+  }
+
+  unicode.format_table(rows, [])
+}
+
+fn positions_to_show<Item: Owned + Copy, Answer: Owned + Copy + Equal>(
+  finding: Finding<Item, Answer>,
+) -> List<Int> {
+  example = finding.example
+  items = example.items.size
+  replies = if example.reply is :outcomes(outcomes) { outcomes.size } else { items }
+  rows = max(items, replies)
+  if rows <= most_rows_in_full { return List.filled_by(rows, at => Int(at)) }
+
+  var shown = Set<Int>.of([0, items - 1, max(replies - 1, 0)])
+  if example.symptoms.find_where(symptom => symptom is not none) is some(at) { shown.add(at) }
+  if example.solos.find_where(solo => solo.is_bad()) is some(at) { shown.add(at) }
+  match finding.cause {
+    :shift(shift) => shown.extend([shift.from, shift.from + shift.places])
+    :neighbor_effect(blame) => shown.extend([blame.victim, blame.neighbor])
+    :size_effect(effect) => shown.add(effect.victim)
+    :permutation | :miscount | :broken_promise | :unrepeatable => {}
+  }
+
+  shown.keys().sorted()
+}
+
+// What the reply has at this position, whichever item it was meant for.
+fn show_replied<Item: Owned + Copy, Answer: Owned + Copy + Equal>(
+  example: Trial<Item, Answer>,
+  position: Int,
+  show_answer: fn(Answer) -> Text,
+) -> Text {
+  match example.reply {
+    :rejected(reason) => show_result(Solo<Answer>.rejected(reason), show_answer)
+    :outcomes(outcomes) => {
+      replied = outcomes.get(position) else return "(no outcome)"
+      show_result(replied.as_solo(), show_answer)
+    }
+  }
+}
+
+fn show_result<Answer>(solo: Solo<Answer>, show_answer: fn(Answer) -> Text) -> Text {
+  match solo {
+    :ok(answer) => show_answer(answer)
+    :failed(reason) => "failed: {reason}"
+    :rejected(reason) => "call failed: {reason}"
+    :miscounted(0) => "(no outcome)"
+    :miscounted(count) => "({count} outcomes)"
+  }
+}
+
+// Shows a value as a list does, which quotes a text, so that padding and empty items can be seen.
+pub fn quoted<T: Copy + Shown>(value: T) -> Text { "{[value]}".trim_prefix("[").trim_suffix("]") }

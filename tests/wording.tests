@@ -1,0 +1,59 @@
+import batchcheck { check, Outcome }
+import ./subjects { quick, Refused, samples, squares }
+
+// The text of the last finding, without the first line, which has a count.
+fn explained(run: fn([Int]) -> List<Outcome<Int>> fails Refused) -> Text {
+  text = "{check(samples, :per_item, run, quick)}"
+  finding = text.split_text("\n\n").last() else panic("a split has a part")
+  finding.lines()[1..].join("\n")
+}
+
+test "a shift says how far, and shows the missing outcome" {
+  expect explained(numbers => squares(numbers.filter(number => number >= 0))) == """
+    From item 1 on, the outcomes come 1 place early.
+      #  item  alone         in this batch
+      0  -7    (no outcome)  9
+      1  3     9             (no outcome)
+    """
+}
+
+test "a neighbor effect names the replacement that cures it" {
+  text = explained(numbers => {
+    if numbers.any(number => number < 0) { fail Refused {} }
+    squares(numbers)
+  })
+
+  expect text == """
+    Item 0 comes out right if item 1 is replaced by 1.
+      #  item  alone                 in this batch
+      0  3     9                     call failed: Refused
+      1  -7    call failed: Refused  call failed: Refused
+    """
+}
+
+test "a long example shows only the rows that matter" {
+  text = explained(numbers => squares(if numbers.size > 15 { numbers + [0] } else { copy numbers }))
+  expect text == """
+    In a batch of 16, item 0 stayed wrong when its neighbors were replaced.
+      #    item       alone  in this batch
+      0    3          9      9
+      ...
+      15   3          9      9
+      16   (no item)         0
+    """
+}
+
+test "a pass says so if it didn't test the promise" {
+  report = check([1, 2], :all_or_nothing, squares, quick)
+  expect "{report}" == """
+    0 of {report.batches()} batches went wrong, with 2 good and 0 bad samples.
+    No sample fails alone, so the promise wasn't tested.
+    """
+}
+
+test "answers that can't be interpolated can still be checked and described" {
+  report =
+    check([1, 2], :per_item, ids => ids.sorted().map(id => Outcome.ok([5, 1].find(id))), quick)
+  text = report.describe(id => "id {id}", row => row.map(at => "row {at}") else "absent")
+  expect text.ends_with("0  id 2  absent  row 1\n  1  id 1  row 1   absent")
+}
