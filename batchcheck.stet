@@ -41,17 +41,22 @@ pub type TooFewGoodSamples = survey.TooFewGoodSamples
 //
 // `run` is the function under test. It returns an outcome for each item, in order, or fails as a
 // whole, which counts as a failure of every item. `size_of` ranks the samples, so that the smallest
-// and the largest can be put beside all the others.
+// and the largest can be put beside all the others. `is_close` says whether an answer counts as
+// the same as a solo answer, as one that differs only by rounding might.
 pub fn check<Item: Owned + Copy, Answer: Owned + Copy + Equal, E: Shown>(
   samples: [Item],
   promise: Promise,
   run: fn([Item]) -> List<Outcome<Answer>> fails E,
   options: Options = Options {},
   size_of: fn(Item) -> Int = unranked,
+  is_close: fn(Answer, Answer) -> Bool = is_exact,
 ) -> Report<Item, Answer> fails UnstableSample | TooFewGoodSamples {
-  baseline = bench.establish(samples, promise, options.repeats, run)
-  survey.survey(baseline, options, size_of, batch => baseline.submit(batch, run))
+  baseline = bench.establish(samples, promise, options.repeats, run, is_close)
+  survey.survey(baseline, options, size_of, batch => baseline.submit(batch, run, is_close))
 }
 
 // The default for `size_of`, which leaves the samples in the order that they were given.
 pub fn unranked<Item>(_item: Item) -> Int { 0 }
+
+// The default for `is_close`.
+pub fn is_exact<Answer: Equal>(answer: Answer, alone: Answer) -> Bool { answer == alone }

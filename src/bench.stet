@@ -36,27 +36,65 @@ pub fn establish<Item: Owned + Copy, Answer: Owned + Copy + Equal, E: Shown>(
   promise: Promise,
   repeats: Length,
   run: fn([Item]) -> List<Outcome<Answer>> fails E,
+  is_close: fn(Answer, Answer) -> Bool = are_equal,
 ) -> Bench<Item, Answer> fails UnstableSample {
   solo_replies = List.filled_by(samples.size, index => call(samples[index..index + 1], run))
   solos = solo_replies.map(reply => reply.into_solo())
+  baseline = Bench { samples: copy samples, solos, solo_replies, promise }
   for _ in 0..repeats {
     // Going backward shows up a result that depends on the call before it.
-    for index, solo in reverse solos {
-      if call(samples[index..index + 1], run).into_solo() != solo { fail UnstableSample { index } }
+    for index, solo in reverse baseline.solos {
+      again = baseline.submit([index], run, is_close)
+      if again.reply.into_solo() != solo { fail UnstableSample { index } }
     }
   }
 
-  Bench { samples: copy samples, solos, solo_replies, promise }
+  baseline
 }
+
+pub fn are_equal<Answer: Equal>(answer: Answer, alone: Answer) -> Bool { answer == alone }
 
 pub fn Bench.submit<Item: Owned + Copy, Answer: Owned + Copy + Equal, E: Shown>(
   self,
   batch: [Size],
   run: fn([Item]) -> List<Outcome<Answer>> fails E,
+  is_close: fn(Answer, Answer) -> Bool = are_equal,
 ) -> Trial<Item, Answer> {
   items = batch.map(index => @samples[index])
-  reply = call(items, run)
+  var reply = call(items, run)
+  if edit reply is :outcomes(outcomes) { @snap_to_solos(edit outcomes, batch, is_close) }
   @record(batch, items, reply)
+}
+
+// Replaces each answer by a solo answer of this batch that it's close to, preferring its own
+// item's. Everything else can then use `==`, which multisets need, since closeness isn't
+// transitive.
+fn Bench.snap_to_solos(
+  self,
+  edit outcomes: [Outcome<Answer>],
+  batch: [Size],
+  is_close: fn(Answer, Answer) -> Bool,
+) {
+  members = Set.of(batch).keys()
+  for at in 0..outcomes.size {
+    :ok(answer) = outcomes[at] else continue
+    sample = if batch.get(at) is some(own) and @is_close_to(own, answer, is_close) {
+      own
+    } else {
+      members.first_where(member => @is_close_to(member, answer, is_close)) else continue
+    }
+
+    if @solos[sample] is :ok(alone) { outcomes[at] = :ok(alone) }
+  }
+}
+
+fn Bench.is_close_to(
+  self,
+  sample: Size,
+  answer: Answer,
+  is_close: fn(Answer, Answer) -> Bool,
+) -> Bool {
+  @solos[sample] is :ok(alone) and is_close(answer, alone)
 }
 
 // The call that established this sample's solo result.

@@ -1,0 +1,48 @@
+import batchcheck { check, Outcome, UnstableSample }
+import random
+import ./subjects { quick }
+
+fn is_close(answer: F64, alone: F64) -> Bool { (answer - alone).abs() < 0.001 }
+
+// The rounding depends on the batch's length, as a vectorized kernel's does.
+fn halves(numbers: [F64]) -> List<Outcome<F64>> {
+  numbers.map(number => Outcome.ok(number / 2.0 + F64(numbers.size) * 1e-9))
+}
+
+test "rounding is a size effect, unless the tester allows for it" {
+  // The first two answers are close to each other, and mustn't be taken for one another.
+  samples = [1.0, 1.001, 5.0]
+  expect check(samples, :per_item, halves, quick).findings[0].cause is :size_effect(_)
+  expect check(samples, :per_item, halves, quick, is_close: is_close).is_independent()
+}
+
+test "a permutation is recognized through rounding" {
+  report =
+    check([5.0, 1.0], :per_item, numbers => halves(numbers.reversed()), quick, is_close: is_close)
+  expect report.findings.map(finding => finding.cause.kind()) == [:permutation]
+}
+
+test "an error beyond the tolerance is still found" {
+  report = check([5.0, 1.0], :per_item, numbers => {
+    halves(numbers.map(number => number + (numbers[0] - number) / 100.0))
+  }, quick, is_close: is_close)
+
+  expect report.findings.map(finding => finding.cause.kind()) == [:neighbor_effect]
+}
+
+test "the tolerance applies to solo results too" {
+  var rng = random.new(0)
+  expect check(
+    [5.0, 1.0],
+    :per_item,
+    numbers => jittery(numbers, edit rng),
+    quick,
+  ) fails UnstableSample { .. }
+  report =
+    check([5.0, 1.0], :per_item, numbers => jittery(numbers, edit rng), quick, is_close: is_close)
+  expect report.is_independent()
+}
+
+fn jittery(numbers: [F64], edit rng: random.Rng) -> List<Outcome<F64>> {
+  numbers.map(number => Outcome.ok(number + rng.float() * 1e-6))
+}
