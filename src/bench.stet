@@ -19,6 +19,7 @@ pub type Trial<Item: Owned + Copy, Answer: Owned + Copy + Equal> {
   pub readonly solos: List<Solo<Answer>>,
   pub readonly symptoms: List<Symptom?>,  // These are none for the items that came out right.
   pub readonly reply: Reply<Answer>,
+  pub readonly promise: Promise,
 } where items.size == batch.size and solos.size == batch.size and symptoms.size == batch.size
 
 // The sample at this index got different results alone, so there's nothing to hold a batch to.
@@ -110,7 +111,7 @@ fn Bench.record(
 ) -> Trial<Item, Answer> {
   solos = batch.map(index => @solos[index])
   symptoms = judge.symptoms(@promise, solos, reply)
-  Trial { batch: copy batch, items, solos, symptoms, reply }
+  Trial { batch: copy batch, items, solos, symptoms, reply, promise: @promise }
 }
 
 fn call<Item, Answer, E: Shown>(

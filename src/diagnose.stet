@@ -122,7 +122,7 @@ fn experiment<Item: Owned + Copy, Answer: Owned + Copy + Equal>(
   last = example.symptoms.find_last_where(found => found == symptom) else panic("an item has it")
   var varies_with_neighbors = false
   for victim in Set.of([first, last]) {
-    for batch in other_company(example.batch, victim, good, options.partners) {
+    for batch in other_company(example, victim, good, options.partners) {
       trial = submit(batch)
       if trial.is_right_at(victim) {
         return blame_neighbor(victim, example, trial, options.repeats, submit)
@@ -139,24 +139,38 @@ fn experiment<Item: Owned + Copy, Answer: Owned + Copy + Equal>(
   Diagnosis { cause: :size_effect(effect), symptom, example }
 }
 
-// Batches of the same length that keep the victim in its place, among other neighbors. Those are
-// all good samples. A bad one could seem to be a cure just by excusing a failure, or by being
-// filtered out and so shortening the batch.
-fn other_company(batch: [Size], victim: Size, good: [Size], partners: Length) -> List<Batch> {
-  require victim < batch.size
+// Batches of the same length that keep the victim in its place, among other neighbors.
+fn other_company<Item: Owned + Copy, Answer: Owned + Copy + Equal>(
+  example: Trial<Item, Answer>,
+  victim: Size,
+  good: [Size],
+  partners: Length,
+) -> List<Batch> {
+  require victim < example.batch.size
 
-  sample = batch[victim]
+  sample = example.batch[victim]
   others = good.filter(other => other != sample)
   count = min(partners, others.size)
   var fillings = List.filled_by(count, step => List.filled(1, others[step * others.size / count]))
-  if good.has(sample) { fillings.push([sample]) }
+  if can_replace_neighbors(example, victim) { fillings.push([sample]) }
   if others.size > 1 { fillings.push(others) }
 
   fillings.map(filling => {
-    var company = plan.in_turn(filling, batch.size - 1)
+    var company = plan.in_turn(filling, example.batch.size - 1)
     company.insert(victim, sample)
     company
   })
+}
+
+// Whether copies of the victim may stand in for its neighbors. A bad item could seem to be a cure
+// just by spreading its failure, or by being filtered out and so shortening the batch. Neither
+// applies if failures don't spread, and the item is one that wrongly gets through.
+fn can_replace_neighbors<Item: Owned + Copy, Answer: Owned + Copy + Equal>(
+  example: Trial<Item, Answer>,
+  victim: Size,
+) -> Bool {
+  not example.solos[victim].is_bad()
+    or (example.promise == :per_item and example.symptoms[victim] == :lost_failure)
 }
 
 // Returns none if the cure may have been chance.

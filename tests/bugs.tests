@@ -60,6 +60,23 @@ test "padding to the largest item is a neighbor effect" {
     and blame.restored.items == [1, 1]
 }
 
+test "a bad item that any good neighbor pads into a good one is a neighbor effect" {
+  report = check([3, 1, -7], :per_item, numbers => {
+    squares(numbers.map(number => if number < 0 { numbers.max() else number } else { number }))
+  }, quick)
+
+  expect kinds(report) == [:neighbor_effect]
+  expect report.findings[0].cause is :neighbor_effect(blame) and blame.restored.items == [-7, -7]
+}
+
+test "a limit on the good items alone is a size effect, though a bad neighbor would relieve it" {
+  report = checked(numbers => {
+    if numbers.count(number => number >= 0) > 8 { [] } else { squares(numbers) }
+  })
+
+  expect kinds(report) == [:size_effect] and report.findings[0].example.items.size == 9
+}
+
 test "size_of brings the smallest and the largest of many samples together" {
   many = List.filled_by(40, at => (at + 10) * 2 % 41)
   report = check(

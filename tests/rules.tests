@@ -100,7 +100,9 @@ fn expect_true_finding(promise: Promise, defects: [Defect], finding: Finding<Int
     :neighbor_effect(blame) => {
       var replaced = copy items
       replaced[blame.neighbor] = blame.restored.items[blame.neighbor]
-      expect blame.neighbor != blame.victim and replaced[blame.neighbor] >= 0
+      expect blame.neighbor != blame.victim
+      expect replaced[blame.neighbor] >= 0
+        or (promise == :per_item and replaced[blame.neighbor] == items[blame.victim])
       expect not is_right_at(promise, items, outcomes, blame.victim)
       expect is_right_at(promise, replaced, defective(promise, defects, replaced), blame.victim)
     }
