@@ -15,8 +15,8 @@ pub fn describe<Item: Owned + Copy, Answer: Owned + Copy + Equal>(
 ) -> Text {
   wrong = checked.batches() - checked.right_batches
   batches = checked.batches().with_noun("batch", "batches")
-  samples = "{checked.good_samples} good and {checked.bad_samples} bad samples"
-  var text = "{wrong} of {batches} went wrong, with {samples}."
+  samples = "{checked.good_samples} good, {checked.bad_samples} bad"
+  var text = "{wrong} of {batches} went wrong (samples: {samples})."
   if checked.bad_samples == 0 {
     text += "\nNo sample fails alone, so the promise wasn't tested."
   }
@@ -43,8 +43,12 @@ fn explanation<Item: Owned + Copy, Answer: Owned + Copy + Equal>(
       "From item {shift.from} on, the outcomes come {distance} {direction}."
     }
     :neighbor_effect(blame) => {
+      cured = if finding.symptom == :miscounted { "The count" } else { "Item {blame.victim}" }
       replacement = show_item(blame.restored.items[blame.neighbor])
-      "Item {blame.victim} comes out right if item {blame.neighbor} is replaced by {replacement}."
+      "{cured} comes out right if item {blame.neighbor} is replaced by {replacement}."
+    }
+    :size_effect(_) if finding.symptom == :miscounted => {
+      "In a batch of {finding.example.items.size}, replacing items didn't put the reply right."
     }
     :size_effect(effect) => {
       length = finding.example.items.size

@@ -34,7 +34,7 @@ test "a neighbor effect names the replacement that cures it" {
 test "a long example shows only the rows that matter" {
   text = explained(numbers => squares(if numbers.size > 15 { numbers + [0] } else { copy numbers }))
   expect text == """
-    In a batch of 16, item 0 stayed wrong when its neighbors were replaced.
+    In a batch of 16, replacing items didn't put the reply right.
       #    item       alone  in this batch
       0    3          9      9
       ...
@@ -43,10 +43,15 @@ test "a long example shows only the rows that matter" {
     """
 }
 
+test "a miscount has no one victim" {
+  text = explained(numbers => squares(if numbers == [3, 3] { numbers[..1] } else { numbers }))
+  expect text.starts_with("The count comes out right if item 1 is replaced by 1.")
+}
+
 test "a pass says so if it didn't test the promise" {
   report = check([1, 2], :all_or_nothing, squares, quick)
   expect "{report}" == """
-    0 of {report.batches()} batches went wrong, with 2 good and 0 bad samples.
+    0 of {report.batches()} batches went wrong (samples: 2 good, 0 bad).
     No sample fails alone, so the promise wasn't tested.
     """
 }
