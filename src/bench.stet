@@ -21,6 +21,9 @@ pub type Trial<Item: Owned + Copy, Answer: Owned + Copy + Equal> {
   pub readonly reply: Reply<Answer>,
   pub readonly promise: Promise,
 } where items.size == batch.size and solos.size == batch.size and symptoms.size == batch.size
+  claim every at, symptom in @symptoms {
+    (symptom is none) == judge.is_right(@promise, @solos, @reply, at)
+  }
 
 // The sample at this index got different results alone, so there's nothing to hold a batch to.
 pub data UnstableSample { index: Size }
