@@ -22,7 +22,7 @@ pub type Length = judge.Length
 
 // What comes back.
 pub type Report<Item, Answer> = report.Report<Item, Answer>
-pub type Finding<Item, Answer> = report.Finding<Item, Answer>
+pub type Finding<Item, Answer> = diagnose.Finding<Item, Answer>
 pub type Kind = diagnose.Kind
 pub type Cause<Item, Answer> = diagnose.Cause<Item, Answer>
 pub type Shift = alignment.Shift

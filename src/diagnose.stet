@@ -31,10 +31,12 @@ pub type Cause<Item: Owned + Copy, Answer: Owned + Copy + Equal> =
 // were tried. They may still have changed which wrong outcome it got.
 pub data SizeEffect { victim: Size, varies_with_neighbors: Bool }
 
-pub type Diagnosis<Item: Owned + Copy, Answer: Owned + Copy + Equal> {
+// The discrepancies of one sort, and the smallest example among them.
+pub type Finding<Item: Owned + Copy, Answer: Owned + Copy + Equal> {
   pub readonly cause: Cause<Item, Answer>,
   pub readonly symptom: Symptom,
   pub readonly example: Trial<Item, Answer>,
+  pub readonly batches: Length = 1,  // How many batches went wrong in this way.
 }
 
 pub fn Cause.kind(self) -> Kind {
@@ -49,6 +51,21 @@ pub fn Cause.kind(self) -> Kind {
   }
 }
 
+// Neighbor effects or size effects with different symptoms are likely to be different bugs. For the
+// other kinds, the symptom only tells which items happened to be in the batch.
+internal fn Finding.is_like(self, other: Finding<Item, Answer>) -> Bool {
+  kind = @cause.kind()
+  kind == other.cause.kind()
+    and (@symptom == other.symptom or kind is not :neighbor_effect | :size_effect)
+}
+
+// Counts the other's batches too, and keeps the smaller example.
+internal fn Finding.absorb(edit self, take other: Finding<Item, Answer>) {
+  batches = @batches + other.batches
+  if other.example.items.size < @example.items.size { self = other }
+  @batches = batches
+}
+
 // Shrinks a trial that went wrong, and classifies what's left. `good` has the samples that succeed
 // alone.
 pub fn diagnose<Item: Owned + Copy, Answer: Owned + Copy + Equal>(
@@ -56,7 +73,7 @@ pub fn diagnose<Item: Owned + Copy, Answer: Owned + Copy + Equal>(
   good: [Size],
   options: Options,
   submit: fn([Size]) -> Trial<Item, Answer>,
-) -> Diagnosis<Item, Answer> {
+) -> Finding<Item, Answer> {
   require not trial.is_right()
 
   symptom = main_symptom(trial)
@@ -71,7 +88,7 @@ pub fn diagnose<Item: Owned + Copy, Answer: Owned + Copy + Equal>(
   })
 
   cause = visible_cause(example) else return experiment(example, good, options, submit)
-  Diagnosis { cause, symptom: main_symptom(example), example }
+  Finding { cause, symptom: main_symptom(example), example }
 }
 
 // A partial success comes last, since it only follows from another fault if a bad item got through.
@@ -110,7 +127,7 @@ fn experiment<Item: Owned + Copy, Answer: Owned + Copy + Equal>(
   good: [Size],
   options: Options,
   submit: fn([Size]) -> Trial<Item, Answer>,
-) -> Diagnosis<Item, Answer> {
+) -> Finding<Item, Answer> {
   require not example.is_right()
 
   symptom = main_symptom(example)
@@ -136,7 +153,7 @@ fn experiment<Item: Owned + Copy, Answer: Owned + Copy + Equal>(
   }
 
   effect = SizeEffect { victim: first, varies_with_neighbors }
-  Diagnosis { cause: :size_effect(effect), symptom, example }
+  Finding { cause: :size_effect(effect), symptom, example }
 }
 
 // Batches of the same length that keep the victim in its place, among other neighbors.
@@ -180,14 +197,14 @@ fn blame_neighbor<Item: Owned + Copy, Answer: Owned + Copy + Equal>(
   right: Trial<Item, Answer>,
   repeats: Length,
   submit: fn([Size]) -> Trial<Item, Answer>,
-) -> Diagnosis<Item, Answer>? {
+) -> Finding<Item, Answer>? {
   found = try blame.isolate(victim, wrong, right, submit)
   if not is_repeatable(found.restored, repeats, submit) { return none }
   if not is_repeatable(found.spoiled, repeats, submit) { return none }
 
   example = found.spoiled
   symptom = example.symptoms[victim] else panic("a victim has a symptom")
-  Diagnosis { cause: :neighbor_effect(found), symptom, example }
+  Finding { cause: :neighbor_effect(found), symptom, example }
 }
 
 // This compares symptoms and not replies, since a wrong answer may be garbage that's new each time.
@@ -205,8 +222,8 @@ fn is_repeatable<Item: Owned + Copy, Answer: Owned + Copy + Equal>(
 
 fn unrepeatable<Item: Owned + Copy, Answer: Owned + Copy + Equal>(
   take example: Trial<Item, Answer>,
-) -> Diagnosis<Item, Answer> {
+) -> Finding<Item, Answer> {
   require not example.is_right()
 
-  Diagnosis { cause: :unrepeatable, symptom: main_symptom(example), example }
+  Finding { cause: :unrepeatable, symptom: main_symptom(example), example }
 }

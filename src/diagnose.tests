@@ -1,7 +1,7 @@
 import ./outcome { Outcome }
 
 // Each of the samples 0 to 3 is its own index, and its own answer when it's alone.
-fn diagnosed(batch: [Size], answers: fn([Int]) -> List<Int>) -> Diagnosis<Int, Int> {
+fn diagnosed(batch: [Size], answers: fn([Int]) -> List<Int>) -> Finding<Int, Int> {
   digits = bench.establish([0, 1, 2, 3], :per_item, 1, succeed)
   trial = digits.submit(batch, numbers => succeed(answers(numbers)))
   diagnose(trial, [0, 1, 2, 3], Options {}, next => {

@@ -1,17 +1,7 @@
 // Gathers the discrepancies into a few findings.
 
-import ./diagnose { Cause, Diagnosis, Kind }
-import ./bench { Trial }
-import ./judge { Symptom }
+import ./diagnose { Finding }
 import ./wording
-
-// All the discrepancies of one sort, and the smallest example among them.
-pub type Finding<Item: Owned + Copy, Answer: Owned + Copy + Equal> {
-  pub readonly cause: Cause<Item, Answer>,
-  pub readonly symptom: Symptom,
-  pub readonly example: Trial<Item, Answer>,
-  pub readonly batches: Size,  // How many of the report's batches went wrong in this way.
-}
 
 pub type Report<Item: Owned + Copy, Answer: Owned + Copy + Equal> {
   pub readonly good_samples: Size,
@@ -41,22 +31,10 @@ pub fn Report.describe(self, show_item: fn(Item) -> Text, show_answer: fn(Answer
 
 internal fn Report.add_right_batch(edit self) { @right_batches += 1 }
 
-internal fn Report.add_discrepancy(edit self, diagnosis: Diagnosis<Item, Answer>) {
-  Diagnosis { cause, symptom, example } = diagnosis
-  at = @findings.find_where(finding => finding.covers(cause.kind(), symptom)) else {
-    @findings.push(Finding { cause, symptom, example, batches: 1 })
-    return
+internal fn Report.add_finding(edit self, take finding: Finding<Item, Answer>) {
+  if @findings.find_where(known => known.is_like(finding)) is some(at) {
+    @findings[at].absorb(finding)
+  } else {
+    @findings.push(finding)
   }
-
-  edit finding = @findings[at]
-  finding.batches += 1
-  if example.items.size < finding.example.items.size {
-    finding = Finding { cause, symptom, example, batches: finding.batches }
-  }
-}
-
-// Neighbor effects or size effects with different symptoms are likely to be different bugs. For the
-// other kinds, the symptom only tells which items happened to be in the batch.
-fn Finding.covers(self, kind: Kind, symptom: Symptom) -> Bool {
-  @cause.kind() == kind and (@symptom == symptom or kind is not :neighbor_effect | :size_effect)
 }

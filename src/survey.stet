@@ -67,6 +67,6 @@ fn record<Item: Owned + Copy, Answer: Owned + Copy + Equal>(
   if trial.is_right() {
     found.add_right_batch()
   } else {
-    found.add_discrepancy(diagnose.diagnose(trial, good, options, submit))
+    found.add_finding(diagnose.diagnose(trial, good, options, submit))
   }
 }

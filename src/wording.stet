@@ -2,8 +2,9 @@
 
 import unicode
 import ./bench { Trial }
+import ./diagnose { Finding }
 import ./outcome { Solo }
-import ./report { Finding, Report }
+import ./report { Report }
 
 // A longer example is shown only at its ends and where it matters.
 const most_rows_in_full = 8
