@@ -11,15 +11,30 @@ pub fn is_permuted<Answer: Owned + Copy + Equal>(
   solos: [Solo<Answer>],
   outcomes: [Outcome<Answer>],
 ) -> Bool {
+  claim result == is_reordering(solos, outcomes)
+
   results = outcomes.map(outcome => outcome.as_solo())
   results != solos and has_same_counts(solos, results) and has_same_counts(results, solos)
 }
 
+pub spec fn is_reordering<Answer: Copy + Equal>(
+  solos: [Solo<Answer>],
+  outcomes: [Outcome<Answer>],
+) -> Bool {
+  results = outcomes.map(outcome => outcome.as_solo())
+  is_permutation(results, solos) and results != solos
+}
+
 // Whether each value in `values` is in `others` just as many times.
 fn has_same_counts<T: Owned + Copy + Equal>(values: [T], others: [T]) -> Bool {
+  claim result == every value in values { values.count_of(value) == others.count_of(value) }
+
   // A long batch has few different results, so each is counted only once.
   var counted = List<T>()
-  for value in values {
+  for at, value in values {
+    invariant every seen in counted { values.count_of(seen) == others.count_of(seen) }
+    invariant every seen in values[..at] { counted.has(seen) }
+
     if counted.has(value) { continue }
     if values.count(each => each == value) != others.count(each => each == value) { return false }
     counted.push(value)

@@ -64,6 +64,8 @@ pub fn Bench.submit<Item: Owned + Copy, Answer: Owned + Copy + Equal, E: Shown>(
   run: fn([Item]) -> List<Outcome<Answer>> fails E,
   is_close: fn(Answer, Answer) -> Bool = are_equal,
 ) -> Trial<Item, Answer> {
+  claim result.batch == batch
+
   items = batch.map(index => @samples[index])
   var reply = call(items, run)
   if edit reply is :outcomes(outcomes) { @snap_to_solos(edit outcomes, batch, is_close) }

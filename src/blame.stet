@@ -11,6 +11,10 @@ pub type Blame<Item: Owned + Copy, Answer: Owned + Copy + Equal> {
   pub readonly spoiled: Trial<Item, Answer>,
   pub readonly restored: Trial<Item, Answer>,
 }
+  claim @spoiled.batch.size == @restored.batch.size
+  claim @victim < @spoiled.batch.size and @neighbor < @spoiled.batch.size and @victim != @neighbor
+  claim every at, sample in @spoiled.batch { (sample != @restored.batch[at]) == (at == @neighbor) }
+  claim @spoiled.symptoms[@victim] is not none and @restored.symptoms[@victim] is none
 
 // Given a batch that spoils the victim and one that doesn't, brings the two together by bisection
 // until one neighbor makes the difference. That finds a culprit even if the first batch has many.
@@ -28,6 +32,14 @@ pub fn isolate<Item: Owned + Copy, Answer: Owned + Copy + Equal>(
   var spoiled = wrong, restored = right
   var low = 0, high = Int(spoiled.batch.size)
   while high - low > 1 {
+    invariant 0 <= low < high <= spoiled.batch.size and spoiled.batch.size == restored.batch.size
+    invariant victim < spoiled.batch.size
+    invariant every at, sample in spoiled.batch {
+      if at < low or at >= high or at == victim { sample == restored.batch[at] }
+    }
+
+    invariant not spoiled.is_right_at(victim) and restored.is_right_at(victim)
+
     middle = low + (high - low) / 2
     trial = submit(restored.batch[..middle] + spoiled.batch[middle..])
     if trial.is_right_at(victim) {

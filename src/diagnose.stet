@@ -38,6 +38,12 @@ pub type Finding<Item: Owned + Copy, Answer: Owned + Copy + Equal> {
   pub readonly example: Trial<Item, Answer>,
   pub readonly batches: Length = 1,  // How many batches went wrong in this way.
 }
+  claim @example.symptoms.has(@symptom)
+  claim if @cause is :permutation {
+    @example.reply is :outcomes(outcomes) and alignment.is_reordering(@example.solos, outcomes)
+  }
+
+  claim if @cause is :neighbor_effect(evidence) { identical(evidence.spoiled, @example) }
 
 pub fn Cause.kind(self) -> Kind {
   match self {
@@ -75,6 +81,7 @@ pub fn diagnose<Item: Owned + Copy, Answer: Owned + Copy + Equal>(
   submit: fn([Size]) -> Trial<Item, Answer>,
 ) -> Finding<Item, Answer> {
   require not trial.is_right()
+  claim result.batches == 1
 
   symptom = main_symptom(trial)
   kind = visible_cause(trial)?.kind()
@@ -129,6 +136,7 @@ fn experiment<Item: Owned + Copy, Answer: Owned + Copy + Equal>(
   submit: fn([Size]) -> Trial<Item, Answer>,
 ) -> Finding<Item, Answer> {
   require not example.is_right()
+  claim result.batches == 1
 
   symptom = main_symptom(example)
   if not is_repeatable(example, options.repeats, submit) { return unrepeatable(example) }

@@ -31,6 +31,9 @@ pub fn Solo.is_bad(self) -> Bool { self is not :ok(_) }
 
 // The solo result of an item that gets this outcome alone.
 pub fn Outcome.as_solo<Answer: Copy>(self) -> Solo<Answer> {
+  claim if self is :ok(answer) { result is :ok(alone) and identical(alone, answer) }
+  claim if self is :failed(reason) { result is :failed(alone) and alone == reason }
+
   match self {
     :ok(answer) => :ok(answer)
     :failed(reason) => :failed(reason)

@@ -32,6 +32,9 @@ pub fn Report.describe(self, show_item: fn(Item) -> Text, show_answer: fn(Answer
 internal fn Report.add_right_batch(edit self) { @right_batches += 1 }
 
 internal fn Report.add_finding(edit self, take finding: Finding<Item, Answer>) {
+  claim @batches() == (old self).batches() + old finding.batches
+  claim not @is_independent()
+
   if @findings.find_where(known => known.is_like(finding)) is some(at) {
     @findings[at].absorb(finding)
   } else {

@@ -64,6 +64,10 @@ fn record<Item: Owned + Copy, Answer: Owned + Copy + Equal>(
   options: Options,
   submit: fn([Size]) -> Trial<Item, Answer>,
 ) {
+  claim found.batches() == (old found).batches() + 1
+  claim found.is_independent()
+    == ((old found).is_independent() and every symptom in old trial.symptoms { symptom is none })
+
   if trial.is_right() {
     found.add_right_batch()
   } else {
