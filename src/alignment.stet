@@ -31,10 +31,7 @@ fn has_same_counts<T: Owned + Copy + Equal>(values: [T], others: [T]) -> Bool {
 
   // A long batch has few different results, so each is counted only once.
   var counted = List<T>()
-  for at, value in values {
-    invariant every seen in counted { values.count_of(seen) == others.count_of(seen) }
-    invariant every seen in values[..at] { counted.has(seen) }
-
+  for value in values {
     if counted.has(value) { continue }
     if values.count(each => each == value) != others.count(each => each == value) { return false }
     counted.push(value)

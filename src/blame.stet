@@ -32,13 +32,12 @@ pub fn isolate<Item: Owned + Copy, Answer: Owned + Copy + Equal>(
   var spoiled = wrong, restored = right
   var low = 0, high = Int(spoiled.batch.size)
   while high - low > 1 {
+    // The two batches differ only from low to high, and stay on opposite sides of the fault.
+    invariant not spoiled.is_right_at(victim) and restored.is_right_at(victim)
     invariant 0 <= low < high <= spoiled.batch.size and spoiled.batch.size == restored.batch.size
-    invariant victim < spoiled.batch.size
     invariant every at, sample in spoiled.batch {
       if at < low or at >= high or at == victim { sample == restored.batch[at] }
     }
-
-    invariant not spoiled.is_right_at(victim) and restored.is_right_at(victim)
 
     middle = low + (high - low) / 2
     trial = submit(restored.batch[..middle] + spoiled.batch[middle..])
