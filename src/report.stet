@@ -24,6 +24,14 @@ pub fn Report.is_independent(self) -> Bool { @findings.is_empty() }
 // How many batches were judged. Those made to shrink or confirm an example aren't counted.
 pub fn Report.batches(self) -> Int { @right_batches + @findings.sum(finding => finding.batches) }
 
+// The report's text, or nothing if it's a pass. A test that expects this to be empty shows the
+// whole report when it fails.
+pub fn Report.problems<Item: Owned + Copy + Shown, Answer: Owned + Copy + Equal + Shown>(
+  self,
+) -> Text {
+  if @is_independent() { "" } else { "{self}" }
+}
+
 // The report's text, for items or answers that can't be interpolated, or are too long to read.
 pub fn Report.describe(self, show_item: fn(Item) -> Text, show_answer: fn(Answer) -> Text) -> Text {
   wording.describe(self, show_item, show_answer)

@@ -48,6 +48,13 @@ test "a miscount has no one victim" {
   expect text.starts_with("The count comes out right if item 1 is replaced by 1.")
 }
 
+test "only a report with findings has problems to show" {
+  expect check(samples, :per_item, squares, quick).problems() == ""
+
+  report = check(samples, :per_item, numbers => squares(numbers.sorted()), quick)
+  expect report.problems() == "{report}" and report.problems().contains("Permutation")
+}
+
 test "a pass says so if it didn't test the promise" {
   report = check([1, 2], :all_or_nothing, squares, quick)
   expect "{report}" == """
