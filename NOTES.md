@@ -12,3 +12,16 @@
 4. A function that treats each item as it would alone, and keeps its promise, gets no findings.
 5. A wrong answer never passes, and nor does a failure that spreads further than I promised.
 6. Every example is a batch that my function was really given, and really got wrong.
+
+## Other rules
+- A reply with the wrong number of outcomes is wrong for every item, since a caller can't tell whose any outcome is. So a replacement only counts as a cure if it puts the count right too.
+- A sample whose solo call fails as a whole, or gives no outcome, is a bad item with no reason of its own. In a batch it may fail for any reason.
+- A sample that gets several outcomes alone is reported as a miscount, and is left out of the batches.
+- If there are miscounts and fewer than two good samples, the report has just the miscounts, and the check isn't refused.
+- A permutation is looked for first, then a shift, then a broken promise. One reply shows these, so they needn't repeat.
+- In a reply of the right length, a shift needs two different outcomes in a row that have moved. A shift has to last to the end of the reply.
+- Neighbors are replaced by good samples, since a bad one could excuse a failure or shorten the batch. The exception is a bad item that gets through under `:per_item`, whose own copies are tried too.
+- If other neighbors change a wrong outcome but none restores it, that's a size effect, and the finding says that they changed it.
+- Findings are grouped by kind, and neighbor and size effects by symptom too. They're listed in the order found.
+- Each sample that got one outcome alone is run alone again at the end. If it's now wrong, that's reported as unrepeatable.
+- The empty batch is never submitted, since it has no item to judge.
