@@ -60,3 +60,13 @@ test "a fault that goes away partway through the search is blamed on nobody" {
 
   expect found.cause is :unrepeatable
 }
+
+test "a replacement that only sometimes cures gets no neighbor blamed" {
+  var cures = 2
+  found = diagnosed([1, 2], numbers => {
+    if numbers == [1, 0] { cures -= 1 }
+    if numbers.size == 1 or (numbers == [1, 0] and cures >= 0) { copy numbers } else { [9, 9] }
+  })
+
+  expect found.cause is :unrepeatable
+}

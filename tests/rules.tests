@@ -138,6 +138,7 @@ test "every finding is true, and every wrong reply leads to one" (
   expect report.is_independent() == not saw_wrong_reply
   expect submitted.all(batch => 1 <= batch.size <= 10)
   for finding in report.findings {
+    expect report.problems().contains(finding.symptom.description)
     expect submitted.has(finding.example.items)
     expect_true_finding(promise, defects, finding)
   }

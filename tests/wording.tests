@@ -43,6 +43,24 @@ test "a long example shows only the rows that matter" {
     """
 }
 
+test "a size effect in a long batch names its victim" {
+  text = explained(numbers => {
+    var outcomes = squares(numbers)
+    if numbers.size > 15 and numbers[8] > 0 { outcomes[8] = :ok(0) }
+    outcomes
+  })
+
+  expect text == """
+    In a batch of 16, item 8 stayed wrong when its neighbors were replaced.
+      #    item  alone  in this batch
+      0    3     9      9
+      ...
+      8    4     16     0
+      ...
+      15   3     9      9
+    """
+}
+
 test "a miscount has no one victim" {
   text = explained(numbers => squares(if numbers == [3, 3] { numbers[..1] } else { numbers }))
   expect text.starts_with("The count comes out right if item 1 is replaced by 1.")
