@@ -1,5 +1,5 @@
 // Failures that spread further than was promised, or not as far.
-import batchcheck { check, Options, Outcome, Promise }
+import batchcheck { check, Length, Options, Outcome, Promise }
 import sim
 import tasks
 import ./subjects { kinds, quick, Refused, samples, squares }
@@ -40,6 +40,34 @@ test "a kept promise passes with any samples" (promise: Promise, more: FewNumber
   })
 
   expect report.is_independent()
+}
+
+type Short = Int where 1 <= it <= 40
+type FewLimits = List<Short> where it.size <= 2
+
+// A failure that takes down its chunk of `kept` items, or with none the whole batch, can be told
+// from the promised one exactly when the two would cut the longest batch allowed in different
+// places.
+test "a promise of chunks passes exactly when it's kept in every batch that's allowed" (
+  promised: Short,
+  kept: Short?,
+  limits: FewLimits,
+  max_length: Short?,
+  seed: Int,
+) {
+  allowed = max_length else Int.max_value()
+  behavior: Promise = if kept is some(length) { :per_chunk(length) } else { :all_or_nothing }
+  report = check(
+    samples,
+    :per_chunk(promised),
+    numbers => {
+      expect numbers.size <= allowed
+      keeping(behavior, numbers)
+    },
+    Options { limits: limits.map(limit => Length(limit)), max_length, repeats: 1, seed },
+  )
+
+  expect report.is_independent() == (min(promised, allowed) == min(kept else allowed, allowed))
 }
 
 test "failing the whole call keeps a promise of all or nothing" {
