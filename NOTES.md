@@ -12,6 +12,8 @@
 4. A function that treats each item as it would alone, and keeps its promise, gets no findings.
 5. A wrong answer never passes, and nor does a failure that spreads further than I promised.
 6. Every example is a batch that my function was really given, and really got wrong.
+7. If I promise chunks, and allow batches longer than one chunk, a function that fails the whole batch for one bad sample never passes.
+8. No batch is longer than I allow.
 
 ## Other rules
 - A reply with the wrong number of outcomes is wrong for every item, since a caller can't tell whose any outcome is. So a replacement only counts as a cure if it puts the count right too.

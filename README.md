@@ -51,6 +51,8 @@ demo/main.stet has a function with each of the four main kinds of fault. Build i
 | `:per_chunk(n)` | Its chunk, when the batch is cut into chunks of n |
 | `:all_or_nothing` | The whole batch |
 
+The n of `:per_chunk(n)` is tried as a limit, whatever `limits` you list. So a large n means long batches, of up to two and a half times n, and the time and memory that they take. To bound them, set `max_length`, as in `batchcheck.Options { max_length: n + 1 }`. Keep it above n if your function accepts that many, since only a batch with a second chunk can show a failure that spreads past the first.
+
 **`run`** returns `:ok(answer)` or `:failed(reason)` for each item, in order. If the call itself fails, that counts as a failure of each item. It can be a closure that adapts your real function, and it may use ports.
 - Reasons are compared, so leave out anything that depends on the batch, such as an item's position.
 - With ten samples and the default options, it's called under a thousand times if it's right, and up to tens of thousands if it isn't. If it changes anything, start each call from the same state.
@@ -60,8 +62,8 @@ demo/main.stet has a function with each of the four main kinds of fault. Build i
 
 | Option | Default | Meaning |
 |-|-|-|
-| `limits` | 8, 10, 16, 25, 32, 50, 64, 100, 128, 256 | Lengths at which the function might split or pad. Each is tried, as are its double, one either side of both, and two and a half times it |
-| `max_length` | none | The longest batch that the function accepts. It's tried, and nothing longer is |
+| `limits` | 8, 10, 16, 25, 32, 50, 64, 100, 128, 256 | Lengths at which the function might split or pad. Each is tried, as are its double, one either side of both, and two and a half times it. A promised chunk length is always added |
+| `max_length` | none | The longest batch that the function accepts. It's tried, and nothing longer is, whatever the limits and the promise |
 | `partners` | 16 | How many other samples each one is paired with, and are tried in place of its neighbors |
 | `repeats` | 10 | How many more times a solo result or an example has to come out the same |
 | `seed` | 0 | Chooses the random batches |

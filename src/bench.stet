@@ -8,8 +8,8 @@ import ./outcome { Outcome, Reply, Solo }
 pub type Bench<Item: Owned + Copy, Answer: Owned + Copy + Equal> {
   pub readonly samples: List<Item>,
   pub readonly solos: List<Solo<Answer>>,
+  pub readonly promise: Promise,
   solo_replies: List<Reply<Answer>>,
-  promise: Promise,
 } where solos.size == samples.size and solo_replies.size == samples.size
 
 // One batch, and what the function made of it. Each list has an entry for each submitted item.

@@ -1,12 +1,14 @@
 // Chooses the batches to try. A batch is a list of indexes into the samples.
 
 import random
-import ./judge { Length }
+import ./judge { Length, Promise }
 
 pub data Options {
-  // The lengths at which the function might split, pad or switch to another method.
+  // The lengths at which the function might split, pad or switch to another method. A promised
+  // chunk length is tried as one too, whether or not it's listed.
   limits: List<Length> = [8, 10, 16, 25, 32, 50, 64, 100, 128, 256],
-  // The longest batch that the function accepts. It's tried, and nothing longer is.
+  // The longest batch that the function accepts. It's tried, and nothing longer is. Without it,
+  // batches reach two and a half times the largest limit or the promised chunk length.
   max_length: Length? = none,
   // How many other samples each one is paired with, and are tried in place of its neighbors.
   partners: Length = 16,
@@ -20,13 +22,13 @@ pub type Batch = List<Size>
 
 // `good` has the samples that succeed alone, from the smallest to the largest, and `bad` has those
 // that fail. No batch is listed twice, and each has at least two items.
-pub fn batches(good: [Size], bad: [Size], options: Options) -> List<Batch> {
+pub fn batches(good: [Size], bad: [Size], promise: Promise, options: Options) -> List<Batch> {
   require not good.is_empty()
 
   var rng = random.new(options.seed), planned = Set<Batch>()
   planned.extend(pairs_and_duplicates(good + bad, options.partners))
   planned.extend(uneven_sizes(good, bad))
-  for length in lengths(options) { planned.extend(of_length(length, good, bad, edit rng)) }
+  for length in lengths(promise, options) { planned.extend(of_length(length, good, bad, edit rng)) }
 
   planned.keys().filter(batch => is_allowed(batch.size, options))
 }
@@ -68,9 +70,12 @@ fn uneven_sizes(good: [Size], bad: [Size]) -> List<Batch> {
 }
 
 // All the short lengths, those around one and two full chunks, and one that ends in half a chunk.
-fn lengths(options: Options) -> List<Int> {
+fn lengths(promise: Promise, options: Options) -> List<Int> {
+  var limits = options.limits
+  if promise is :per_chunk(length) { limits.push(length) }
+
   var wanted: List<Int> = [3, 4, 5, 6, 7]
-  for limit in options.limits {
+  for limit in limits {
     for full in [Int(limit), 2 * limit] { wanted.extend([full - 1, full, full + 1]) }
     wanted.push(2 * limit + limit / 2)
   }

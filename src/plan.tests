@@ -1,5 +1,5 @@
 fn planned_lengths(options: Options) -> List<Int> {
-  Set.of(batches([0, 1], [2], options).map(batch => Int(batch.size))).keys().sorted()
+  Set.of(batches([0, 1], [2], :per_item, options).map(batch => Int(batch.size))).keys().sorted()
 }
 
 test "lengths fall on and around a limit and its double" {
@@ -14,7 +14,7 @@ test "the longest batch allowed is tried, and nothing longer" {
 }
 
 test "every two samples meet in both orders, with and without a duplicate" {
-  planned = batches([2, 0, 3], [1], Options { limits: [] })
+  planned = batches([2, 0, 3], [1], :per_item, Options { limits: [] })
   for first in 0..4 {
     for second in 0..4 {
       expect planned.has([first, second])
@@ -25,12 +25,12 @@ test "every two samples meet in both orders, with and without a duplicate" {
 }
 
 test "with few partners, every sample still meets the smallest and the largest" {
-  planned = batches([5, 1, 2, 3, 4, 0], [6, 7, 8], Options { limits: [], partners: 1 })
+  planned = batches([5, 1, 2, 3, 4, 0], [6, 7, 8], :per_item, Options { limits: [], partners: 1 })
   for sample in 0..9 { expect planned.has([sample, 5]) and planned.has([0, sample]) }
 }
 
 test "a lone bad item is put on each side of a chunk's edge" {
-  planned = batches([0, 1], [2], Options { limits: [20] })
+  planned = batches([0, 1], [2], :per_item, Options { limits: [20] })
   position = each(0, 19, 20, 39, 40)
   expect planned.any(batch => {
     batch.size > 20 and batch.find(2) == position and batch.count(sample => sample == 2) == 1
@@ -38,7 +38,7 @@ test "a lone bad item is put on each side of a chunk's edge" {
 }
 
 test "the seed decides the random batches" {
-  planned = batches([0, 1], [], Options { limits: [20], seed: 1 })
-  expect planned == batches([0, 1], [], Options { limits: [20], seed: 1 })
-  expect planned != batches([0, 1], [], Options { limits: [20], seed: 2 })
+  planned = batches([0, 1], [], :per_item, Options { limits: [20], seed: 1 })
+  expect planned == batches([0, 1], [], :per_item, Options { limits: [20], seed: 1 })
+  expect planned != batches([0, 1], [], :per_item, Options { limits: [20], seed: 2 })
 }

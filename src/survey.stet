@@ -45,7 +45,7 @@ pub fn survey<Item: Owned + Copy, Answer: Owned + Copy + Equal>(
   }
 
   good.sort_by(index => size_of(baseline.samples[index]))
-  for batch in plan.batches(good, bad, options) {
+  for batch in plan.batches(good, bad, baseline.promise, options) {
     record(edit found, submit(batch), good, options, submit)
   }
 

@@ -36,6 +36,7 @@ type FewNumbers = List<i8> where it.size <= 8
 test "a kept promise passes with any samples" (promise: Promise, more: FewNumbers, seed: Int) {
   report = check(more.map(Int) + [1, 2], promise, numbers => keeping(promise, numbers), Options {
     ..quick,
+    max_length: 40,  // A generated chunk length may be in the billions.
     seed,
   })
 
