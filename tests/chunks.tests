@@ -28,6 +28,21 @@ test "a failure that spreads past its chunk is found whatever limits are listed"
   expect_spread_too_far(check(rows, :per_chunk(50), fails_whole_batch, options), 51)
 }
 
+test "a failure that spreads for only one of several bad samples is found" {
+  several: List<Int> = [1, 2, 3, -1, -2, -3, -4]
+  fatal = each(-1, -2, -3, -4)
+  report = check(
+    several,
+    :per_chunk(50),
+    numbers => {
+      if numbers.has(fatal) { fails_whole_batch(numbers) } else { fails_by_chunk(50, numbers) }
+    },
+    Options { limits: [], max_length: 51 },
+  )
+
+  expect_spread_too_far(report, 51)
+}
+
 test "chunks that are shorter than promised break the promise" {
   report = check(rows, :per_chunk(1000), numbers => fails_by_chunk(700, numbers))
   expect report.findings.any(finding => {
