@@ -45,6 +45,7 @@ test "a kept promise passes with any samples" (promise: Promise, more: FewNumber
 
 type Short = Int where 1 <= it <= 40
 type FewLimits = List<Short> where it.size <= 2
+type Bad = Int where -8 <= it <= -1
 
 // A failure that takes down its chunk of `kept` items, or with none the whole batch, can be told
 // from the promised one exactly when the two would cut the longest batch allowed in different
@@ -52,6 +53,7 @@ type FewLimits = List<Short> where it.size <= 2
 test "a promise of chunks passes exactly when it's kept in every batch that's allowed" (
   promised: Short,
   kept: Short?,
+  only_with: Bad?,  // If this is given, batches without it are treated as promised.
   limits: FewLimits,
   max_length: Short?,
   seed: Int,
@@ -59,11 +61,12 @@ test "a promise of chunks passes exactly when it's kept in every batch that's al
   allowed = max_length else Int.max_value()
   behavior: Promise = if kept is some(length) { :per_chunk(length) } else { :all_or_nothing }
   report = check(
-    samples,
+    [3, 1, 4, -1, -2, -3, -4, -5, -6, -7, -8],
     :per_chunk(promised),
     numbers => {
       expect numbers.size <= allowed
-      keeping(behavior, numbers)
+      is_spared = only_with is some(bad) and not numbers.has(bad)
+      keeping(if is_spared { :per_chunk(promised) } else { behavior }, numbers)
     },
     Options { limits: limits.map(limit => Length(limit)), max_length, repeats: 1, seed },
   )
