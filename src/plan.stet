@@ -29,6 +29,10 @@ pub fn batches(good: [Size], bad: [Size], promise: Promise, options: Options) ->
   planned.extend(pairs_and_duplicates(good + bad, options.partners))
   planned.extend(uneven_sizes(good, bad))
   for length in lengths(promise, options) { planned.extend(of_length(length, good, bad, edit rng)) }
+  if promise is :per_chunk(chunk) {
+    length = min(chunk + 1, options.max_length else chunk + 1)
+    planned.extend(led_by_each_bad_sample(length, good, bad))
+  }
 
   planned.keys().filter(batch => is_allowed(batch.size, options))
 }
@@ -109,6 +113,15 @@ fn of_length(length: Length, good: [Size], bad: [Size], edit rng: random.Rng) ->
   }
 
   planned
+}
+
+// A failure may spread too far for just one kind of bad item, and `of_length` picks those at
+// random. A pair shows that under the other promises, but with chunks it takes a second chunk.
+fn led_by_each_bad_sample(length: Length, good: [Size], bad: [Size]) -> List<Batch> {
+  require not good.is_empty()
+
+  varied = in_turn(good, length)
+  bad.map(sample => [sample] + varied[1..])
 }
 
 // A batch in which the samples take turns.
