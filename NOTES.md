@@ -1,10 +1,5 @@
 # Notes
 
-## Open questions
-- **What about a discrepancy that is none of the spec's four kinds?** Forcing it into one would send the tester the wrong way, so there are three more: a *miscount* (an item doesn't get exactly one outcome even alone), a *broken promise* (an item succeeds where the promise says that it fails) and *unrepeatable* (the same batch doesn't keep going wrong).
-- **Does "uneven sizes" mean items or batches?** Both are tried: small items beside large ones, and lengths that don't divide evenly by a limit.
-- **Is a failure's reason part of its result?** Yes, since otherwise two bad items could swap reasons unseen. So a tester has to take positions, as in "item 3 is blank", out of the reasons.
-
 ## Rules that always hold
 1. Every item that I submit is accounted for by exactly one outcome. A reply with more or fewer never passes.
 2. My results are called permuted only when they equal the solo results as a multiset.
@@ -16,6 +11,9 @@
 8. No batch is longer than I allow.
 
 ## Other rules
+- Beside the spec's four kinds of discrepancy there are three more: a *miscount* (an item doesn't get exactly one outcome even alone), a *broken promise* (an item succeeds where the promise says that it fails) and *unrepeatable* (the same batch doesn't keep going wrong).
+- "Uneven sizes" means both items and batches: small items beside large ones, and lengths that don't divide evenly by a limit.
+- A failure's reason is part of its result, since otherwise two bad items could swap reasons unseen.
 - A reply with the wrong number of outcomes is wrong for every item, since a caller can't tell whose any outcome is. So a replacement only counts as a cure if it puts the count right too.
 - A sample whose solo call fails as a whole, or gives no outcome, is a bad item with no reason of its own. In a batch it may fail for any reason.
 - A sample that gets several outcomes alone is reported as a miscount, and is left out of the batches.
