@@ -24,6 +24,19 @@ pub type Batch = List<Size>
 // that fail. No batch is listed twice, and each has at least two items.
 pub fn batches(good: [Size], bad: [Size], promise: Promise, options: Options) -> List<Batch> {
   require not good.is_empty()
+  claim if options.max_length is some(longest) {
+    every batch in result { batch.size <= longest }
+  }
+
+  // If a second chunk is allowed, each bad sample is in a batch whose second chunk is all good, and
+  // so has to succeed.
+  claim if promise is :per_chunk(chunk) and chunk < (options.max_length else chunk + 1) {
+    every sample in bad {
+      any batch in result {
+        batch.size == chunk + 1 and batch[0] == sample and good.has(batch[chunk])
+      }
+    }
+  }
 
   var rng = random.new(options.seed), planned = Set<Batch>()
   planned.extend(pairs_and_duplicates(good + bad, options.partners))
