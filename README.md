@@ -51,7 +51,7 @@ demo/main.stet has a function with each of the four main kinds of fault. Build i
 | `:per_chunk(n)` | Its chunk, when the batch is cut into chunks of n |
 | `:all_or_nothing` | The whole batch |
 
-The n of `:per_chunk(n)` is tried as a limit, whatever `limits` you list. So a large n means long batches, of up to two and a half times n, and the time and memory that they take. To bound them, set `max_length`, as in `batchcheck.Options { max_length: n + 1 }`. Keep it above n if your function accepts that many, since only a batch with a second chunk can show a failure that spreads past the first.
+The n of `:per_chunk(n)` is tried as a limit, whatever `limits` you list. So a large n means long batches, of up to two and a half times n. With four samples, chunks of a million take over 1.5 GB of memory. To bound the batches, set `max_length`, as in `batchcheck.Options { max_length: n + 1 }`. Keep it above n if your function accepts that many, since only a batch with a second chunk can show a failure that spreads past the first.
 
 **`run`** returns `:ok(answer)` or `:failed(reason)` for each item, in order. If the call itself fails, that counts as a failure of each item. It can be a closure that adapts your real function, and it may use ports.
 - Reasons are compared, so leave out anything that depends on the batch, such as an item's position.
