@@ -1,7 +1,7 @@
 // Holds the reports on generated batch functions to the rules in NOTES.md. What's right is worked
 // out here from the spec's words, with none of the package's code.
-import batchcheck { check, Finding, Options, Outcome, Promise }
-import ./subjects { samples, square, squares }
+import batchcheck { check, Finding, Options, Outcome, Promise, Reply }
+import ./subjects { Refused, samples, square, squares }
 
 type Small = Int where 1 <= it <= 9
 
@@ -21,6 +21,11 @@ type Defect =
 
 type Defects = List<Defect> where it.size <= 3
 
+// When the call fails as a whole.
+type Refusal = past(Small) | at_length(Small) | any_bad_item | duplicates | fours(Small)
+
+data Subject { promise: Promise, defects: Defects, refusal: Refusal? }
+
 fn must_fail(promise: Promise, numbers: [Int], at: Int) -> Bool {
   scope = match promise {
     :per_item => numbers[..0]
@@ -32,17 +37,28 @@ fn must_fail(promise: Promise, numbers: [Int], at: Int) -> Bool {
   scope.any(number => number < 0)
 }
 
-// A function that's correct for a batch of one, and otherwise has these defects.
-fn defective(promise: Promise, defects: [Defect], numbers: [Int]) -> List<Outcome<Int>> {
+// It's correct for a batch of one, and otherwise has its defects.
+fn Subject.reply(self, numbers: [Int]) -> Reply<Int> {
   var outcomes = squares(numbers)
-  if numbers.size == 1 { return outcomes }
+  if numbers.size == 1 { return :outcomes(outcomes) }
+  if @refusal is some(refusal) and is_refused(refusal, numbers) { return :rejected("Refused") }
 
   for at in 0..numbers.size {
-    if must_fail(promise, numbers, at) { outcomes[at] = :failed("skipped") }
+    if must_fail(@promise, numbers, at) { outcomes[at] = :failed("skipped") }
   }
 
-  for defect in defects { outcomes = damaged(outcomes, defect, numbers) }
-  outcomes
+  for defect in @defects { outcomes = damaged(outcomes, defect, numbers) }
+  :outcomes(outcomes)
+}
+
+fn is_refused(refusal: Refusal, numbers: [Int]) -> Bool {
+  match refusal {
+    :past(length) => numbers.size > length
+    :at_length(length) => numbers.size == length
+    :any_bad_item => numbers.any(number => number < 0)
+    :duplicates => Set.of(numbers).size < numbers.size
+    :fours(needed) => numbers.count(number => number == 4) >= needed
+  }
 }
 
 fn damaged(outcomes: [Outcome<Int>], defect: Defect, numbers: [Int]) -> List<Outcome<Int>> {
@@ -67,27 +83,34 @@ fn damaged(outcomes: [Outcome<Int>], defect: Defect, numbers: [Int]) -> List<Out
   changed
 }
 
-fn is_right_at(promise: Promise, numbers: [Int], outcomes: [Outcome<Int>], at: Int) -> Bool {
+// A call that fails as a whole is a failure of each item.
+fn Subject.outcomes(self, numbers: [Int]) -> List<Outcome<Int>> {
+  match @reply(numbers) {
+    :outcomes(outcomes) => outcomes
+    :rejected(reason) => numbers.map(_ => :failed(reason))
+  }
+}
+
+fn Subject.is_right_at(self, numbers: [Int], at: Int) -> Bool {
+  outcomes = @outcomes(numbers)
   if outcomes.size != numbers.size { return false }
-  if must_fail(promise, numbers, at) { return outcomes[at] is :failed(_) }
+  if must_fail(@promise, numbers, at) { return outcomes[at] is :failed(_) }
   outcomes[at] == square(numbers[at])
 }
 
-fn is_right(promise: Promise, numbers: [Int], outcomes: [Outcome<Int>]) -> Bool {
-  List
-    .filled_by(numbers.size, at => is_right_at(promise, numbers, outcomes, at))
-    .all(right => right)
+fn Subject.is_right(self, numbers: [Int]) -> Bool {
+  List.filled_by(numbers.size, at => @is_right_at(numbers, at)).all(right => right)
 }
 
 fn multiset(outcomes: [Outcome<Int>]) -> List<Text> {
   outcomes.map(outcome => "{outcome}").sorted()
 }
 
-fn expect_true_finding(promise: Promise, defects: [Defect], finding: Finding<Int, Int>) {
+fn expect_true_finding(subject: Subject, finding: Finding<Int, Int>) {
   items = finding.example.items
-  outcomes = defective(promise, defects, items)
-  expect finding.example.reply == :outcomes(outcomes)
-  expect not is_right(promise, items, outcomes)
+  outcomes = subject.outcomes(items)
+  expect finding.example.reply == subject.reply(items)
+  expect not subject.is_right(items)
 
   match finding.cause {
     :permutation => expect multiset(outcomes) == multiset(squares(items))
@@ -102,18 +125,40 @@ fn expect_true_finding(promise: Promise, defects: [Defect], finding: Finding<Int
       replaced[blame.neighbor] = blame.restored.items[blame.neighbor]
       expect blame.neighbor != blame.victim
       expect replaced[blame.neighbor] >= 0
-        or (promise == :per_item and replaced[blame.neighbor] == items[blame.victim])
-      expect not is_right_at(promise, items, outcomes, blame.victim)
-      expect is_right_at(promise, replaced, defective(promise, defects, replaced), blame.victim)
+        or (subject.promise == :per_item and replaced[blame.neighbor] == items[blame.victim])
+      expect not subject.is_right_at(items, blame.victim)
+      expect subject.is_right_at(replaced, blame.victim)
     }
     :size_effect(effect) => for filler in samples.filter(sample => sample >= 0) {
       var others = List.filled(items.size, filler)
       others[effect.victim] = items[effect.victim]
-      expect not is_right_at(promise, others, defective(promise, defects, others), effect.victim)
+      expect not subject.is_right_at(others, effect.victim)
     }
-    :broken_promise => expect promise != :per_item and items.any(item => item < 0)
+    :broken_promise => expect subject.promise != :per_item and items.any(item => item < 0)
     :miscount | :unrepeatable =>
       panic("this function is repeatable, and right for every item alone")
+  }
+}
+
+fn expect_true_report(subject: Subject, seed: Int) {
+  var submitted = Set<List<Int>>()
+  report = check(
+    samples,
+    subject.promise,
+    numbers => {
+      submitted.add(numbers)
+      :outcomes(outcomes) = subject.reply(numbers) else fail Refused {}
+      outcomes
+    },
+    Options { max_length: 10, repeats: 1, seed },
+  )
+
+  expect report.is_independent() == submitted.all(batch => subject.is_right(batch))
+  expect submitted.all(batch => 1 <= batch.size <= 10)
+  for finding in report.findings {
+    expect report.problems().contains(finding.symptom.description)
+    expect submitted.has(finding.example.items)
+    expect_true_finding(subject, finding)
   }
 }
 
@@ -122,24 +167,14 @@ test "every finding is true, and every wrong reply leads to one" (
   defects: Defects,
   seed: Int,
 ) {
-  var submitted = Set<List<Int>>(), saw_wrong_reply = false
-  report = check(
-    samples,
-    promise,
-    numbers => {
-      outcomes = defective(promise, defects, numbers)
-      submitted.add(numbers)
-      if not is_right(promise, numbers, outcomes) { saw_wrong_reply = true }
-      outcomes
-    },
-    Options { max_length: 10, repeats: 1, seed },
-  )
+  expect_true_report(Subject { promise, defects, refusal: none }, seed)
+}
 
-  expect report.is_independent() == not saw_wrong_reply
-  expect submitted.all(batch => 1 <= batch.size <= 10)
-  for finding in report.findings {
-    expect report.problems().contains(finding.symptom.description)
-    expect submitted.has(finding.example.items)
-    expect_true_finding(promise, defects, finding)
-  }
+test "the rules hold for a function that fails whole calls" (
+  promise: Promise,
+  defects: Defects,
+  refusal: Refusal,
+  seed: Int,
+) {
+  expect_true_report(Subject { promise, defects, refusal }, seed)
 }
