@@ -1,7 +1,9 @@
 // Holds the reports on generated batch functions to the rules in NOTES.md. What's right is worked
 // out here from the spec's words, with none of the package's code.
-import batchcheck { check, Finding, Options, Outcome, Promise, Reply }
-import ./subjects { Refused, samples, square, squares }
+import batchcheck {
+  check, Finding, Options, Outcome, Promise, Reply, Report, Solo, TooFewGoodSamples,
+}
+import ./subjects { kinds, Refused, samples, square, squares }
 
 type Small = Int where 1 <= it <= 9
 
@@ -24,9 +26,21 @@ type Defects = List<Defect> where it.size <= 3
 // When the call fails as a whole.
 type Refusal = past(Small) | at_length(Small) | any_bad_item | duplicates | fours(Small)
 
-data Subject { promise: Promise, defects: Defects, refusal: Refusal? }
+// How one sample is treated when it's alone, as by a shortcut for a batch of one.
+type Oddity = other_answer | other_failure | refused | dropped | doubled
+type SampleIndex = Size where it < 5
+data Quirk { sample: SampleIndex, oddity: Oddity }
+type Quirks = List<Quirk> where it.size <= 3
 
-fn must_fail(promise: Promise, numbers: [Int], at: Int) -> Bool {
+data Subject {
+  promise: Promise,
+  defects: Defects,
+  refusal: Refusal? = none,
+  is_faulty_alone: Bool = false,  // Whether the defects and the refusal reach a batch of one.
+  quirks: Quirks = [],
+}
+
+fn must_fail(promise: Promise, numbers: [Int], at: Int, is_bad: fn(Int) -> Bool) -> Bool {
   scope = match promise {
     :per_item => numbers[..0]
     :stops_at_first_failure => numbers[..at]
@@ -34,21 +48,37 @@ fn must_fail(promise: Promise, numbers: [Int], at: Int) -> Bool {
     :all_or_nothing => numbers
   }
 
-  scope.any(number => number < 0)
+  scope.any(is_bad)
 }
 
-// It's correct for a batch of one, and otherwise has its defects.
 fn Subject.reply(self, numbers: [Int]) -> Reply<Int> {
-  var outcomes = squares(numbers)
-  if numbers.size == 1 { return :outcomes(outcomes) }
+  if numbers is [number] {
+    if @quirks.first_where(quirk => samples[quirk.sample] == number) is some(quirk) {
+      return odd_reply(quirk.oddity, number)
+    }
+
+    if not @is_faulty_alone { return :outcomes([square(number)]) }
+  }
+
   if @refusal is some(refusal) and is_refused(refusal, numbers) { return :rejected("Refused") }
 
+  var outcomes = squares(numbers)
   for at in 0..numbers.size {
-    if must_fail(@promise, numbers, at) { outcomes[at] = :failed("skipped") }
+    if must_fail(@promise, numbers, at, number => number < 0) { outcomes[at] = :failed("skipped") }
   }
 
   for defect in @defects { outcomes = damaged(outcomes, defect, numbers) }
   :outcomes(outcomes)
+}
+
+fn odd_reply(oddity: Oddity, number: Int) -> Reply<Int> {
+  match oddity {
+    :other_answer => :outcomes([:ok(number)])
+    :other_failure => :outcomes([:failed("alone")])
+    :refused => :rejected("Refused")
+    :dropped => :outcomes([])
+    :doubled => :outcomes(squares([number, number]))
+  }
 }
 
 fn is_refused(refusal: Refusal, numbers: [Int]) -> Bool {
@@ -91,11 +121,34 @@ fn Subject.outcomes(self, numbers: [Int]) -> List<Outcome<Int>> {
   }
 }
 
+fn Subject.solo(self, number: Int) -> Solo<Int> {
+  match @reply([number]) {
+    :rejected(reason) => :rejected(reason)
+    :outcomes([:ok(answer)]) => :ok(answer)
+    :outcomes([:failed(reason)]) => :failed(reason)
+    :outcomes(outcomes) => :miscounted(outcomes.size)
+  }
+}
+
+fn Subject.is_good(self, number: Int) -> Bool { @solo(number) is :ok(_) }
+
+// Whether this is the one outcome that the item gets alone.
+fn Subject.is_solo_result(self, number: Int, outcome: Outcome<Int>) -> Bool {
+  @reply([number]) == :outcomes([outcome])
+}
+
+fn Subject.is_doomed(self, numbers: [Int], at: Int) -> Bool {
+  must_fail(@promise, numbers, at, number => not @is_good(number))
+}
+
 fn Subject.is_right_at(self, numbers: [Int], at: Int) -> Bool {
   outcomes = @outcomes(numbers)
   if outcomes.size != numbers.size { return false }
-  if must_fail(@promise, numbers, at) { return outcomes[at] is :failed(_) }
-  outcomes[at] == square(numbers[at])
+  if @is_doomed(numbers, at) or @solo(numbers[at]) is :rejected(_) | :miscounted(_) {
+    return outcomes[at] is :failed(_)
+  }
+
+  @is_solo_result(numbers[at], outcomes[at])
 }
 
 fn Subject.is_right(self, numbers: [Int]) -> Bool {
@@ -110,33 +163,62 @@ fn expect_true_finding(subject: Subject, finding: Finding<Int, Int>) {
   items = finding.example.items
   outcomes = subject.outcomes(items)
   expect finding.example.reply == subject.reply(items)
+  expect finding.example.solos == items.map(item => subject.solo(item))
   expect not subject.is_right(items)
+  for at, symptom in finding.example.symptoms {
+    expect (symptom is none) == subject.is_right_at(items, at)
+  }
 
   match finding.cause {
-    :permutation => expect multiset(outcomes) == multiset(squares(items))
+    :permutation => {
+      expect items.all(item => subject.solo(item) is :ok(_) | :failed(_))
+      expect multiset(outcomes) == multiset(items.flat_map(item => subject.outcomes([item])))
+    }
     :shift(shift) => {
-      expect shift.places != 0 and outcomes[shift.from + shift.places] == square(items[shift.from])
+      expect shift.places != 0
+      expect subject.is_solo_result(items[shift.from], outcomes[shift.from + shift.places])
       for at in shift.from..items.size {
-        if outcomes.get(at + shift.places) is some(moved) { expect moved == square(items[at]) }
+        if outcomes.get(at + shift.places) is some(moved) {
+          expect subject.is_solo_result(items[at], moved)
+        }
       }
     }
     :neighbor_effect(blame) => {
       var replaced = copy items
       replaced[blame.neighbor] = blame.restored.items[blame.neighbor]
       expect blame.neighbor != blame.victim
-      expect replaced[blame.neighbor] >= 0
+      expect subject.is_good(replaced[blame.neighbor])
         or (subject.promise == :per_item and replaced[blame.neighbor] == items[blame.victim])
+      expect blame.restored.items == replaced and blame.restored.reply == subject.reply(replaced)
       expect not subject.is_right_at(items, blame.victim)
       expect subject.is_right_at(replaced, blame.victim)
     }
-    :size_effect(effect) => for filler in samples.filter(sample => sample >= 0) {
+    :size_effect(effect) => for filler in samples.filter(sample => subject.is_good(sample)) {
       var others = List.filled(items.size, filler)
       others[effect.victim] = items[effect.victim]
       expect not subject.is_right_at(others, effect.victim)
     }
-    :broken_promise => expect subject.promise != :per_item and items.any(item => item < 0)
-    :miscount | :unrepeatable =>
-      panic("this function is repeatable, and right for every item alone")
+    :broken_promise => for at, item in items {
+      expect subject.is_right_at(items, at)
+        or (subject.is_good(item) and subject.is_doomed(items, at) and outcomes[at] is :ok(_))
+    }
+    :miscount => expect items.size == 1 and outcomes.size != 1
+    :unrepeatable => panic("this function is repeatable")
+  }
+}
+
+// What the report makes of the samples, given their solo results.
+fn expect_samples_sorted(subject: Subject, report: Report<Int, Int>, submitted: Set<List<Int>>) {
+  solos = samples.map(sample => subject.solo(sample))
+  expect report.good_samples == solos.count(solo => solo is :ok(_))
+  expect report.bad_samples
+    == solos.count(solo => solo is :failed(_) | :rejected(_) | :miscounted(0))
+  expect kinds(report).has(:miscount) == solos.any(solo => solo is :miscounted(_))
+  expect report.good_samples >= 2 or kinds(report) == [:miscount]
+
+  for at, sample in samples {
+    is_left_out = report.good_samples < 2 or (solos[at] is :miscounted(count) and count > 1)
+    expect submitted.any(batch => batch.size > 1 and batch.has(sample)) == not is_left_out
   }
 }
 
@@ -151,10 +233,15 @@ fn expect_true_report(subject: Subject, seed: Int) {
       outcomes
     },
     Options { max_length: 10, repeats: 1, seed },
-  )
+  ) catch TooFewGoodSamples(refusal) {
+    expect refusal.found < 2 and refusal.found == samples.count(sample => subject.is_good(sample))
+    expect samples.all(sample => subject.is_right([sample]))
+    return
+  }
 
   expect report.is_independent() == submitted.all(batch => subject.is_right(batch))
   expect submitted.all(batch => 1 <= batch.size <= 10)
+  expect_samples_sorted(subject, report, submitted)
   for finding in report.findings {
     expect report.problems().contains(finding.symptom.description)
     expect submitted.has(finding.example.items)
@@ -167,7 +254,7 @@ test "every finding is true, and every wrong reply leads to one" (
   defects: Defects,
   seed: Int,
 ) {
-  expect_true_report(Subject { promise, defects, refusal: none }, seed)
+  expect_true_report(Subject { promise, defects }, seed)
 }
 
 test "the rules hold for a function that fails whole calls" (
@@ -177,4 +264,23 @@ test "the rules hold for a function that fails whole calls" (
   seed: Int,
 ) {
   expect_true_report(Subject { promise, defects, refusal }, seed)
+}
+
+test "the rules hold for a function that treats some items oddly when they're alone" (
+  promise: Promise,
+  defects: Defects,
+  refusal: Refusal?,
+  quirks: Quirks,
+  seed: Int,
+) {
+  expect_true_report(Subject { promise, defects, refusal, quirks }, seed)
+}
+
+test "the rules hold for a function whose defects reach a batch of one" (
+  promise: Promise,
+  defects: Defects,
+  refusal: Refusal?,
+  seed: Int,
+) {
+  expect_true_report(Subject { promise, defects, refusal, is_faulty_alone: true }, seed)
 }
