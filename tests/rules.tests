@@ -1,117 +1,8 @@
 // Holds the reports on generated batch functions to the rules in NOTES.md. What's right is worked
 // out here from the spec's words, with none of the package's code.
-import batchcheck {
-  check, Finding, Options, Outcome, Promise, Reply, Report, Solo, TooFewGoodSamples,
-}
-import ./subjects { kinds, Refused, samples, square, squares }
-
-type Small = Int where 1 <= it <= 9
-
-type Defect =
-  | reverse_past(Small)
-  | rotate
-  | cut_at(Small)
-  | pad_to(Small)
-  | repeat_first
-  | lag
-  | merge_repeats
-  | drop_failures
-  | spread_failures
-  | hide_failures
-  | upset_by_fours(Small)
-  | garble_item(Small)
-
-type Defects = List<Defect> where it.size <= 3
-
-// When the call fails as a whole.
-type Refusal = past(Small) | at_length(Small) | any_bad_item | duplicates | fours(Small)
-
-// How one sample is treated when it's alone, as by a shortcut for a batch of one.
-type Oddity = other_answer | other_failure | refused | dropped | doubled
-type SampleIndex = Size where it < 5
-data Quirk { sample: SampleIndex, oddity: Oddity }
-type Quirks = List<Quirk> where it.size <= 3
-
-data Subject {
-  promise: Promise,
-  defects: Defects,
-  refusal: Refusal? = none,
-  is_faulty_alone: Bool = false,  // Whether the defects and the refusal reach a batch of one.
-  quirks: Quirks = [],
-}
-
-fn must_fail(promise: Promise, numbers: [Int], at: Int, is_bad: fn(Int) -> Bool) -> Bool {
-  scope = match promise {
-    :per_item => numbers[..0]
-    :stops_at_first_failure => numbers[..at]
-    :per_chunk(length) => numbers[at - at % length..].first_items(length)
-    :all_or_nothing => numbers
-  }
-
-  scope.any(is_bad)
-}
-
-fn Subject.reply(self, numbers: [Int]) -> Reply<Int> {
-  if numbers is [number] {
-    if @quirks.first_where(quirk => samples[quirk.sample] == number) is some(quirk) {
-      return odd_reply(quirk.oddity, number)
-    }
-
-    if not @is_faulty_alone { return :outcomes([square(number)]) }
-  }
-
-  if @refusal is some(refusal) and is_refused(refusal, numbers) { return :rejected("Refused") }
-
-  var outcomes = squares(numbers)
-  for at in 0..numbers.size {
-    if must_fail(@promise, numbers, at, number => number < 0) { outcomes[at] = :failed("skipped") }
-  }
-
-  for defect in @defects { outcomes = damaged(outcomes, defect, numbers) }
-  :outcomes(outcomes)
-}
-
-fn odd_reply(oddity: Oddity, number: Int) -> Reply<Int> {
-  match oddity {
-    :other_answer => :outcomes([:ok(number)])
-    :other_failure => :outcomes([:failed("alone")])
-    :refused => :rejected("Refused")
-    :dropped => :outcomes([])
-    :doubled => :outcomes(squares([number, number]))
-  }
-}
-
-fn is_refused(refusal: Refusal, numbers: [Int]) -> Bool {
-  match refusal {
-    :past(length) => numbers.size > length
-    :at_length(length) => numbers.size == length
-    :any_bad_item => numbers.any(number => number < 0)
-    :duplicates => Set.of(numbers).size < numbers.size
-    :fours(needed) => numbers.count(number => number == 4) >= needed
-  }
-}
-
-fn damaged(outcomes: [Outcome<Int>], defect: Defect, numbers: [Int]) -> List<Outcome<Int>> {
-  var changed = copy outcomes
-  match defect {
-    :reverse_past(length) => if changed.size > length { changed.reverse() }
-    :rotate => if changed.pop() is some(last) { changed.insert(0, last) }
-    :cut_at(length) => changed.truncate(length)
-    :pad_to(step) => changed.grow_to(changed.size.round_up(step), :ok(0))
-    :repeat_first => changed = outcomes.first_items(1) + outcomes
-    :lag => for at in 1..changed.size { changed[at] = outcomes[at - 1] }
-    :merge_repeats => changed.dedup()
-    :drop_failures => changed.retain(outcome => outcome is :ok(_))
-    :spread_failures => if numbers.has(-7) { changed = changed.map(_ => square(-7)) }
-    :hide_failures => changed = squares(numbers.map(number => number.abs()))
-    :upset_by_fours(needed) => if numbers.count(number => number == 4) >= needed {
-      changed = changed.map(_ => square(4))
-    }
-    :garble_item(at) => if at < changed.size { changed[at] = :ok(-1) }
-  }
-
-  changed
-}
+import batchcheck { check, Finding, Options, Outcome, Promise, Report, Solo, TooFewGoodSamples }
+import ./faulty { Defects, must_fail, Quirks, Refusal, Subject }
+import ./subjects { kinds, Refused, samples }
 
 // A call that fails as a whole is a failure of each item.
 fn Subject.outcomes(self, numbers: [Int]) -> List<Outcome<Int>> {
