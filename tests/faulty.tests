@@ -29,12 +29,23 @@ pub type SampleIndex = Size where it < 5
 pub data Quirk { sample: SampleIndex, oddity: Oddity }
 pub type Quirks = List<Quirk> where it.size <= 3
 
+// How far an answer may be from a solo answer. The samples' answers are 1, 9 and 16, so a wide one
+// has an answer close to several, and 9 close to two that aren't close to each other.
+pub data Tolerance { below: Margin = 0, above: Margin = 0 }
+pub type Margin = Int where 0 <= it <= 9
+
 pub data Subject {
   promise: Promise,
   defects: Defects,
   refusal: Refusal? = none,
   is_faulty_alone: Bool = false,  // Whether the defects and the refusal reach a batch of one.
   quirks: Quirks = [],
+  drift: Margin = 0,  // In a batch, each answer is off by up to this much.
+  tolerance: Tolerance = Tolerance {},
+}
+
+pub fn Subject.is_close(self, answer: Int, alone: Int) -> Bool {
+  alone - @tolerance.below <= answer <= alone + @tolerance.above
 }
 
 pub fn must_fail(promise: Promise, numbers: [Int], at: Int, is_bad: fn(Int) -> Bool) -> Bool {
@@ -61,11 +72,16 @@ pub fn Subject.reply(self, numbers: [Int]) -> Reply<Int> {
 
   var outcomes = squares(numbers)
   for at in 0..numbers.size {
+    if outcomes[at] is :ok(answer) { outcomes[at] = :ok(answer + @error(numbers.size, at)) }
     if must_fail(@promise, numbers, at, number => number < 0) { outcomes[at] = :failed("skipped") }
   }
 
   for defect in @defects { outcomes = damaged(outcomes, defect, numbers) }
   :outcomes(outcomes)
+}
+
+fn Subject.error(self, length: Size, at: Size) -> Int {
+  (length * 3 + at * 7) % (2 * @drift + 1) - @drift
 }
 
 fn odd_reply(oddity: Oddity, number: Int) -> Reply<Int> {

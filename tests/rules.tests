@@ -1,7 +1,9 @@
 // Holds the reports on generated batch functions to the rules in NOTES.md. What's right is worked
 // out here from the spec's words, with none of the package's code.
-import batchcheck { check, Finding, Options, Outcome, Promise, Report, Solo, TooFewGoodSamples }
-import ./faulty { Defects, must_fail, Quirks, Refusal, Subject }
+import batchcheck {
+  check, Finding, Options, Outcome, Promise, Report, Solo, TooFewGoodSamples, Trial,
+}
+import ./faulty { Defects, Margin, must_fail, Quirks, Refusal, Subject, Tolerance }
 import ./subjects { kinds, Refused, samples }
 
 // A call that fails as a whole is a failure of each item.
@@ -23,8 +25,9 @@ fn Subject.solo(self, number: Int) -> Solo<Int> {
 
 fn Subject.is_good(self, number: Int) -> Bool { @solo(number) is :ok(_) }
 
-// Whether this is the one outcome that the item gets alone.
+// Whether this counts as the one outcome that the item gets alone.
 fn Subject.is_solo_result(self, number: Int, outcome: Outcome<Int>) -> Bool {
+  if outcome is :ok(answer) and @solo(number) is :ok(alone) { return @is_close(answer, alone) }
   @reply([number]) == :outcomes([outcome])
 }
 
@@ -50,20 +53,41 @@ fn multiset(outcomes: [Outcome<Int>]) -> List<Text> {
   outcomes.map(outcome => "{outcome}").sorted()
 }
 
+// The trial has the function's reply, except that an answer that's close to the solo answer of an
+// item in the batch is shown as such an answer.
+fn expect_true_trial(subject: Subject, trial: Trial<Int, Int>) {
+  items = trial.items
+  expect trial.solos == items.map(item => subject.solo(item))
+  for at, symptom in trial.symptoms { expect (symptom is none) == subject.is_right_at(items, at) }
+
+  :outcomes(given) = subject.reply(items) else {
+    expect trial.reply == subject.reply(items)
+    return
+  }
+
+  :outcomes(shown) = trial.reply else panic("the call didn't fail")
+  expect shown.size == given.size
+  for at, outcome in given {
+    near = items.filter(item => subject.is_solo_result(item, outcome))
+    if near.is_empty() {
+      expect shown[at] == outcome
+    } else {
+      expect near.any(item => subject.outcomes([item]) == [shown[at]])
+    }
+  }
+}
+
 fn expect_true_finding(subject: Subject, finding: Finding<Int, Int>) {
   items = finding.example.items
   outcomes = subject.outcomes(items)
-  expect finding.example.reply == subject.reply(items)
-  expect finding.example.solos == items.map(item => subject.solo(item))
+  expect_true_trial(subject, finding.example)
   expect not subject.is_right(items)
-  for at, symptom in finding.example.symptoms {
-    expect (symptom is none) == subject.is_right_at(items, at)
-  }
 
   match finding.cause {
     :permutation => {
       expect items.all(item => subject.solo(item) is :ok(_) | :failed(_))
-      expect multiset(outcomes) == multiset(items.flat_map(item => subject.outcomes([item])))
+      expect finding.example.reply is :outcomes(shown)
+        and multiset(shown) == multiset(items.flat_map(item => subject.outcomes([item])))
     }
     :shift(shift) => {
       expect shift.places != 0
@@ -80,7 +104,8 @@ fn expect_true_finding(subject: Subject, finding: Finding<Int, Int>) {
       expect blame.neighbor != blame.victim
       expect subject.is_good(replaced[blame.neighbor])
         or (subject.promise == :per_item and replaced[blame.neighbor] == items[blame.victim])
-      expect blame.restored.items == replaced and blame.restored.reply == subject.reply(replaced)
+      expect blame.restored.items == replaced
+      expect_true_trial(subject, blame.restored)
       expect not subject.is_right_at(items, blame.victim)
       expect subject.is_right_at(replaced, blame.victim)
     }
@@ -124,6 +149,7 @@ fn expect_true_report(subject: Subject, seed: Int) {
       outcomes
     },
     Options { max_length: 10, repeats: 1, seed },
+    is_close: (answer, alone) => subject.is_close(answer, alone),
   ) catch TooFewGoodSamples(refusal) {
     expect refusal.found < 2 and refusal.found == samples.count(sample => subject.is_good(sample))
     expect samples.all(sample => subject.is_right([sample]))
@@ -174,4 +200,33 @@ test "the rules hold for a function whose defects reach a batch of one" (
   seed: Int,
 ) {
   expect_true_report(Subject { promise, defects, refusal, is_faulty_alone: true }, seed)
+}
+
+test "the rules hold under a tolerance" (
+  promise: Promise,
+  defects: Defects,
+  refusal: Refusal?,
+  quirks: Quirks,
+  drift: Margin,
+  tolerance: Tolerance,
+  seed: Int,
+) {
+  expect_true_report(Subject { promise, defects, refusal, quirks, drift, tolerance }, seed)
+}
+
+test "a function that only drifts passes exactly when the tolerance covers it" (
+  promise: Promise,
+  tolerance: Tolerance,
+  drift: Margin,
+) {
+  subject = Subject { promise, defects: [], drift, tolerance }
+  report = check(
+    samples,
+    promise,
+    numbers => subject.outcomes(numbers),
+    Options { max_length: 10, repeats: 1 },
+    is_close: (answer, alone) => subject.is_close(answer, alone),
+  )
+
+  expect report.is_independent() == (drift <= min(tolerance.below, tolerance.above))
 }
