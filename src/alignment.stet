@@ -13,6 +13,9 @@ pub fn is_permuted<Answer: Owned + Copy + Equal>(
 ) -> Bool {
   claim result == is_reordering(solos, outcomes)
 
+  // Counting values would miss a surplus NaN, since it equals nothing and so counts as 0.
+  if outcomes.size != solos.size { return false }
+
   results = outcomes.map(outcome => outcome.as_solo())
   results != solos and has_same_counts(solos, results) and has_same_counts(results, solos)
 }

@@ -1,0 +1,19 @@
+// The proofs are about Ints. A float can also be infinite, or NaN, which doesn't equal itself.
+import batchcheck { check, Kind, Outcome, Report }
+import ./subjects { quick }
+
+const nan = 0.0 / 0.0
+
+fn succeed(answers: [F64]) -> List<Outcome<F64>> { answers.map(answer => Outcome.ok(answer)) }
+
+fn kinds<Item: Owned + Copy>(report: Report<Item, F64>) -> List<Kind> {
+  report.findings.map(finding => finding.cause.kind())
+}
+
+test "padding of NaN that's left in the reply isn't a permutation" {
+  report = check([1.0, 2.0], :per_item, numbers => {
+    succeed(if numbers.size == 3 { numbers + [nan] } else { copy numbers })
+  }, quick)
+
+  expect kinds(report) == [:size_effect] and report.findings[0].symptom == :miscounted
+}
