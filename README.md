@@ -70,7 +70,7 @@ The n of `:per_chunk(n)` is tried as a limit, whatever `limits` you list. So a l
 
 **`size_of: word => word.size`** ranks the samples, so that the smallest and the largest meet all the others. Without it, they're taken to be listed from small to large.
 
-**`is_close: (answer, alone) => (answer - alone).abs() < 0.001`** allows for rounding. An answer that's close to a solo answer is treated, and shown, as that answer.
+**`is_close: (answer, alone) => (answer - alone).abs() < 0.001`** allows for rounding. An answer that's close to a solo answer is treated, and shown, as that answer. An equal one always counts as close.
 
 ## What comes back
 `report.is_independent()` says whether the function passed. `report.findings` has one finding for each sort of discrepancy, with its `cause`, its `symptom`, the number of `batches` that showed it, and the smallest `example`. One bug can lead to several.

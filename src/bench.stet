@@ -100,7 +100,8 @@ fn Bench.is_close_to(
   answer: Answer,
   is_close: fn(Answer, Answer) -> Bool,
 ) -> Bool {
-  @solos[sample] is :ok(alone) and is_close(answer, alone)
+  // A tolerance may not find an answer close to itself, as with an infinity.
+  @solos[sample] is :ok(alone) and (answer == alone or is_close(answer, alone))
 }
 
 // The call that established this sample's solo result.

@@ -17,3 +17,20 @@ test "padding of NaN that's left in the reply isn't a permutation" {
 
   expect kinds(report) == [:size_effect] and report.findings[0].symptom == :miscounted
 }
+
+// By this rule infinity is close to every finite answer, and not to itself.
+fn is_within_a_thousandth(answer: F64, alone: F64) -> Bool {
+  (answer - alone).abs() <= 0.001 * max(answer.abs(), alone.abs())
+}
+
+test "an item's own solo answer is right, even if the tolerance says that it isn't close" {
+  report = check(
+    [1.0, 2.0, 0.0],
+    :per_item,
+    numbers => succeed(numbers.map(number => 1.0 / number)),
+    quick,
+    is_close: is_within_a_thousandth,
+  )
+
+  expect report.problems() == ""
+}
