@@ -16,6 +16,7 @@
 - A failure's reason is part of its result, since otherwise two bad items could swap reasons unseen.
 - A reply with the wrong number of outcomes is wrong for every item, since a caller can't tell whose any outcome is. So a replacement only counts as a cure if it puts the count right too.
 - A sample whose solo call fails as a whole, or gives no outcome, is a bad item with no reason of its own. In a batch it may fail for any reason.
+- A sample whose solo answer doesn't equal itself, as a NaN doesn't, is refused as unstable. In a batch, a NaN is a wrong answer, and is taken to be the same one each time.
 - A sample that gets several outcomes alone is reported as a miscount, and is left out of the batches.
 - If there are miscounts and fewer than two good samples, the report has just the miscounts, and the check isn't refused.
 - A permutation is looked for first, then a shift, then a broken promise. One reply shows these, so they needn't repeat.

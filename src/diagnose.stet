@@ -154,7 +154,7 @@ fn experiment<Item: Owned + Copy, Answer: Owned + Copy + Equal>(
           else unrepeatable(example)
       }
 
-      if victim == first and trial.outcome(victim) != example.outcome(victim) {
+      if victim == first and has_changed(example.outcome(victim), trial.outcome(victim)) {
         varies_with_neighbors = true
       }
     }
@@ -162,6 +162,11 @@ fn experiment<Item: Owned + Copy, Answer: Owned + Copy + Equal>(
 
   effect = SizeEffect { victim: first, varies_with_neighbors }
   Finding { cause: :size_effect(effect), symptom, example }
+}
+
+// An outcome that holds a NaN doesn't equal itself, so two such can't be told apart.
+fn has_changed<T: Equal>(earlier: T, later: T) -> Bool {
+  earlier != later and (earlier == earlier or later == later)
 }
 
 // Batches of the same length that keep the victim in its place, among other neighbors.

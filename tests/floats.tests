@@ -1,5 +1,5 @@
 // The proofs are about Ints. A float can also be infinite, or NaN, which doesn't equal itself.
-import batchcheck { check, Kind, Outcome, Report }
+import batchcheck { check, Kind, Outcome, Report, UnstableSample }
 import ./subjects { quick }
 
 const nan = 0.0 / 0.0
@@ -33,4 +33,19 @@ test "an item's own solo answer is right, even if the tolerance says that it isn
   )
 
   expect report.problems() == ""
+}
+
+test "neighbors haven't changed an outcome that's NaN among all of them" {
+  with_twos = each(nan, 7.0)
+  report = check([1.0, 2.0], :per_item, numbers => {
+    garbage = if numbers.has(2.0) { with_twos } else { nan }
+    succeed(numbers.map(number => if numbers.size == 3 { garbage } else { number }))
+  }, quick)
+
+  expect report.findings[0].cause is :size_effect(effect)
+    and effect.varies_with_neighbors == not with_twos.is_nan()
+}
+
+test "a sample whose solo answer is NaN is refused, since no answer could equal it" {
+  expect check([1.0, 2.0, nan], :per_item, succeed, quick) fails UnstableSample { index: 2 }
 }
