@@ -1,6 +1,6 @@
 // Batch functions with generated faults.
 import batchcheck { Outcome, Promise, Reply }
-import ./subjects { samples, square, squares }
+import ./subjects { Refused, samples, square, squares }
 
 pub type Small = Int where 1 <= it <= 9
 
@@ -57,6 +57,11 @@ pub fn must_fail(promise: Promise, numbers: [Int], at: Int, is_bad: fn(Int) -> B
   }
 
   scope.any(is_bad)
+}
+
+pub fn Subject.run(self, numbers: [Int]) -> List<Outcome<Int>> {
+  :outcomes(outcomes) = @reply(numbers) else fail Refused {}
+  outcomes
 }
 
 pub fn Subject.reply(self, numbers: [Int]) -> Reply<Int> {

@@ -1,6 +1,7 @@
 // The proofs are about Ints. A float can also be infinite, or NaN, which doesn't equal itself.
-import batchcheck { check, Kind, Outcome, Report, UnstableSample }
-import ./subjects { quick }
+import batchcheck { check, Kind, Options, Outcome, Promise, Report, UnstableSample }
+import ./faulty { Defects, Refusal, Subject }
+import ./subjects { quick, samples }
 
 const nan = 0.0 / 0.0
 
@@ -48,4 +49,40 @@ test "neighbors haven't changed an outcome that's NaN among all of them" {
 
 test "a sample whose solo answer is NaN is refused, since no answer could equal it" {
   expect check([1.0, 2.0, nan], :per_item, succeed, quick) fails UnstableSample { index: 2 }
+}
+
+// The same outcomes with rounding errors. The largest answer overflows, and padding is NaN.
+fn as_floats(outcomes: [Outcome<Int>]) -> List<Outcome<F64>> {
+  List.filled_by(outcomes.size, at => match outcomes[at] {
+    :ok(0) => :ok(nan)
+    :ok(16) => :ok(F64.infinity())
+    :ok(answer) => :ok(F64(answer) + F64(outcomes.size + at) * 1e-9)
+    :failed(reason) => :failed(reason)
+  })
+}
+
+fn summary<Answer: Owned + Copy + Equal>(report: Report<Int, Answer>) -> List<Text> {
+  report.findings.map(finding => {
+    "{finding.cause.kind()}, {finding.symptom} in {finding.batches}: {finding.example.items}"
+  })
+}
+
+test "a function gets the same findings whether it answers in Ints or in floats" (
+  promise: Promise,
+  defects: Defects,
+  refusal: Refusal?,
+  seed: Int,
+) {
+  subject = Subject { promise, defects, refusal }
+  options = Options { max_length: 10, repeats: 1, seed }
+  exact = check(samples, promise, numbers => subject.run(numbers), options)
+  rounded = check(
+    samples,
+    promise,
+    numbers => as_floats(subject.run(numbers)),
+    options,
+    is_close: (answer, alone) => (answer - alone).abs() < 0.001,
+  )
+
+  expect summary(rounded) == summary(exact)
 }

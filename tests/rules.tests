@@ -4,7 +4,7 @@ import batchcheck {
   check, Finding, Options, Outcome, Promise, Report, Solo, TooFewGoodSamples, Trial,
 }
 import ./faulty { Defects, Margin, must_fail, Quirks, Refusal, Subject, Tolerance }
-import ./subjects { kinds, Refused, samples }
+import ./subjects { kinds, samples }
 
 // A call that fails as a whole is a failure of each item.
 fn Subject.outcomes(self, numbers: [Int]) -> List<Outcome<Int>> {
@@ -145,8 +145,7 @@ fn expect_true_report(subject: Subject, seed: Int) {
     subject.promise,
     numbers => {
       submitted.add(numbers)
-      :outcomes(outcomes) = subject.reply(numbers) else fail Refused {}
-      outcomes
+      subject.run(numbers)
     },
     Options { max_length: 10, repeats: 1, seed },
     is_close: (answer, alone) => subject.is_close(answer, alone),
@@ -223,7 +222,7 @@ test "a function that only drifts passes exactly when the tolerance covers it" (
   report = check(
     samples,
     promise,
-    numbers => subject.outcomes(numbers),
+    numbers => subject.run(numbers),
     Options { max_length: 10, repeats: 1 },
     is_close: (answer, alone) => subject.is_close(answer, alone),
   )
