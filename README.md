@@ -96,7 +96,7 @@ These are proved for items and answers of type Int, whatever the batch function 
 - A neighbor is blamed only with two batches of the same length that differ in just that neighbor, where the victim is wrong in the example and right in the other.
 - Every finding's example has an item that's wrong.
 - A batch that's entered in the report is counted once, and if it has a wrong item the report doesn't pass.
-- No planned batch is longer than `max_length`.
+- Your function is never given an empty batch, or one longer than `max_length`, even to shrink or confirm an example.
 - If chunks are promised and a second one is allowed, each bad sample is planned into a batch whose second chunk is a good sample.
 
-Those proofs start from the recorded solo results and replies. Recording them is only tested, as are `is_close`, sorting the samples into good and bad, the rest of the choice of batches, that each planned one is run and entered in the report, that those made to shrink or confirm an example keep to `max_length`, the other five causes, how small the examples are, and the text. The tests include generated faulty functions, whose reports are held to a separate model of the rules.
+Those proofs start from the recorded solo results and replies. Recording them is only tested, as are `is_close`, sorting the samples into good and bad, the rest of the choice of batches, that each planned one is run and entered in the report, the other five causes, how small the examples are, and the text. The tests include generated faulty functions, whose reports are held to a separate model of the rules.

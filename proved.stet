@@ -19,5 +19,11 @@ fn run(items: [Int]) -> List<Outcome<Int>> {
 }
 
 pub fn check_any_function(samples: [Int], promise: Promise, options: Options) -> Report<Int, Int> {
+  // No batch is empty or longer than is allowed, whatever it's made for.
+  claim before Subject.reply(items) { items.size >= 1 }
+  claim before Subject.reply(items) {
+    if options.max_length is some(longest) { items.size <= longest }
+  }
+
   batchcheck.check(samples, promise, run, options, Subject.size_of, Subject.is_close)
 }

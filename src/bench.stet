@@ -106,6 +106,8 @@ fn Bench.is_close_to(
 
 // The call that established this sample's solo result.
 pub fn Bench.solo_trial(self, index: Size) -> Trial<Item, Answer> {
+  claim result.batch == [index]
+
   @record([index], [@samples[index]], @solo_replies[index])
 }
 

@@ -177,6 +177,7 @@ fn other_company<Item: Owned + Copy, Answer: Owned + Copy + Equal>(
   partners: Length,
 ) -> List<Batch> {
   require victim < example.batch.size
+  claim every batch in result { batch.size == example.batch.size }
 
   sample = example.batch[victim]
   others = good.filter(other => other != sample)

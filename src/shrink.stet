@@ -12,13 +12,19 @@ pub fn shrink<Item: Owned + Copy, Answer: Owned + Copy + Equal>(
   submit: fn([Size]) -> Trial<Item, Answer>,
   shows_fault: fn(Trial<Item, Answer>) -> Bool,
 ) -> Trial<Item, Answer> {
+  claim result.batch.size <= old trial.batch.size
+
   var smallest = trial
   loop {
+    invariant smallest.batch.size <= old trial.batch.size
     decreases smallest.batch.size
 
     size_before = smallest.batch.size
     for width in reverse widths(size_before) {
+      invariant smallest.batch.size <= size_before
+
       while cut(smallest.batch, width, submit, shows_fault) is some(smaller) {
+        invariant smallest.batch.size <= size_before
         decreases smallest.batch.size
 
         smallest = smaller
