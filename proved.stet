@@ -2,6 +2,8 @@
 // it's given. A port stands in for the function under test, since it may reply with anything, and
 // with something else each time.
 import ./batchcheck { Options, Outcome, Promise, Reply, Report }
+import ./src/bench { Bench }
+import ./src/outcome { is_solo_of }
 
 pub port Subject {
   reply(items: [Int]) -> Reply<Int>
@@ -10,6 +12,10 @@ pub port Subject {
 }
 
 data Rejected { reason: Text }
+
+Rejected is Shown {
+  fn text(self) -> Text { @reason }
+}
 
 fn run(items: [Int]) -> List<Outcome<Int>> {
   match Subject.reply(items) {
@@ -23,6 +29,22 @@ pub fn check_any_function(samples: [Int], promise: Promise, options: Options) ->
   claim before Subject.reply(items) { items.size >= 1 }
   claim before Subject.reply(items) {
     if options.max_length is some(longest) { items.size <= longest }
+  }
+
+  // A trial is judged by the tester's promise, and its items are the samples at its indexes.
+  claim before Bench<Int, Int>.record(baseline, batch, items, _) {
+    baseline.promise == promise
+      and items.size == batch.size
+      and every at, index in batch { index < samples.size and items[at] == samples[index] }
+  }
+
+  // Each sample's solo result is what the function replied when it was given that sample alone.
+  claim before Bench<Int, Int>.record(baseline, _, _, _) {
+    baseline.solos.size == samples.size and every index, solo in baseline.solos {
+      any Subject.reply(items) returned reply {
+        items == [samples[index]] and is_solo_of(solo, reply)
+      }
+    }
   }
 
   batchcheck.check(samples, promise, run, options, Subject.size_of, Subject.is_close)

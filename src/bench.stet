@@ -11,6 +11,7 @@ pub type Bench<Item: Owned + Copy, Answer: Owned + Copy + Equal> {
   pub readonly promise: Promise,
   solo_replies: List<Reply<Answer>>,
 } where solos.size == samples.size and solo_replies.size == samples.size
+  claim every index, solo in @solos { outcome.is_solo_of(solo, @solo_replies[index]) }
 
 // One batch, and what the function made of it. Each list has an entry for each submitted item.
 pub type Trial<Item: Owned + Copy, Answer: Owned + Copy + Equal> {
@@ -42,6 +43,10 @@ pub fn establish<Item: Owned + Copy, Answer: Owned + Copy + Equal, E: Shown>(
   run: fn([Item]) -> List<Outcome<Answer>> fails E,
   is_close: fn(Answer, Answer) -> Bool = are_equal,
 ) -> Bench<Item, Answer> fails UnstableSample {
+  claim if succeeds {
+    identical(result.samples, samples) and result.promise == promise
+  }
+
   solo_replies = List.filled_by(samples.size, index => call(samples[index..index + 1], run))
   solos = solo_replies.map(reply => reply.into_solo())
   baseline = Bench { samples: copy samples, solos, solo_replies, promise }
@@ -111,12 +116,19 @@ pub fn Bench.solo_trial(self, index: Size) -> Trial<Item, Answer> {
   @record([index], [@samples[index]], @solo_replies[index])
 }
 
+// The only maker of a Trial. proved.stet has the rules on what it's given.
 fn Bench.record(
   self,
   batch: [Size],
   take items: List<Item>,
   take reply: Reply<Answer>,
 ) -> Trial<Item, Answer> {
+  claim result.batch == batch and result.promise == @promise
+  claim identical(result.items, old items) and identical(result.reply, old reply)
+  claim every at, index in batch {
+    index < @solos.size and identical(result.solos[at], @solos[index])
+  }
+
   solos = batch.map(index => @solos[index])
   symptoms = judge.symptoms(@promise, solos, reply)
   Trial { batch: copy batch, items, solos, symptoms, reply, promise: @promise }

@@ -26,6 +26,16 @@ pub fn Reply.into_solo<Answer: Copy>(take self) -> Solo<Answer> {
   }
 }
 
+// What it means for a solo result to say just what the reply to a batch of one did.
+pub spec fn is_solo_of<Answer>(solo: Solo<Answer>, reply: Reply<Answer>) -> Bool {
+  match solo {
+    :ok(alone) => reply is :outcomes([:ok(answer)]) and identical(answer, alone)
+    :failed(alone) => reply is :outcomes([:failed(reason)]) and reason == alone
+    :rejected(alone) => reply is :rejected(reason) and reason == alone
+    :miscounted(count) => reply is :outcomes(outcomes) and outcomes.size == count and count != 1
+  }
+}
+
 // A bad item is one that has no answer even when it's alone.
 pub fn Solo.is_bad(self) -> Bool { self is not :ok(_) }
 
