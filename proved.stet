@@ -8,7 +8,7 @@ import ./src/outcome { is_solo_of }
 pub port Subject {
   reply(items: [Int]) -> Reply<Int>
   size_of(item: Int) -> Int
-  is_close(answer: Int, alone: Int) -> Bool
+  is_close(answer: Int, alone: Int) pure -> Bool
 }
 
 data Rejected { reason: Text }
@@ -42,10 +42,33 @@ pub fn check_any_function(samples: [Int], promise: Promise, options: Options) ->
   claim before Bench<Int, Int>.record(baseline, _, _, _) {
     baseline.solos.size == samples.size and every index, solo in baseline.solos {
       any Subject.reply(items) returned reply {
-        items == [samples[index]] and is_solo_of(solo, reply)
+        items == [samples[index]]
+          and reply == baseline.solo_replies[index]
+          and is_solo_of(solo, reply)
       }
     }
   }
 
+  // A trial has the function's latest reply, which was to those very items, or else it has the
+  // reply that established a solo result.
+  claim before Bench<Int, Int>.record(baseline, batch, items, shown) {
+    (last Subject.reply(given) returned reply
+        and given == items
+        and shows(baseline, batch, reply, shown))
+      or (batch is [index] and baseline.solo_replies.get(index) == shown)
+  }
+
   batchcheck.check(samples, promise, run, options, Subject.size_of, Subject.is_close)
+}
+
+spec fn shows(
+  baseline: Bench<Int, Int>,
+  batch: [Size],
+  reply: Reply<Int>,
+  shown: Reply<Int>,
+) -> Bool {
+  :outcomes(given) = reply else return shown == reply
+  shown is :outcomes(outcomes) and outcomes.size == given.size and every at, outcome in given {
+    baseline.may_show(batch, at, outcome, outcomes[at], Subject.is_close)
+  }
 }

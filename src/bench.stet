@@ -9,7 +9,7 @@ pub type Bench<Item: Owned + Copy, Answer: Owned + Copy + Equal> {
   pub readonly samples: List<Item>,
   pub readonly solos: List<Solo<Answer>>,
   pub readonly promise: Promise,
-  solo_replies: List<Reply<Answer>>,
+  pub readonly solo_replies: List<Reply<Answer>>,
 } where solos.size == samples.size and solo_replies.size == samples.size
   claim every index, solo in @solos { outcome.is_solo_of(solo, @solo_replies[index]) }
 
@@ -86,8 +86,17 @@ fn Bench.snap_to_solos(
   batch: [Size],
   is_close: fn(Answer, Answer) -> Bool,
 ) {
+  claim outcomes.size == (old outcomes).size
+  claim every at, given in old outcomes { @may_show(batch, at, given, outcomes[at], is_close) }
+
   members = Set.of(batch).keys()
   for at in 0..outcomes.size {
+    invariant every done in 0..at {
+      @may_show(batch, done, (old outcomes)[done], outcomes[done], is_close)
+    }
+
+    invariant every later in at..outcomes.size { identical(outcomes[later], (old outcomes)[later]) }
+
     :ok(answer) = outcomes[at] else continue
     sample = if batch.get(at) is some(own) and @is_close_to(own, answer, is_close) {
       own
@@ -107,6 +116,32 @@ fn Bench.is_close_to(
 ) -> Bool {
   // A tolerance may not find an answer close to itself, as with an infinity.
   @solos[sample] is :ok(alone) and (answer == alone or is_close(answer, alone))
+}
+
+// Whether a trial may have `shown` where the function replied `given`. An answer that's close to
+// its own item's solo answer has to be shown as that. Any other may be shown as a solo answer of
+// this batch that it's close to, and nothing else changes.
+pub spec fn Bench.may_show(
+  self,
+  batch: [Size],
+  at: Int,
+  given: Outcome<Answer>,
+  shown: Outcome<Answer>,
+  is_close: fn(Answer, Answer) -> Bool,
+) -> Bool {
+  :ok(answer) = given else return identical(shown, given)
+  :ok(seen) = shown else return false
+  if batch.get(at) is some(own)
+      and @solos.get(own) is some(:ok(alone))
+      and (answer == alone or is_close(answer, alone)) {
+    return identical(seen, alone)
+  }
+
+  identical(seen, answer) or any member in batch {
+    @solos.get(member) is some(:ok(alone))
+      and identical(seen, alone)
+      and (answer == alone or is_close(answer, alone))
+  }
 }
 
 // The call that established this sample's solo result.
