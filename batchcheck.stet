@@ -51,8 +51,15 @@ pub fn check<Item: Owned + Copy, Answer: Owned + Copy + Equal, E: Shown>(
   size_of: fn(Item) -> Int = unranked,
   is_close: fn(Answer, Answer) -> Bool = is_exact,
 ) -> Report<Item, Answer> fails UnstableSample | TooFewGoodSamples {
+  // The survey's claims are about this report, and these options.
+  claim if succeeds {
+    any survey.survey<Item, Answer>(_, surveyed) returned found {
+      surveyed == options and identical(found, result)
+    }
+  }
+
   baseline = bench.establish(samples, promise, options.repeats, run, is_close)
-  survey.survey(baseline, options, size_of, batch => baseline.submit(batch, run, is_close))
+  survey.survey(baseline, options, size_of, run, is_close)
 }
 
 // The default for `size_of`, which leaves the samples in the order that they were given.

@@ -22,7 +22,16 @@ internal fn Report.new(good_samples: Size, bad_samples: Size) -> Report<Item, An
 pub fn Report.is_independent(self) -> Bool { @findings.is_empty() }
 
 // How many batches were judged. Those made to shrink or confirm an example aren't counted.
-pub fn Report.batches(self) -> Int { @right_batches + @findings.sum(finding => finding.batches) }
+pub fn Report.batches(self) -> Int {
+  claim result == @tally()
+
+  @right_batches + @findings.sum(finding => finding.batches)
+}
+
+// The same number, for claims. It can't overflow, so they needn't assume that it returns.
+internal spec fn Report.tally(self) -> Int {
+  @right_batches + @findings.sum(finding => finding.batches)
+}
 
 // The report's text, or nothing if it's a pass. A test that expects this to be empty shows the
 // whole report when it fails.
@@ -40,7 +49,7 @@ pub fn Report.describe(self, show_item: fn(Item) -> Text, show_answer: fn(Answer
 internal fn Report.add_right_batch(edit self) { @right_batches += 1 }
 
 internal fn Report.add_finding(edit self, take finding: Finding<Item, Answer>) {
-  claim @batches() == (old self).batches() + old finding.batches
+  claim @tally() == (old self).tally() + old finding.batches
   claim not @is_independent()
 
   if @findings.find_where(known => known.is_like(finding)) is some(at) {

@@ -2,7 +2,8 @@
 
 import ./bench { Bench, Trial }
 import ./diagnose
-import ./plan { Options }
+import ./outcome { Outcome, Solo }
+import ./plan { Batch, Options }
 import ./report { Report }
 
 // A neighbor can only be replaced if there's another good sample to put there. And with none at
@@ -13,30 +14,55 @@ TooFewGoodSamples is Shown {
   fn text(self) -> Text { "at least 2 samples have to succeed alone, and {@found} did" }
 }
 
-pub fn survey<Item: Owned + Copy, Answer: Owned + Copy + Equal>(
+// The samples' indexes, by what became of them alone.
+data Groups { good: List<Size> = [], bad: List<Size> = [], miscounted: List<Size> = [] }
+
+pub fn survey<Item: Owned + Copy, Answer: Owned + Copy + Equal, E: Shown>(
   baseline: Bench<Item, Answer>,
   options: Options,
   size_of: fn(Item) -> Int,
-  submit: fn([Size]) -> Trial<Item, Answer>,
+  run: fn([Item]) -> List<Outcome<Answer>> fails E,
+  is_close: fn(Answer, Answer) -> Bool,
 ) -> Report<Item, Answer> fails TooFewGoodSamples {
-  var good = List<Size>(), bad = List<Size>(), miscounted = List<Size>()
-  for index, solo in baseline.solos {
-    match solo {
-      :ok(_) => good.push(index)
-      :failed(_) | :rejected(_) => bad.push(index)
-      :miscounted(count) => {
-        miscounted.push(index)
+  spec good_samples = baseline.solos.count(solo => solo is :ok(_))
+  spec has_miscount = any solo in baseline.solos { solo is :miscounted(_) }
 
-        // An item with no outcome was most likely dropped for being bad. One with several is left
-        // out of the batches, since there's no telling which is its result.
-        if count == 0 { bad.push(index) }
+  claim fails == (good_samples < 2 and not has_miscount)
+
+  // Given two good samples there's a plan, for the tester's promise and options and all the
+  // samples.
+  claim if good_samples >= 2 { plan.batches called }
+  claim before plan.batches(good, bad, promise, planned_options) {
+    promise == baseline.promise
+      and planned_options == options
+      and every index, solo in baseline.solos {
+        good.has(index) == (solo is :ok(_))
+          and bad.has(index) == (solo is :failed(_) | :rejected(_) | :miscounted(0))
       }
-    }
   }
 
+  // Each planned batch is run. The report counts each of those once, and each sample alone.
+  claim after plan.batches returned planned {
+    every batch in planned { Bench<Item, Answer>.submit(batch: batch) called }
+  }
+
+  claim if succeeds {
+    every plan.batches returned planned { result.tally() == planned.size + baseline.solos.size }
+  }
+
+  // It's a pass exactly when no sample is miscounted, and every call came out right.
+  claim if succeeds {
+    result.is_independent() == (not has_miscount and are_all_right<Item, Answer>())
+  }
+
+  Groups { good, bad, miscounted } = grouped(baseline.solos)
   var found = Report<Item, Answer>.new(good.size, bad.size)
-  for index in miscounted {
-    record(edit found, baseline.solo_trial(index), good, options, submit)
+  for at, index in miscounted {
+    invariant found.tally() == at and found.is_independent() == (at == 0)
+
+    record(edit found, baseline.solo_trial(index), good, options, next => {
+      baseline.submit(next, run, is_close)
+    })
   }
 
   if good.size < 2 {
@@ -44,17 +70,86 @@ pub fn survey<Item: Owned + Copy, Answer: Owned + Copy + Equal>(
     return found
   }
 
-  good.sort_by(index => size_of(baseline.samples[index]))
-  for batch in plan.batches(good, bad, baseline.promise, options) {
-    record(edit found, submit(batch), good, options, submit)
-  }
+  ranked = good.sorted_by(index => size_of(baseline.samples[index]))
+  planned = plan.batches(ranked, bad, baseline.promise, options)
+  run_each(edit found, planned, baseline, ranked, options, run, is_close)
 
   // A batch may have left something behind, as in a cache, that changes a solo result.
-  for index in (good + bad).filter(index => not miscounted.has(index)) {
-    record(edit found, submit([index]), good, options, submit)
-  }
+  rechecked = ranked + bad.filter(index => baseline.solos[index] is not :miscounted(_))
+  run_each(
+    edit found,
+    rechecked.map(index => List.filled(1, index)),
+    baseline,
+    ranked,
+    options,
+    run,
+    is_close,
+  )
 
   found
+}
+
+// Whether every trial that has been submitted so far came out right.
+spec fn are_all_right<Item: Owned + Copy, Answer: Owned + Copy + Equal>() -> Bool {
+  every Bench<Item, Answer>.submit returned trial { trial.is_right() }
+}
+
+fn grouped<Answer>(solos: [Solo<Answer>]) -> Groups {
+  claim result.good.size == solos.count(solo => solo is :ok(_))
+  claim result.good.size
+      + result.bad.count(index => solos.get(index) is not some(:miscounted(_)))
+      + result.miscounted.size
+    == solos.size
+  claim every index: Size { result.good.has(index) == (solos.get(index) is some(:ok(_))) }
+  claim every index: Size {
+    result.bad.has(index) == (solos.get(index) is some(:failed(_) | :rejected(_) | :miscounted(0)))
+  }
+
+  claim every index: Size {
+    result.miscounted.has(index) == (solos.get(index) is some(:miscounted(_)))
+  }
+
+  var groups = Groups {}
+  for index, solo in solos {
+    match solo {
+      :ok(_) => groups.good.push(index)
+      :failed(_) | :rejected(_) => groups.bad.push(index)
+      :miscounted(count) => {
+        groups.miscounted.push(index)
+
+        // An item with no outcome was most likely dropped for being bad. One with several is left
+        // out of the batches, since there's no telling which is its result.
+        if count == 0 { groups.bad.push(index) }
+      }
+    }
+  }
+
+  groups
+}
+
+// Submits each batch, and enters it in the report.
+fn run_each<Item: Owned + Copy, Answer: Owned + Copy + Equal, E: Shown>(
+  edit found: Report<Item, Answer>,
+  batches: [Batch],
+  baseline: Bench<Item, Answer>,
+  good: [Size],
+  options: Options,
+  run: fn([Item]) -> List<Outcome<Answer>> fails E,
+  is_close: fn(Answer, Answer) -> Bool,
+) {
+  claim every batch in batches { Bench<Item, Answer>.submit(batch: batch) called }
+  claim found.tally() == (old found).tally() + batches.size
+  claim found.is_independent() == ((old found).is_independent() and are_all_right<Item, Answer>())
+
+  for at, batch in batches {
+    invariant every done in 0..at { Bench<Item, Answer>.submit(batch: batches[done]) called }
+    invariant found.tally() == (old found).tally() + at
+    invariant found.is_independent()
+      == ((old found).is_independent() and are_all_right<Item, Answer>())
+
+    trial = baseline.submit(batch, run, is_close)
+    record(edit found, trial, good, options, next => baseline.submit(next, run, is_close))
+  }
 }
 
 fn record<Item: Owned + Copy, Answer: Owned + Copy + Equal>(
@@ -64,7 +159,7 @@ fn record<Item: Owned + Copy, Answer: Owned + Copy + Equal>(
   options: Options,
   submit: fn([Size]) -> Trial<Item, Answer>,
 ) {
-  claim found.batches() == (old found).batches() + 1
+  claim found.tally() == (old found).tally() + 1
   claim found.is_independent()
     == ((old found).is_independent() and every symptom in old trial.symptoms { symptom is none })
 
