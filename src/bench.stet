@@ -47,12 +47,24 @@ pub fn establish<Item: Owned + Copy, Answer: Owned + Copy + Equal, E: Shown>(
     identical(result.samples, samples) and result.promise == promise
   }
 
+  // It's refused exactly when a sample that's run alone again doesn't get its solo result.
+  claim succeeds
+    == every Bench<Item, Answer>.submit returned again {
+      again.solos is [solo] and outcome.is_solo_of(solo, again.reply)
+    }
+
+  claim if succeeds { Bench.submit.calls.size == repeats * samples.size }
+
   solo_replies = List.filled_by(samples.size, index => call(samples[index..index + 1], run))
   solos = solo_replies.map(reply => reply.into_solo())
   baseline = Bench { samples: copy samples, solos, solo_replies, promise }
-  for _ in 0..repeats {
+  for round in 0..repeats {
+    invariant Bench.submit.calls.size == round * samples.size
+
     // Going backward shows up a result that depends on the call before it.
     for index, solo in reverse baseline.solos {
+      invariant Bench.submit.calls.size == round * samples.size + samples.size - index
+
       again = baseline.submit([index], run, is_close)
       if again.reply.into_solo() != solo { fail UnstableSample { index } }
     }
@@ -69,7 +81,10 @@ pub fn Bench.submit<Item: Owned + Copy, Answer: Owned + Copy + Equal, E: Shown>(
   run: fn([Item]) -> List<Outcome<Answer>> fails E,
   is_close: fn(Answer, Answer) -> Bool = are_equal,
 ) -> Trial<Item, Answer> {
-  claim result.batch == batch
+  claim result.batch == batch and result.promise == @promise
+  claim every at, index in batch {
+    index < @solos.size and identical(result.solos[at], @solos[index])
+  }
 
   items = batch.map(index => @samples[index])
   var reply = call(items, run)

@@ -43,7 +43,7 @@ pub fn survey<Item: Owned + Copy, Answer: Owned + Copy + Equal, E: Shown>(
 
   // Each planned batch is run. The report counts each of those once, and each sample alone.
   claim after plan.batches returned planned {
-    every batch in planned { Bench<Item, Answer>.submit(batch: batch) called }
+    every batch in planned { was_run(baseline, batch) }
   }
 
   claim if succeeds {
@@ -53,6 +53,20 @@ pub fn survey<Item: Owned + Copy, Answer: Owned + Copy + Equal, E: Shown>(
   // It's a pass exactly when no sample is miscounted, and every call came out right.
   claim if succeeds {
     result.is_independent() == (not has_miscount and are_all_right<Item, Answer>())
+  }
+
+  // If chunks are promised and a second one is allowed, then a pass means that each bad sample was
+  // in a batch that didn't all fail.
+  claim if succeeds
+      and result.is_independent()
+      and baseline.promise is :per_chunk(chunk)
+      and chunk < (options.max_length else chunk + 1) {
+    every index, solo in baseline.solos {
+      solo is :ok(_)
+        or any Bench<Item, Answer>.submit returned trial {
+          trial.batch.has(index) and has_success(trial)
+        }
+    }
   }
 
   Groups { good, bad, miscounted } = grouped(baseline.solos)
@@ -73,6 +87,19 @@ pub fn survey<Item: Owned + Copy, Answer: Owned + Copy + Equal, E: Shown>(
   ranked = good.sorted_by(index => size_of(baseline.samples[index]))
   planned = plan.batches(ranked, bad, baseline.promise, options)
   run_each(edit found, planned, baseline, ranked, options, run, is_close)
+  prove if baseline.promise is :per_chunk(chunk) and chunk < (options.max_length else chunk + 1) {
+    every sample in bad {
+      any Bench<Item, Answer>.submit returned trial {
+        trial.batch.has(sample) and has_good_second_chunk(trial)
+      }
+    }
+  }
+
+  prove every trial: Trial<Item, Answer> {
+    if has_good_second_chunk(trial) and trial.is_right() { has_success(trial) }
+  } by {
+    good_chunk_succeeds(trial)
+  }
 
   // A batch may have left something behind, as in a cache, that changes a solo result.
   rechecked = ranked + bad.filter(index => baseline.solos[index] is not :miscounted(_))
@@ -87,6 +114,39 @@ pub fn survey<Item: Owned + Copy, Answer: Owned + Copy + Equal, E: Shown>(
   )
 
   found
+}
+
+// Whether the batch has been submitted, and judged by these solo results and this promise.
+spec fn was_run<Item: Owned + Copy, Answer: Owned + Copy + Equal>(
+  baseline: Bench<Item, Answer>,
+  batch: [Size],
+) -> Bool {
+  any Bench<Item, Answer>.submit returned trial {
+    trial.batch == batch
+      and trial.promise == baseline.promise
+      and every at, index in batch { baseline.solos.get(index) == trial.solos[at] }
+  }
+}
+
+spec fn has_success<Item: Owned + Copy, Answer: Owned + Copy + Equal>(
+  trial: Trial<Item, Answer>,
+) -> Bool {
+  trial.reply is :outcomes(outcomes) and any outcome in outcomes { outcome is :ok(_) }
+}
+
+// Whether the trial's second chunk is just one good sample.
+spec fn has_good_second_chunk<Item: Owned + Copy, Answer: Owned + Copy + Equal>(
+  trial: Trial<Item, Answer>,
+) -> Bool {
+  trial.promise is :per_chunk(chunk)
+    and trial.solos.size == chunk + 1
+    and trial.solos[chunk] is :ok(_)
+}
+
+proof fn good_chunk_succeeds<Item: Owned + Copy, Answer: Owned + Copy + Equal>(
+  trial: Trial<Item, Answer>,
+) {
+  claim if has_good_second_chunk(trial) and trial.is_right() { has_success(trial) }
 }
 
 // Whether every trial that has been submitted so far came out right.
@@ -137,12 +197,12 @@ fn run_each<Item: Owned + Copy, Answer: Owned + Copy + Equal, E: Shown>(
   run: fn([Item]) -> List<Outcome<Answer>> fails E,
   is_close: fn(Answer, Answer) -> Bool,
 ) {
-  claim every batch in batches { Bench<Item, Answer>.submit(batch: batch) called }
+  claim every batch in batches { was_run(baseline, batch) }
   claim found.tally() == (old found).tally() + batches.size
   claim found.is_independent() == ((old found).is_independent() and are_all_right<Item, Answer>())
 
   for at, batch in batches {
-    invariant every done in 0..at { Bench<Item, Answer>.submit(batch: batches[done]) called }
+    invariant every done in 0..at { was_run(baseline, batches[done]) }
     invariant found.tally() == (old found).tally() + at
     invariant found.is_independent()
       == ((old found).is_independent() and are_all_right<Item, Answer>())
