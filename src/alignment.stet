@@ -48,6 +48,8 @@ pub fn find_shift<Answer: Owned + Copy + Equal>(
   solos: [Solo<Answer>],
   outcomes: [Outcome<Answer>],
 ) -> Shift? {
+  claim if result is some(shift) { is_shifted(solos, outcomes, shift) }
+
   results = outcomes.map(outcome => outcome.as_solo())
   start = solos.common_prefix(results).size
 
@@ -67,6 +69,21 @@ pub fn find_shift<Answer: Owned + Copy + Equal>(
   }
 
   confirm_shift(solos, results, start, try results[start..].find(solos[start]), witnesses: 2)
+}
+
+// From the item at `shift.from` on, each solo result is that many places away, for as long as the
+// reply lasts, and the first of them is there.
+pub spec fn is_shifted<Answer: Copy + Equal>(
+  solos: [Solo<Answer>],
+  outcomes: [Outcome<Answer>],
+  shift: Shift,
+) -> Bool {
+  shift.places != 0
+    and shift.from < solos.size
+    and 0 <= shift.from + shift.places < outcomes.size
+    and every at in shift.from..solos.size {
+      if at + shift.places < outcomes.size { outcomes[at + shift.places].as_solo() == solos[at] }
+    }
 }
 
 // Tests whether all the outcomes from `start` on have moved by `places`. A run of equal results

@@ -39,11 +39,25 @@ pub type Finding<Item: Owned + Copy, Answer: Owned + Copy + Equal> {
   pub readonly batches: Length = 1,  // How many batches went wrong in this way.
 }
   claim @example.symptoms.has(@symptom)
-  claim if @cause is :permutation {
-    @example.reply is :outcomes(outcomes) and alignment.is_reordering(@example.solos, outcomes)
-  }
+  claim @cause.is_borne_out_by(@example)
 
-  claim if @cause is :neighbor_effect(evidence) { identical(evidence.spoiled, @example) }
+// What an example has to show for each cause. A Blame has claims of its own.
+spec fn Cause.is_borne_out_by(self, example: Trial<Item, Answer>) -> Bool {
+  match self {
+    :permutation =>
+      example.reply is :outcomes(outcomes) and alignment.is_reordering(example.solos, outcomes)
+    :shift(shift) =>
+      example.reply is :outcomes(outcomes) and alignment.is_shifted(example.solos, outcomes, shift)
+    :neighbor_effect(evidence) => identical(evidence.spoiled, example)
+    :size_effect(effect) => example.symptoms.get(effect.victim) is some(some(_))
+    :miscount =>
+      example.items.size == 1 and example.reply is :outcomes(outcomes) and outcomes.size != 1
+    :broken_promise => every symptom in example.symptoms {
+      symptom is none | some(:partial_success)
+    }
+    :unrepeatable => true  // One trial can't show that.
+  }
+}
 
 pub fn Cause.kind(self) -> Kind {
   match self {
@@ -103,6 +117,10 @@ fn main_symptom<Item: Owned + Copy, Answer: Owned + Copy + Equal>(
   trial: Trial<Item, Answer>,
 ) -> Symptom {
   require not trial.is_right()
+  claim trial.symptoms.has(result)
+  claim if result == :partial_success {
+    every symptom in trial.symptoms { symptom is none | some(:partial_success) }
+  }
 
   for found in trial.symptoms {
     if found is some(symptom) and symptom != :partial_success { return symptom }
@@ -116,10 +134,13 @@ fn visible_cause<Item: Owned + Copy, Answer: Owned + Copy + Equal>(
   trial: Trial<Item, Answer>,
 ) -> Cause<Item, Answer>? {
   require not trial.is_right()
+  claim if result is some(cause) { cause.is_borne_out_by(trial) }
 
   if trial.solos is [solo] {
-    // An item that's wrong alone either never had a solo result, or no longer gets it.
-    return if solo is :miscounted(_) { :miscount } else { :unrepeatable }
+    // An item that's wrong alone has either been miscounted all along, or no longer gets what it
+    // did.
+    is_still_miscounted = solo is :miscounted(_) and not trial.reply.accounts_for(1)
+    return if is_still_miscounted { :miscount } else { :unrepeatable }
   }
 
   :outcomes(outcomes) = trial.reply else return none

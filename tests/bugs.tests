@@ -149,6 +149,22 @@ test "a batch that changes later solo results is reported" {
   expect kinds(report) == [:unrepeatable] and report.findings[0].example.items == [4]
 }
 
+test "an item that's dropped alone, and later isn't, is unrepeatable too" {
+  var has_seen_batch = false
+  report = check([3, 1, -7], :per_item, numbers => {
+    if numbers.size > 1 { has_seen_batch = true }
+    squares(
+      if has_seen_batch {
+        numbers.map(number => number.abs())
+      } else {
+        numbers.filter(number => number >= 0)
+      }
+    )
+  }, quick)
+
+  expect kinds(report) == [:miscount, :unrepeatable] and report.findings[0].batches == 1
+}
+
 test "a check that could show nothing is refused" {
   expect check(samples[..0], :per_item, squares) fails TooFewGoodSamples { found: 0 }
   expect check([-1, -2], :per_item, squares) fails TooFewGoodSamples { found: 0 }
