@@ -1,7 +1,7 @@
 // Holds the reports on generated batch functions to the rules in NOTES.md. What's right is worked
 // out here from the spec's words, with none of the package's code.
 import batchcheck {
-  check, Finding, Options, Outcome, Promise, Report, Solo, TooFewGoodSamples, Trial,
+  check, Finding, Options, Outcome, Promise, Report, Solo, Symptom, TooFewGoodSamples, Trial,
 }
 import ./faulty { Defects, Margin, must_fail, Quirks, Refusal, Subject, Tolerance }
 import ./subjects { kinds, samples }
@@ -45,6 +45,19 @@ fn Subject.is_right_at(self, numbers: [Int], at: Int) -> Bool {
   @is_solo_result(numbers[at], outcomes[at])
 }
 
+fn Subject.symptom(self, numbers: [Int], at: Int) -> Symptom? {
+  if @is_right_at(numbers, at) { return none }
+
+  outcomes = @outcomes(numbers)
+  if outcomes.size != numbers.size { return :miscounted }
+  match (@is_good(numbers[at]), outcomes[at]) {
+    (true, :ok(_)) => if @is_doomed(numbers, at) { :partial_success } else { :wrong_answer }
+    (true, :failed(_)) => :needless_failure
+    (false, :ok(_)) => :lost_failure
+    (false, :failed(_)) => :wrong_reason
+  }
+}
+
 fn Subject.is_right(self, numbers: [Int]) -> Bool {
   List.filled_by(numbers.size, at => @is_right_at(numbers, at)).all(right => right)
 }
@@ -58,7 +71,7 @@ fn multiset(outcomes: [Outcome<Int>]) -> List<Text> {
 fn expect_true_trial(subject: Subject, trial: Trial<Int, Int>) {
   items = trial.items
   expect trial.solos == items.map(item => subject.solo(item))
-  for at, symptom in trial.symptoms { expect (symptom is none) == subject.is_right_at(items, at) }
+  expect trial.symptoms == List.filled_by(items.size, at => subject.symptom(items, at))
 
   :outcomes(given) = subject.reply(items) else {
     expect trial.reply == subject.reply(items)

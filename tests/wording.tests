@@ -1,4 +1,4 @@
-import batchcheck { check, Outcome }
+import batchcheck { check, Outcome, TooFewGoodSamples, UnstableSample }
 import ./subjects { quick, Refused, samples, squares }
 
 // The text of the last finding, without the first line, which has a count.
@@ -64,6 +64,32 @@ test "a size effect in a long batch names its victim" {
 test "a miscount has no one victim" {
   text = explained(numbers => squares(if numbers == [3, 3] { numbers[..1] } else { numbers }))
   expect text.starts_with("The count comes out right if item 1 is replaced by 1.")
+}
+
+test "surplus outcomes for a lone item are counted" {
+  text = explained(numbers => squares(if numbers == [4] { [4, 4] } else { copy numbers }))
+  expect text == """
+    That happens even when the item is alone.
+      #  item       alone         in this batch
+      0  4          (2 outcomes)  16
+      1  (no item)                16
+    """
+}
+
+test "a fault that comes once isn't put down to any item" {
+  var has_failed = false
+  text = explained(numbers => {
+    if numbers.size == 2 and not replace(edit has_failed, true) { fail Refused {} }
+    squares(numbers)
+  })
+
+  expect text.starts_with("The function doesn't always treat the same batch in the same way.")
+}
+
+test "a refused check says why" {
+  expect "{TooFewGoodSamples { found: 1 }}" == "at least 2 samples have to succeed alone, and 1 did"
+  expect "{UnstableSample { index: 3 }}"
+    == "sample 3 doesn't get the same result each time that it's alone"
 }
 
 test "only a report with findings has problems to show" {
