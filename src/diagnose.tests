@@ -70,3 +70,44 @@ test "a replacement that only sometimes cures gets no neighbor blamed" {
 
   expect found.cause is :unrepeatable
 }
+
+test "a neighbor is blamed where only a mixture of others is a cure" {
+  found = diagnosed([1, 1, 1], numbers => {
+    if numbers.size == 3 and Set.of(numbers).size < 3 { [9, 9, 9] } else { copy numbers }
+  })
+
+  expect found.cause is :neighbor_effect(evidence) and evidence.restored.items == [1, 0, 2]
+}
+
+test "a batch that's wrong for a different item each time is unrepeatable" {
+  var pairs = 0
+  found = diagnosed([1, 2], numbers => {
+    if numbers.size == 1 { return copy numbers }
+    pairs += 1
+    if pairs % 2 == 0 { [numbers[0], 9] } else { [9, numbers[1]] }
+  })
+
+  expect found.cause is :unrepeatable
+}
+
+test "an example isn't shrunk into a different fault" {
+  found = diagnosed([0, 1, 2, 3], numbers => match numbers.size {
+    4 => [9, 9, 9, 9]
+    2 | 3 => []
+    else => copy numbers
+  })
+
+  expect found.symptom == :wrong_answer and found.example.items.size == 4
+}
+
+test "neighbors that only change another item's outcome aren't mentioned" {
+  found =
+    diagnosed([1, 2], numbers => if numbers.size == 2 { [9, 9 + numbers[0]] } else { copy numbers })
+  expect found.cause is :size_effect(SizeEffect { victim: 0, varies_with_neighbors: false })
+}
+
+test "partners limits how many samples are tried in turn as the neighbors" {
+  digits = bench.establish([0, 1, 2, 3], :per_item, 1, succeed)
+  example = digits.submit([0, 1, 2], succeed)
+  expect other_company(example, 0, [0, 1, 2, 3], 1) == [[0, 1, 1], [0, 0, 0], [0, 1, 2]]
+}

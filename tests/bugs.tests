@@ -139,6 +139,22 @@ test "a function that fails at random gets no neighbor blamed" {
   expect kinds(report) == [:unrepeatable]
 }
 
+test "effects with different symptoms are separate findings" {
+  report = checked(numbers => {
+    if numbers.size == 5 { return [] }
+    if numbers.size == 6 or numbers == [1, 3] { fail Refused {} }
+    squares(if numbers == [4, 3] { [5, 3] } else { copy numbers })
+  })
+
+  expect report.findings.map(finding => (finding.cause.kind(), finding.symptom)) == [
+    (:neighbor_effect, :needless_failure),
+    (:neighbor_effect, :wrong_answer),
+    (:size_effect, :miscounted),
+    (:size_effect, :needless_failure),
+    (:size_effect, :wrong_reason),  // The refused batch of six starts with a bad item.
+  ]
+}
+
 test "a batch that changes later solo results is reported" {
   var is_poisoned = false
   report = checked(numbers => {
@@ -147,6 +163,18 @@ test "a batch that changes later solo results is reported" {
   })
 
   expect kinds(report) == [:unrepeatable] and report.findings[0].example.items == [4]
+}
+
+test "a sample whose solo call failed is run alone again at the end" {
+  var is_poisoned = false
+  report = checked(numbers => {
+    if numbers.size > 8 { is_poisoned = true }
+    if numbers != [-7] { return squares(numbers) }
+    if not is_poisoned { fail Refused {} }
+    squares([7])
+  })
+
+  expect kinds(report) == [:unrepeatable] and report.findings[0].symptom == :lost_failure
 }
 
 test "an item that's dropped alone, and later isn't, is unrepeatable too" {
@@ -177,4 +205,28 @@ test "a function that never answers the same way twice is refused" {
     calls += 1
     numbers.map(_ => square(calls))
   }) fails UnstableSample { .. }
+}
+
+test "a solo result has to hold for as many repeats as were asked for" {
+  repeats = each(1, 3, 10)
+  var calls = 0
+  expect check(
+    samples,
+    :per_item,
+    numbers => {
+      if numbers == [4] { calls += 1 }
+      squares(if numbers == [4] and calls == repeats + 1 { [5] } else { copy numbers })
+    },
+    Options { repeats },
+  ) fails UnstableSample { index: 3 }
+}
+
+test "ten samples of a correct function take under a thousand calls" {
+  var calls = 0
+  report = check([1, 2, 3, 4, 5, 6, 7, 8, -1, -2], :per_item, numbers => {
+    calls += 1
+    squares(numbers)
+  })
+
+  expect report.is_independent() and calls < 1000
 }
