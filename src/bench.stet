@@ -59,8 +59,6 @@ pub fn establish<Item: Owned + Copy, Answer: Owned + Copy + Equal, E: Shown>(
   solos = solo_replies.map(reply => reply.into_solo())
   baseline = Bench { samples: copy samples, solos, solo_replies, promise }
   for round in 0..repeats {
-    invariant Bench.submit.calls.size == round * samples.size
-
     // Going backward shows up a result that depends on the call before it.
     for index, solo in reverse baseline.solos {
       invariant Bench.submit.calls.size == round * samples.size + samples.size - index
@@ -106,12 +104,6 @@ fn Bench.snap_to_solos(
 
   members = Set.of(batch).keys()
   for at in 0..outcomes.size {
-    invariant every done in 0..at {
-      @may_show(batch, done, (old outcomes)[done], outcomes[done], is_close)
-    }
-
-    invariant every later in at..outcomes.size { identical(outcomes[later], (old outcomes)[later]) }
-
     :ok(answer) = outcomes[at] else continue
     sample = if batch.get(at) is some(own) and @is_close_to(own, answer, is_close) {
       own

@@ -97,8 +97,6 @@ pub fn survey<Item: Owned + Copy, Answer: Owned + Copy + Equal, E: Shown>(
 
   prove every trial: Trial<Item, Answer> {
     if has_good_second_chunk(trial) and trial.is_right() { has_success(trial) }
-  } by {
-    good_chunk_succeeds(trial)
   }
 
   // A batch may have left something behind, as in a cache, that changes a solo result.
@@ -141,12 +139,6 @@ spec fn has_good_second_chunk<Item: Owned + Copy, Answer: Owned + Copy + Equal>(
   trial.promise is :per_chunk(chunk)
     and trial.solos.size == chunk + 1
     and trial.solos[chunk] is :ok(_)
-}
-
-proof fn good_chunk_succeeds<Item: Owned + Copy, Answer: Owned + Copy + Equal>(
-  trial: Trial<Item, Answer>,
-) {
-  claim if has_good_second_chunk(trial) and trial.is_right() { has_success(trial) }
 }
 
 // Whether every trial that has been submitted so far came out right.
