@@ -24,6 +24,7 @@ pub type Batch = List<Size>
 // that fail. No batch is listed twice, and each has at least two items.
 pub fn batches(good: [Size], bad: [Size], promise: Promise, options: Options) -> List<Batch> {
   require not good.is_empty()
+  claim every batch in result { batch.size >= 2 }
   claim if options.max_length is some(longest) {
     every batch in result { batch.size <= longest }
   }

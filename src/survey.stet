@@ -87,6 +87,8 @@ pub fn survey<Item: Owned + Copy, Answer: Owned + Copy + Equal, E: Shown>(
   ranked = good.sorted_by(index => size_of(baseline.samples[index]))
   planned = plan.batches(ranked, bad, baseline.promise, options)
   run_each(edit found, planned, baseline, ranked, options, run, is_close)
+
+  // The plan gave each bad sample a good second chunk, and a right reply has to let that succeed.
   prove if baseline.promise is :per_chunk(chunk) and chunk < (options.max_length else chunk + 1) {
     every sample in bad {
       any Bench<Item, Answer>.submit returned trial {
