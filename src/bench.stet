@@ -84,6 +84,10 @@ pub fn Bench.submit<Item: Owned + Copy, Answer: Owned + Copy + Equal, E: Shown>(
     index < @solos.size and identical(result.solos[at], @solos[index])
   }
 
+  // The function is called afresh, even for one item, and the trial is the record of that call.
+  claim call.calls.size == 1
+  claim any Bench<Item, Answer>.record returned made { identical(made, result) }
+
   items = batch.map(index => @samples[index])
   var reply = call(items, run)
   if edit reply is :outcomes(outcomes) { @snap_to_solos(edit outcomes, batch, is_close) }
