@@ -18,6 +18,7 @@
 - A sample whose solo call fails as a whole, or gives no outcome, is a bad item with no reason of its own. In a batch it may fail for any reason.
 - A sample whose solo answer doesn't equal itself, as a NaN doesn't, is refused as unstable. In a batch, a NaN is a wrong answer, and is taken to be the same one each time.
 - A sample that gets several outcomes alone is reported as a miscount, and is left out of the batches.
+- If a sample that was miscounted alone later gets one wrong outcome alone, that's unrepeatable, and not another miscount.
 - If there are miscounts and fewer than two good samples, the report has just the miscounts, and the check isn't refused.
 - A permutation is looked for first, then a shift, then a broken promise. One reply shows these, so they needn't repeat.
 - In a reply of the right length, a shift needs two different outcomes in a row that have moved. A shift has to last to the end of the reply.

@@ -40,7 +40,7 @@ demo/main.stet has a function with each of the four main kinds of fault. Build i
 ## What you supply
 `check(samples, promise, run, options, size_of, is_close)` needs only its first three arguments.
 
-**The samples** work best if they have different answers and sizes, and some are *bad*, which means that they fail alone. A limit that applies after deduplication is only reached if you give more samples than that. `check` fails with `TooFewGoodSamples` unless two succeed alone, and with `UnstableSample` if a solo result varies.
+**The samples** work best if they have different answers and sizes, and some are *bad*, which means that they fail alone. A limit that applies after deduplication is only reached if you give more samples than that. `check` fails with `TooFewGoodSamples` unless two succeed alone, and with `UnstableSample` if a solo result varies or is NaN.
 
 **The promise** says which items fail along with a bad one. Those have to fail, for any reason, and all the others have to get their solo results.
 
@@ -90,13 +90,35 @@ An example has its `items`, their `solos` and `symptoms`, and the `reply`. Posit
 A pass is evidence about the batches that were tried, and no proof that your function is right.
 
 ## What's proved, and what's tested
-These are proved for items and answers of type Int, whatever the batch function replies, even if that changes from call to call:
+These are proved for items and answers of type Int, whatever the batch function replies, even if that changes from call to call. They assume that `is_close` always gives the same verdict on the same two answers.
+
+**The calls**
+- Your function is never given an empty batch, or one longer than `max_length`, even to shrink or confirm an example.
+- Each sample's solo result is what your function replied when it was given that sample alone. `check` fails with `UnstableSample` exactly when one of the solo calls that confirm those results differs, by more than `is_close` allows.
+- Otherwise it fails with `TooFewGoodSamples` exactly when fewer than two samples succeed alone, and none is miscounted.
+- Given two good samples, every planned batch is run. The report counts as many batches as were planned, and one more for each sample.
+
+**The record of a call**
+- Its items are the samples at its indexes, and its solo results are theirs.
+- Its reply is the one that your function gave for those items. The only change is that an answer may be shown as a solo answer of that batch that it's close to, and is shown as its own item's if it's close to that.
+
+**The verdict**
 - An item is judged right exactly when the reply has one outcome for each item, or the call failed, and its outcome is the one that its solo result and the promise call for.
+- A report is a pass exactly when no sample is miscounted, and every call after the solo results were confirmed was right for every item.
+- If chunks are promised and a second one is allowed, a pass means that each bad sample was in a batch where some item succeeded.
+
+**The findings**
+- Every finding's example has an item that's wrong.
 - Results are called permuted only when they equal the solo results as a multiset, in another order.
 - A neighbor is blamed only with two batches of the same length that differ in just that neighbor, where the victim is wrong in the example and right in the other.
-- Every finding's example has an item that's wrong.
-- A batch that's entered in the report is counted once, and if it has a wrong item the report doesn't pass.
-- Your function is never given an empty batch, or one longer than `max_length`, even to shrink or confirm an example.
-- If chunks are promised and a second one is allowed, each bad sample is planned into a batch whose second chunk is a good sample.
+- A shift's outcomes are the solo results moved by that many places, from that item on, for as long as the reply lasts.
+- A miscount's example is one item with more or fewer than one outcome, a size effect's victim is wrong in its example, and a broken promise's example has no symptom but `:partial_success`.
 
-Those proofs start from the recorded solo results and replies. Recording them is only tested, as are `is_close`, sorting the samples into good and bad, the rest of the choice of batches, that each planned one is run and entered in the report, the other five causes, how small the examples are, and the text. The tests include generated faulty functions, whose reports are held to a separate model of the rules.
+**Where the proofs stop**
+- They don't show that a check ends, or never panics. Indexes, sums and each `require` are checked as it runs, unless the compiler can rule out a fault.
+- What's proved of a record is proved at the one function that makes them, `Bench.record`. Examples and restored batches are such records because no other code builds one, which the compiler only enforces outside src/bench.stet.
+- Two samples count as different if their indexes are. If you list an item twice, it can be its own replacement.
+
+**Only tested** are other types, including floats with NaN and infinity; which batches are planned, beyond the rules above; which symptom a wrong item gets; that the most fitting cause is chosen; that no other neighbor cures a size effect; the repeats that confirm an example, and so `:unrepeatable`; how findings are grouped; how small the examples are; and the text.
+
+The tests include generated faulty functions, whose reports are held to a separate model of the rules. They misplace, drop and garble outcomes, fail whole calls, go wrong when an item is alone, and drift within or past a tolerance.
