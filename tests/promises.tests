@@ -91,6 +91,18 @@ test "being atomic only within a chunk breaks a promise of all or nothing" {
   expect kinds(report) == [:broken_promise] and report.findings[0].example.items.size == 9
 }
 
+test "being atomic only within a chunk for one of several bad samples breaks the promise too" {
+  // The other bad samples are refused up front, and this one is only noticed as its chunk is saved.
+  noticed_late = each(-1, -3, -8)
+  (chunk, options) = each((500, Options {}), (100, Options { limits: [100], max_length: 101 }))
+  report = check([1, 2, 3, -1, -2, -3, -4, -5, -6, -7, -8], :all_or_nothing, numbers => {
+    _ = refuses_bad_items(numbers.filter(number => number != noticed_late))
+    keeping(:per_chunk(chunk), numbers)
+  }, options)
+
+  expect kinds(report) == [:broken_promise] and report.findings[0].example.items.size == chunk + 1
+}
+
 test "the items after a stop still need outcomes" {
   report = check(samples, :stops_at_first_failure, numbers => {
     first_bad = numbers.find_where(number => number < 0) else return squares(numbers)
