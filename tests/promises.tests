@@ -74,6 +74,59 @@ test "a promise of chunks passes exactly when it's kept in every batch that's al
   expect report.is_independent() == (min(promised, allowed) == min(kept else allowed, allowed))
 }
 
+// How a function that cuts a long batch into pieces might mishandle a bad item.
+type Slip = contained_in_its_piece | unnoticed_in_later_pieces | undoes_earlier_pieces | fails_all
+
+fn slipping(slip: Slip, promise: Promise, limit: Short, numbers: [Int]) -> List<Outcome<Int>> {
+  if numbers.size <= limit { return keeping(promise, numbers) }
+
+  later = numbers[limit..]
+  match slip {
+    :contained_in_its_piece => numbers.chunks(limit).map(piece => keeping(promise, piece)).join([])
+    :unnoticed_in_later_pieces =>
+      keeping(promise, numbers[..limit] + later.map(number => number.abs()))
+    :undoes_earlier_pieces =>
+      keeping(if later.any(number => number < 0) { :all_or_nothing } else { promise }, numbers)
+    :fails_all => keeping(:all_or_nothing, numbers)
+  }
+}
+
+// Tries the bad item at every position of every batch that's allowed.
+fn can_be_seen(slip: Slip, promise: Promise, limit: Short, max_length: Short) -> Bool {
+  for length in 1..=max_length {
+    for position in 0..length {
+      numbers = List.filled_by(length, at => if at == position { -1 } else { 1 })
+      promised = keeping(promise, numbers).map(outcome => outcome is :ok(_))
+      if slipping(slip, promise, limit, numbers).map(outcome => outcome is :ok(_)) != promised {
+        return true
+      }
+    }
+  }
+
+  false
+}
+
+test "a slip past a limit for just one bad sample passes only if no allowed batch could show it" (
+  promise: Promise,
+  slip: Slip,
+  only_with: Bad,
+  limit: Short,
+  max_length: Short,
+  seed: Int,
+) {
+  report = check(
+    [3, 1, 4, -1, -2, -3, -4, -5, -6, -7, -8],
+    promise,
+    numbers => {
+      is_spared = numbers.any(number => number < 0 and number != only_with)
+      if is_spared { keeping(promise, numbers) } else { slipping(slip, promise, limit, numbers) }
+    },
+    Options { limits: [limit], max_length, repeats: 1, seed },
+  )
+
+  expect report.is_independent() == not can_be_seen(slip, promise, limit, max_length)
+}
+
 test "failing the whole call keeps a promise of all or nothing" {
   expect check(samples, :all_or_nothing, refuses_bad_items, quick).is_independent()
 }
