@@ -26,5 +26,5 @@
 - If other neighbors change a wrong outcome but none restores it, that's a size effect, and the finding says that they changed it.
 - Findings are grouped by kind, and neighbor and size effects by symptom too. They're listed in the order found.
 - Each sample that got one outcome alone is run alone again at the end. If it's now wrong, that's reported as unrepeatable.
-- Under a promise of chunks, each bad sample also leads a batch of good ones that's one longer than a chunk, or as long as is allowed. A failure may spread for just one of them.
+- Each bad sample starts one batch of good ones and ends another, at one past each limit or promised chunk, and at the longest length that the limits or `max_length` call for. A long batch may mishandle just one of them.
 - The empty batch is never submitted, since it has no item to judge.

@@ -51,11 +51,11 @@ demo/main.stet has a function with each of the four main kinds of fault. Build i
 | `:per_chunk(n)` | Its chunk, when the batch is cut into chunks of n |
 | `:all_or_nothing` | The whole batch |
 
-The n of `:per_chunk(n)` is tried as a limit, whatever `limits` you list. So a large n means long batches, of up to two and a half times n. With four samples, chunks of a million take over 1.5 GB of memory. To bound the batches, set `max_length`, as in `batchcheck.Options { max_length: n + 1 }`. Keep it above n if your function accepts that many, since only a batch with a second chunk can show a failure that spreads past the first.
+The n of `:per_chunk(n)` is tried as a limit, whatever `limits` you list. So a large n means long batches, of up to two and a half times n. With four samples, chunks of a million take over 1.5 GB of memory, and each further bad sample adds about 100 MB. To bound the batches, set `max_length`, as in `batchcheck.Options { max_length: n + 1 }`. Keep it above n if your function accepts that many, since only a batch with a second chunk can show a failure that spreads past the first.
 
 **`run`** returns `:ok(answer)` or `:failed(reason)` for each item, in order. If the call itself fails, that counts as a failure of each item. It can be a closure that adapts your real function, and it may use ports.
 - Reasons are compared, so leave out anything that depends on the batch, such as an item's position.
-- With ten samples and the default options, it's called under a thousand times if it's right, and up to tens of thousands if it isn't. If it changes anything, start each call from the same state.
+- With ten samples and the default options, it's called about a thousand times if it's right, and up to tens of thousands if it isn't. If it changes anything, start each call from the same state.
 - A panic ends the check. To have it count as a failed call, wrap the call in `tasks.isolated`.
 
 **The options** are written as in `batchcheck.Options { limits: [500] }`.
@@ -96,6 +96,7 @@ These are proved for items and answers of type Int, whatever the batch function 
 - Your function is never given an empty batch, or one longer than `max_length`, even to shrink or confirm an example.
 - Each sample's solo result is what your function replied when it was given that sample alone. `check` fails with `UnstableSample` exactly when one of the solo calls that confirm those results differs, by more than `is_close` allows.
 - Otherwise it fails with `TooFewGoodSamples` exactly when fewer than two samples succeed alone, and none is miscounted.
+- For each of your `limits` that's below `max_length`, the plan has batches one longer than it in which each bad sample is first, and last, among good ones.
 - Given two good samples, every planned batch is run. The report counts as many batches as were planned, and one more for each sample.
 
 **The record of a call**

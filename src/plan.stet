@@ -29,6 +29,13 @@ pub fn batches(good: [Size], bad: [Size], promise: Promise, options: Options) ->
     every batch in result { batch.size <= longest }
   }
 
+  // Each bad sample is put on both sides of each limit that a batch may pass, among good ones.
+  claim every limit in options.limits {
+    if limit < (options.max_length else limit + 1) {
+      has_bad_at_each_end(result, limit + 1, good, bad)
+    }
+  }
+
   // If a second chunk is allowed, each bad sample is in a batch whose second chunk is all good, and
   // so has to succeed.
   claim if promise is :per_chunk(chunk) and chunk < (options.max_length else chunk + 1) {
@@ -39,16 +46,46 @@ pub fn batches(good: [Size], bad: [Size], promise: Promise, options: Options) ->
     }
   }
 
+  var limits = options.limits
+  if promise is :per_chunk(chunk) { limits.push(chunk) }
+
   var rng = random.new(options.seed), planned = Set<Batch>()
   planned.extend(pairs_and_duplicates(good + bad, options.partners))
   planned.extend(uneven_sizes(good, bad))
-  for length in lengths(promise, options) { planned.extend(of_length(length, good, bad, edit rng)) }
-  if promise is :per_chunk(chunk) {
-    length = min(chunk + 1, options.max_length else chunk + 1)
-    planned.extend(led_by_each_bad_sample(length, good, bad))
+  tried = lengths(limits, options)
+  for length in tried { planned.extend(of_length(length, good, bad, edit rng)) }
+  across = bad_across_limits(limits, good, bad, options)
+  planned.extend(across)
+
+  // The longest length is past any limit that the tester didn't know of, if any length is.
+  if tried.last() is some(longest) { planned.extend(bad_at_each_end(longest, good, bad)) }
+
+  allowed = planned.keys().filter(batch => is_allowed(batch.size, options))
+  prove every batch in across {
+    if is_allowed(batch.size, options) { allowed.has(batch) }
   }
 
-  planned.keys().filter(batch => is_allowed(batch.size, options))
+  prove every limit in limits {
+    if is_allowed(limit + 1, options) { has_bad_at_each_end(allowed, limit + 1, good, bad) }
+  }
+
+  allowed
+}
+
+// Whether each bad sample starts one batch of this length and ends another, with good ones beside
+// it.
+spec fn has_bad_at_each_end(planned: [Batch], length: Int, good: [Size], bad: [Size]) -> Bool {
+  every sample in bad {
+    (any batch in planned { is_lone_at(batch, length, 0, sample, good) })
+      and (any batch in planned { is_lone_at(batch, length, length - 1, sample, good) })
+  }
+}
+
+// Whether the batch has this length, the sample at this position, and good samples at the others.
+spec fn is_lone_at(batch: Batch, length: Int, position: Int, sample: Size, good: [Size]) -> Bool {
+  batch.size == length and every at, each in batch {
+    if at == position { each == sample } else { good.has(each) }
+  }
 }
 
 fn is_allowed(length: Int, options: Options) -> Bool {
@@ -88,10 +125,7 @@ fn uneven_sizes(good: [Size], bad: [Size]) -> List<Batch> {
 }
 
 // All the short lengths, those around one and two full chunks, and one that ends in half a chunk.
-fn lengths(promise: Promise, options: Options) -> List<Int> {
-  var limits = options.limits
-  if promise is :per_chunk(length) { limits.push(length) }
-
+fn lengths(limits: [Length], options: Options) -> List<Int> {
   var wanted: List<Int> = [3, 4, 5, 6, 7]
   for limit in limits {
     for full in [Int(limit), 2 * limit] { wanted.extend([full - 1, full, full + 1]) }
@@ -129,13 +163,33 @@ fn of_length(length: Length, good: [Size], bad: [Size], edit rng: random.Rng) ->
   planned
 }
 
-// A failure may spread too far for just one kind of bad item, and `of_length` picks those at
-// random. A pair shows that under the other promises, but with chunks it takes a second chunk.
-fn led_by_each_bad_sample(length: Length, good: [Size], bad: [Size]) -> List<Batch> {
+fn bad_across_limits(limits: [Length], good: [Size], bad: [Size], options: Options) -> List<Batch> {
   require not good.is_empty()
+  claim every limit in limits {
+    if is_allowed(limit + 1, options) { has_bad_at_each_end(result, limit + 1, good, bad) }
+  }
+
+  var planned = List<Batch>()
+  for at, limit in limits {
+    invariant every done in limits[..at] {
+      if is_allowed(done + 1, options) { has_bad_at_each_end(planned, done + 1, good, bad) }
+    }
+
+    if is_allowed(limit + 1, options) { planned += bad_at_each_end(limit + 1, good, bad) }
+  }
+
+  planned
+}
+
+// A long batch may mishandle just one kind of bad item. `of_length` only picks some at random, and
+// where it mixes them, the failure of one can hide what another did. So each gets batches of its
+// own, in the first chunk and in the last.
+fn bad_at_each_end(length: Length, good: [Size], bad: [Size]) -> List<Batch> {
+  require not good.is_empty()
+  claim has_bad_at_each_end(result, length, good, bad)
 
   varied = in_turn(good, length)
-  bad.map(sample => [sample] + varied[1..])
+  bad.map(sample => [sample] + varied[1..]) + bad.map(sample => varied[..length - 1] + [sample])
 }
 
 // A batch in which the samples take turns.
