@@ -1,4 +1,4 @@
-import batchcheck { check, Outcome, UnstableSample }
+import batchcheck { check, Options, Outcome, UnstableSample }
 import random
 import ./subjects { quick }
 
@@ -20,6 +20,33 @@ test "a permutation is recognized through rounding" {
   report =
     check([5.0, 1.0], :per_item, numbers => halves(numbers.reversed()), quick, is_close: is_close)
   expect report.findings.map(finding => finding.cause.kind()) == [:permutation]
+}
+
+// The first two answers are close to each other.
+const with_twins: List<F64> = [1.0, 1.001, 5.0, 9.0]
+
+test "chunks that change places are a permutation, though two answers are close" {
+  report = check(
+    with_twins,
+    :per_item,
+    numbers => numbers.chunks(100).map(halves).reversed().join([]),
+    Options { limits: [100] },
+    is_close: is_close,
+  )
+
+  expect report.findings.map(finding => finding.cause.kind()) == [:permutation]
+}
+
+test "losing the first outcome of a long batch is a shift, though two answers are close" {
+  report = check(
+    with_twins,
+    :per_item,
+    numbers => halves(if numbers.size > 100 { numbers[1..] } else { numbers }),
+    Options { limits: [100] },
+    is_close: is_close,
+  )
+
+  expect report.findings.any(finding => finding.cause is :shift(shift) and shift.places == -1)
 }
 
 test "an error beyond the tolerance is still found" {
