@@ -1,0 +1,69 @@
+// Functions whose answers are right, but are put in the wrong places in a long batch.
+import batchcheck { check, Options, Outcome, Report }
+import ./faulty { Margin, Small }
+import ./subjects { kinds }
+
+type Reorder = reverse | rotate | swap_chunks
+type Move = reorder(Reorder) | lose(Small) | add_stray(Small) | lag
+
+fn moved(answers: [Int], move: Move, limit: Small) -> List<Outcome<Int>> {
+  var changed = copy answers
+  if answers.size > limit {
+    match move {
+      :reorder(:reverse) => changed.reverse()
+      :reorder(:rotate) => changed = answers[1..] + answers[..1]
+      :reorder(:swap_chunks) => changed = answers[limit..] + answers[..limit]
+      :lose(place) => _ = changed.remove(min(place - 1, limit))
+      :add_stray(place) => changed.insert(min(place - 1, limit), -100)
+      :lag => changed = [-100] + answers[..answers.size - 1]
+    }
+  }
+
+  changed.map(answer => Outcome.ok(answer))
+}
+
+fn checked(
+  answers: [Int],
+  move: Move,
+  limit: Small,
+  margin: Margin,
+  seed: Int,
+) -> Report<Int, Int> {
+  check(
+    answers,
+    :per_item,
+    items => moved(items, move, limit),
+    Options { limits: [limit], repeats: 1, seed },
+    is_close: (answer, alone) => (answer - alone).abs() <= margin,
+  )
+}
+
+type Answer = Int where 0 <= it <= 20
+type Answers = List<Answer> where 2 <= it.size <= 6
+
+test "answers that only change places are a permutation, whatever the tolerance" (
+  answers: Answers,
+  reorder: Reorder,
+  limit: Small,
+  margin: Margin,
+  seed: Int,
+) {
+  report = checked(answers.map(Int), :reorder(reorder), limit, margin, seed)
+  expect kinds(report).all(kind => kind == :permutation)
+}
+
+fn summary(report: Report<Int, Int>) -> List<Text> {
+  report.findings.map(finding => "{finding.cause.kind()}, {finding.symptom} in {finding.batches}")
+}
+
+test "answers that differ only by rounding get the findings that equal ones do" (
+  answers: Answers,
+  move: Move,
+  limit: Small,
+  seed: Int,
+) {
+  exact = answers.map(answer => answer / 7 * 100)
+  rounded = answers.map(answer => answer / 7 * 100 + answer % 7)
+  expect summary(checked(rounded, move, limit, 6, seed))
+    == summary(checked(exact, move, limit, 0, seed))
+}
