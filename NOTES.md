@@ -21,6 +21,7 @@
 - If a sample that was miscounted alone later gets one wrong outcome alone, that's unrepeatable, and not another miscount.
 - If there are miscounts and fewer than two good samples, the report has just the miscounts, and the check isn't refused.
 - A permutation is looked for first, then a shift, then a broken promise. One reply shows these, so they needn't repeat.
+- If a wrong batch has samples whose answers are close but not equal, it's tried again with one standing in for the others, since they can hide a permutation or a shift. They're kept if the fault needs them.
 - In a reply of the right length, a shift needs two different outcomes in a row that have moved. A shift has to last to the end of the reply.
 - Neighbors are replaced by good samples, since a bad one could excuse a failure or shorten the batch. The exception is a bad item that gets through under `:per_item`, whose own copies are tried too.
 - If other neighbors change a wrong outcome but none restores it, that's a size effect, and the finding says that they changed it.

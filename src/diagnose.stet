@@ -86,10 +86,11 @@ internal fn Finding.absorb(edit self, take other: Finding<Item, Answer>) {
   @batches = batches
 }
 
-// Shrinks a trial that went wrong, and classifies what's left. `good` has the samples that succeed
-// alone.
+// Shrinks a trial that went wrong, and classifies what's left. `twinless` is its batch from
+// `twins.merged`, and `good` has the samples that succeed alone.
 pub fn diagnose<Item: Owned + Copy, Answer: Owned + Copy + Equal>(
   take trial: Trial<Item, Answer>,
+  twinless: [Size],
   good: [Size],
   options: Options,
   submit: fn([Size]) -> Trial<Item, Answer>,
@@ -97,19 +98,40 @@ pub fn diagnose<Item: Owned + Copy, Answer: Owned + Copy + Equal>(
   require not trial.is_right()
   claim result.batches == 1
 
-  symptom = main_symptom(trial)
-  kind = visible_cause(trial)?.kind()
-  example = shrink.shrink(trial, submit, smaller => {
-    if smaller.is_right() { return false }
-    if kind is none {
-      main_symptom(smaller) == symptom
-    } else {
-      visible_cause(smaller)?.kind() == kind
-    }
-  })
-
+  plain = without_twins(trial, twinless, submit)
+  symptom = main_symptom(plain)
+  kind = visible_cause(plain)?.kind()
+  example = shrink.shrink(plain, submit, smaller => shows_fault(smaller, kind, symptom))
   cause = visible_cause(example) else return experiment(example, good, options, submit)
   Finding { cause, symptom: main_symptom(example), example }
+}
+
+// Tries the batch again without twins, and returns that trial if the fault doesn't need them.
+fn without_twins<Item: Owned + Copy, Answer: Owned + Copy + Equal>(
+  take trial: Trial<Item, Answer>,
+  twinless: [Size],
+  submit: fn([Size]) -> Trial<Item, Answer>,
+) -> Trial<Item, Answer> {
+  require not trial.is_right()
+
+  if twinless == trial.batch { return trial }
+
+  // Twins can make a permutation look like any other fault.
+  plain = submit(twinless)
+  symptom = main_symptom(trial)
+  is_same_fault = shows_fault(plain, visible_cause(trial)?.kind(), symptom)
+    or shows_fault(plain, :permutation, symptom)
+  if is_same_fault { plain } else { trial }
+}
+
+// Whether the reply shows a fault of this kind, or if no kind is known, has this symptom.
+fn shows_fault<Item: Owned + Copy, Answer: Owned + Copy + Equal>(
+  trial: Trial<Item, Answer>,
+  kind: Kind?,
+  symptom: Symptom,
+) -> Bool {
+  if trial.is_right() { return false }
+  if kind is none { main_symptom(trial) == symptom } else { visible_cause(trial)?.kind() == kind }
 }
 
 // A partial success comes last, since it only follows from another fault if a bad item got through.

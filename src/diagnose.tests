@@ -4,7 +4,7 @@ import ./outcome { Outcome }
 fn diagnosed(batch: [Size], answers: fn([Int]) -> List<Int>) -> Finding<Int, Int> {
   digits = bench.establish([0, 1, 2, 3], :per_item, 1, succeed)
   trial = digits.submit(batch, numbers => succeed(answers(numbers)))
-  diagnose(trial, [0, 1, 2, 3], Options {}, next => {
+  diagnose(trial, batch, [0, 1, 2, 3], Options {}, next => {
     digits.submit(next, numbers => succeed(answers(numbers)))
   })
 }

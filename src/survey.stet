@@ -5,6 +5,7 @@ import ./diagnose
 import ./outcome { Outcome, Solo }
 import ./plan { Batch, Options }
 import ./report { Report }
+import ./twins
 
 // A neighbor can only be replaced if there's another good sample to put there. And with none at
 // all, a function that fails every item, as when its server is down, would pass.
@@ -74,9 +75,7 @@ pub fn survey<Item: Owned + Copy, Answer: Owned + Copy + Equal, E: Shown>(
   for at, index in miscounted {
     invariant found.tally() == at and found.is_independent() == (at == 0)
 
-    record(edit found, baseline.solo_trial(index), good, options, next => {
-      baseline.submit(next, run, is_close)
-    })
+    record(edit found, baseline.solo_trial(index), baseline, good, options, run, is_close)
   }
 
   if good.size < 2 {
@@ -202,16 +201,18 @@ fn run_each<Item: Owned + Copy, Answer: Owned + Copy + Equal, E: Shown>(
       == ((old found).is_independent() and are_all_right<Item, Answer>())
 
     trial = baseline.submit(batch, run, is_close)
-    record(edit found, trial, good, options, next => baseline.submit(next, run, is_close))
+    record(edit found, trial, baseline, good, options, run, is_close)
   }
 }
 
-fn record<Item: Owned + Copy, Answer: Owned + Copy + Equal>(
+fn record<Item: Owned + Copy, Answer: Owned + Copy + Equal, E: Shown>(
   edit found: Report<Item, Answer>,
   take trial: Trial<Item, Answer>,
+  baseline: Bench<Item, Answer>,
   good: [Size],
   options: Options,
-  submit: fn([Size]) -> Trial<Item, Answer>,
+  run: fn([Item]) -> List<Outcome<Answer>> fails E,
+  is_close: fn(Answer, Answer) -> Bool,
 ) {
   claim found.tally() == (old found).tally() + 1
   claim found.is_independent()
@@ -220,6 +221,9 @@ fn record<Item: Owned + Copy, Answer: Owned + Copy + Equal>(
   if trial.is_right() {
     found.add_right_batch()
   } else {
-    found.add_finding(diagnose.diagnose(trial, good, options, submit))
+    twinless = twins.merged(trial, is_close)
+    found.add_finding(diagnose.diagnose(trial, twinless, good, options, next => {
+      baseline.submit(next, run, is_close)
+    }))
   }
 }

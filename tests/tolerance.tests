@@ -49,6 +49,17 @@ test "losing the first outcome of a long batch is a shift, though two answers ar
   expect report.findings.any(finding => finding.cause is :shift(shift) and shift.places == -1)
 }
 
+test "a fault that needs both of two close answers is still blamed on one of them" {
+  report = check(with_twins, :per_item, numbers => {
+    halves(
+      if numbers.has(1.0) and numbers.has(1.001) { numbers.map(_ => 0.0) } else { copy numbers }
+    )
+  }, quick, is_close: is_close)
+
+  expect report.findings.map(finding => finding.cause.kind()) == [:neighbor_effect]
+  expect report.findings[0].example.items == [1.0, 1.001]
+}
+
 test "an error beyond the tolerance is still found" {
   report = check([5.0, 1.0], :per_item, numbers => {
     halves(numbers.map(number => number + (numbers[0] - number) / 100.0))
