@@ -129,6 +129,18 @@ test "refusing long batches is a size effect, unless the tester gives that limit
     .is_independent()
 }
 
+test "neighbors haven't changed a reason that has a new request number each time" {
+  var request = 0
+  report = check([3, 1, 4], :per_item, numbers => {
+    request += 1
+    numbers.map(number => {
+      if numbers.size > 8 { :failed("request {request} is too long") } else { square(number) }
+    })
+  }, quick)
+
+  expect report.findings[0].cause is :size_effect(effect) and not effect.varies_with_neighbors
+}
+
 test "a function that fails at random gets no neighbor blamed" {
   var rng = random.new(each(0..5))
   report = checked(numbers => {
