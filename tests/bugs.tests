@@ -141,6 +141,35 @@ test "neighbors haven't changed a reason that has a new request number each time
   expect report.findings[0].cause is :size_effect(effect) and not effect.varies_with_neighbors
 }
 
+// What a wrong answer depends on, apart from its batch.
+type Noise = ticks_every(Period) | cycles_through(Period)
+type Period = Int where 1 <= it <= 99
+
+test "neighbors are said to change an outcome only if it depends on them" (
+  depends_on_neighbors: Bool,
+  noise: Noise?,
+) {
+  var calls = 0
+  report = check([3, 1, 4], :per_item, numbers => {
+    calls += 1
+    if numbers.size < 3 { return squares(numbers) }
+
+    from_neighbors = if depends_on_neighbors { numbers.sum() } else { 0 }
+    from_noise = match noise {
+      some(:ticks_every(period)) => calls / period
+      some(:cycles_through(period)) => calls % period
+      none => 0
+    }
+
+    numbers.map(_ => square(10 + from_neighbors + 100 * from_noise))
+  }, quick)
+
+  [finding] = report.findings else panic("there's one fault")
+  expect finding.cause is :size_effect(effect)
+    and (effect.varies_with_neighbors == depends_on_neighbors
+      or (noise is not none and not effect.varies_with_neighbors))
+}
+
 test "a function that fails at random gets no neighbor blamed" {
   var rng = random.new(each(0..5))
   report = checked(numbers => {
