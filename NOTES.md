@@ -24,7 +24,7 @@
 - If a wrong batch has samples whose answers are close but not equal, it's tried again with one standing in for the others, since they can hide a permutation or a shift. They're kept if the fault needs them.
 - In a reply of the right length, a shift needs two different outcomes in a row that have moved. A shift has to last to the end of the reply.
 - Neighbors are replaced by good samples, since a bad one could excuse a failure or shorten the batch. The exception is a bad item that gets through under `:per_item`, whose own copies are tried too.
-- If other neighbors change a wrong outcome but none restores it, that's a size effect, and the finding says that they changed it.
+- If other neighbors change a wrong outcome but none restores it, that's a size effect, and the finding says that they changed it. It doesn't say so of an outcome that also changes when the same batch is repeated.
 - Findings are grouped by kind, and neighbor and size effects by symptom too. They're listed in the order found.
 - Each sample that got one outcome alone is run alone again at the end. If it's now wrong, that's reported as unrepeatable.
 - Each bad sample starts one batch of good ones and ends another, at one past each limit or promised chunk, and at the longest length that the limits or `max_length` call for. A long batch may mishandle just one of them.

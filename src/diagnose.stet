@@ -188,7 +188,7 @@ fn experiment<Item: Owned + Copy, Answer: Owned + Copy + Equal>(
   // victims at both ends are tried.
   first = example.symptoms.find_where(found => found == symptom) else panic("an item has it")
   last = example.symptoms.find_last_where(found => found == symptom) else panic("an item has it")
-  var varies_with_neighbors = false
+  var changed: Trial<Item, Answer>? = none
   for victim in Set.of([first, last]) {
     for batch in other_company(example, victim, good, options.partners) {
       trial = submit(batch)
@@ -198,13 +198,31 @@ fn experiment<Item: Owned + Copy, Answer: Owned + Copy + Equal>(
       }
 
       if victim == first and has_changed(example.outcome(victim), trial.outcome(victim)) {
-        varies_with_neighbors = true
+        changed = trial
       }
     }
   }
 
+  // A wrong outcome may change by itself, as a reason with a request number in it does.
+  varies_with_neighbors = changed is some(other)
+    and keeps_outcome(example, first, options.repeats, submit)
+    and keeps_outcome(other, first, options.repeats, submit)
   effect = SizeEffect { victim: first, varies_with_neighbors }
   Finding { cause: :size_effect(effect), symptom, example }
+}
+
+// Whether the victim gets the same outcome each time that the batch is submitted again.
+fn keeps_outcome<Item: Owned + Copy, Answer: Owned + Copy + Equal>(
+  trial: Trial<Item, Answer>,
+  victim: Size,
+  repeats: Length,
+  submit: fn([Size]) -> Trial<Item, Answer>,
+) -> Bool {
+  for _ in 0..repeats {
+    if has_changed(trial.outcome(victim), submit(trial.batch).outcome(victim)) { return false }
+  }
+
+  true
 }
 
 // An outcome that holds a NaN doesn't equal itself, so two such can't be told apart.
