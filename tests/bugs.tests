@@ -42,6 +42,12 @@ test "dropping duplicates is a shift, or at the end a neighbor effect" {
   expect report.findings.map(finding => finding.example.items) == [[3, 3], [3, 3, 1]]
 }
 
+test "a stray outcome at the front is a shift, even where the batch starts with a duplicate" {
+  report = checked(numbers => squares(if numbers.size > 1 { [0] + numbers } else { copy numbers }))
+  expect kinds(report) == [:shift]
+  expect report.findings[0].cause is :shift(Shift { from: 0, places: 1 })
+}
+
 test "an index that's off by one in long batches is a shift" {
   report =
     checked(numbers => squares(if numbers.size > 8 { numbers[1..] + [0] } else { copy numbers }))
