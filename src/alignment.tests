@@ -43,3 +43,21 @@ test shifted {
   "ababab", "abxbab" => none  // One answer is wrong, in a batch that repeats itself.
   "abcde", "bcxex"   => none
 }
+
+// With so few answers, most batches have duplicates.
+type Answer = Int where 0 <= it <= 2
+
+test "outcomes that are lost or added are a shift, unless the reply only stops early or runs on" (
+  ahead: List<Answer>,
+  stretch: List<Answer>,
+  behind: List<Answer>,
+) {
+  short = (ahead + behind).map(answer => Outcome<Int>.ok(answer))
+  long = (ahead + stretch + behind).map(answer => Outcome<Int>.ok(answer))
+  has_moved = long[..short.size] != short
+
+  added = find_shift(short.map(outcome => outcome.as_solo()), long)
+  lost = find_shift(long.map(outcome => outcome.as_solo()), short)
+  expect added?.places == if has_moved { some(Int(stretch.size)) } else { none }
+  expect lost?.places == if has_moved { some(-stretch.size) } else { none }
+}
