@@ -57,8 +57,9 @@ pub fn find_shift<Answer: Owned + Copy + Equal>(
   if start == solos.size or start == results.size { return none }
 
   if results.size != solos.size {
-    // Each outcome that's dropped or inserted moves the later ones by a place.
-    return confirm_shift(solos, results, start, results.size - solos.size, witnesses: 1)
+    // Each outcome that's dropped or inserted moves the later ones by a place. The count shows how
+    // far, so it takes no witnesses.
+    return confirm_shift(solos, results, start, results.size - solos.size, witnesses: 0)
   }
 
   // Here it takes two outcomes in a row to show a shift, since an item that's padded to match its
