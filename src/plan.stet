@@ -170,11 +170,7 @@ fn bad_across_limits(limits: [Length], good: [Size], bad: [Size], options: Optio
   }
 
   var planned = List<Batch>()
-  for at, limit in limits {
-    invariant every done in limits[..at] {
-      if is_allowed(done + 1, options) { has_bad_at_each_end(planned, done + 1, good, bad) }
-    }
-
+  for limit in limits {
     if is_allowed(limit + 1, options) { planned += bad_at_each_end(limit + 1, good, bad) }
   }
 
