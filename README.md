@@ -42,7 +42,7 @@ demo/main.stet has a function with each of the four main kinds of fault. Build i
 
 **The samples** work best if they have different answers and sizes, and some are *bad*, which means that they fail alone. A limit that applies after deduplication is only reached if you give more samples than that. `check` fails with `TooFewGoodSamples` unless two succeed alone, and with `UnstableSample` if a solo result varies or is NaN.
 
-**The promise** says which items fail along with a bad one. Those have to fail, for any reason, and all the others have to get their solo results.
+**The promise** says which items fail along with a bad one. Those have to fail, for any reason, and all the others have to get their solo results. Under the last two, the bad item itself may give any reason too.
 
 | Promise | What fails with a bad item |
 |-|-|
@@ -68,7 +68,7 @@ The n of `:per_chunk(n)` is tried as a limit, whatever `limits` you list. So a l
 | `repeats` | 10 | How many more times a solo result or an example has to come out the same |
 | `seed` | 0 | Chooses the random batches |
 
-**`size_of: word => word.size`** ranks the samples, so that the smallest and the largest meet all the others. Without it, they're taken to be listed from small to large.
+**`size_of: word => word.size`** ranks the good samples, so that the smallest and the largest meet all the others. Without it, they're taken to be listed from small to large.
 
 **`is_close: (answer, alone) => (answer - alone).abs() < 0.001`** allows for rounding. An answer that's close to a solo answer is treated, and shown, as that answer. An equal one always counts as close.
 
@@ -96,8 +96,8 @@ These are proved for items and answers of type Int, whatever the batch function 
 - Your function is never given an empty batch, or one longer than `max_length`, even to shrink or confirm an example.
 - Each sample's solo result is what your function replied when it was given that sample alone. `check` fails with `UnstableSample` exactly when one of the solo calls that confirm those results differs, by more than `is_close` allows.
 - Otherwise it fails with `TooFewGoodSamples` exactly when fewer than two samples succeed alone, and none is miscounted.
-- For each of your `limits` that's below `max_length`, the plan has batches one longer than it in which each bad sample is first, and last, among good ones.
 - Given two good samples, every planned batch is run. The report counts as many batches as were planned, and one more for each sample.
+- The plan puts each bad sample at the start of one batch of good ones and at the end of another, at one past each of your `limits`, if `max_length` allows that.
 
 **The record of a call**
 - Its items are the samples at its indexes, and its solo results are theirs.
@@ -116,10 +116,11 @@ These are proved for items and answers of type Int, whatever the batch function 
 - A miscount's example is one item with more or fewer than one outcome, a size effect's victim is wrong in its example, and a broken promise's example has no symptom but `:partial_success`.
 
 **Where the proofs stop**
+- The verdict and the findings are about the replies as they're recorded. So under `is_close`, the outcomes of a permutation or a shift need only be close to the solo results.
 - They don't show that a check ends, or never panics. Indexes, sums and each `require` are checked as it runs, unless the compiler can rule out a fault.
 - What's proved of a record is proved at the one function that makes them, `Bench.record`. Examples and restored batches are such records because no other code builds one, which the compiler only enforces outside src/bench.stet.
 - Two samples count as different if their indexes are. If you list an item twice, it can be its own replacement.
 
-**Only tested** are other types, including floats with NaN and infinity; which batches are planned, beyond the rules above; which symptom a wrong item gets; that the most fitting cause is chosen; that no other neighbor cures a size effect; the repeats that confirm an example, and so `:unrepeatable`; how findings are grouped; how small the examples are; and the text.
+**Only tested** are other types, including floats with NaN and infinity; which batches are planned, beyond the rules above; which symptom a wrong item gets; that the most fitting cause is chosen; that no other neighbor cures a size effect; the repeats that confirm an example, and so `:unrepeatable` and whether neighbors changed an outcome; how findings are grouped; how small the examples are; and the text.
 
 The tests include generated faulty functions, whose reports are held to a separate model of the rules. They misplace, drop and garble outcomes, fail whole calls, go wrong when an item is alone, and drift within or past a tolerance.
