@@ -17,3 +17,10 @@ pub fn kinds(report: Report<Int, Int>) -> List<Kind> {
 }
 
 pub data Refused {}
+
+// An import of rows, where each bad one has a reason of its own.
+pub const rows: List<Int> = [1, 2, 3, -1, -2]
+
+pub fn import_row(row: Int) -> Outcome<Int> {
+  if row < 0 { :failed("bad {-row}") } else { :ok(row * row + 1) }
+}
