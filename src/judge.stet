@@ -41,6 +41,16 @@ pub fn symptoms<Answer: Equal>(
     }
   }
 
+  // A reply never passes if it gives a bad item's reason only to items that don't fail that way
+  // alone.
+  claim if reply is :outcomes(outcomes) and every symptom in result { symptom is none } {
+    every solo in solos {
+      if solo is :failed(reason) and outcomes.has(:failed(reason)) {
+        any at in 0..solos.size { solos[at] == solo and outcomes[at] == :failed(reason) }
+      }
+    }
+  }
+
   // With the wrong number of outcomes, a caller can't tell whose any of them is.
   if not reply.accounts_for(solos.size) { return List.filled(solos.size, some(Symptom.miscounted)) }
 

@@ -23,6 +23,9 @@ pub type Defects = List<Defect> where it.size <= 3
 // When the call fails as a whole.
 pub type Refusal = past(Small) | at_length(Small) | any_bad_item | duplicates | fours(Small)
 
+// The reason that an item gives when the promise fails it.
+pub type Excuse = skipped | own_if_bad | of_first_bad | of_last_bad | of_next_item
+
 // How one sample is treated when it's alone, as by a shortcut for a batch of one.
 pub type Oddity = other_answer | other_failure | refused | dropped | doubled
 pub type SampleIndex = Size where it < 5
@@ -37,6 +40,7 @@ pub type Margin = Int where 0 <= it <= 9
 pub data Subject {
   promise: Promise,
   defects: Defects,
+  excuse: Excuse = :skipped,
   refusal: Refusal? = none,
   is_faulty_alone: Bool = false,  // Whether the defects and the refusal reach a batch of one.
   quirks: Quirks = [],
@@ -78,7 +82,9 @@ pub fn Subject.reply(self, numbers: [Int]) -> Reply<Int> {
   var outcomes = squares(numbers)
   for at in 0..numbers.size {
     if outcomes[at] is :ok(answer) { outcomes[at] = :ok(answer + @error(numbers.size, at)) }
-    if must_fail(@promise, numbers, at, number => number < 0) { outcomes[at] = :failed("skipped") }
+    if must_fail(@promise, numbers, at, number => number < 0) {
+      outcomes[at] = excused(@excuse, numbers, at)
+    }
   }
 
   for defect in @defects { outcomes = damaged(outcomes, defect, numbers) }
@@ -87,6 +93,18 @@ pub fn Subject.reply(self, numbers: [Int]) -> Reply<Int> {
 
 fn Subject.error(self, length: Size, at: Size) -> Int {
   (length * 3 + at * 7) % (2 * @drift + 1) - @drift
+}
+
+fn excused(excuse: Excuse, numbers: [Int], at: Size) -> Outcome<Int> {
+  source: Int? = match excuse {
+    :skipped => none
+    :own_if_bad => numbers[at]
+    :of_first_bad => numbers.first_where(number => number < 0)
+    :of_last_bad => numbers.last_where(number => number < 0)
+    :of_next_item => numbers[(at + 1) % numbers.size]
+  }
+
+  if source is some(number) and number < 0 { square(number) } else { :failed("skipped") }
 }
 
 fn odd_reply(oddity: Oddity, number: Int) -> Reply<Int> {

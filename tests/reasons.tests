@@ -1,6 +1,7 @@
 // Items that fail together may share a reason, but a reason mustn't move to another item.
-import batchcheck { check, Outcome, Promise }
-import ./faulty { must_fail }
+import batchcheck { check, Options, Outcome, Promise }
+import random
+import ./faulty { must_fail, Small }
 import ./subjects { import_row, rows }
 
 const rolled_back = Outcome<Int>.failed("rolled back")
@@ -76,6 +77,43 @@ test "only a chunk's first bad item need give its reason, though the rest give t
     is_first = not batch[at - at % 3..at].any(is_bad)
     if is_first and batch[at] != -1 { own_failure(batch[at]) } else { rolled_back }
   }))
+
+  expect report.problems() == ""
+}
+
+type Sharing = own_reasons | that_of_one_bad_item | general_reason
+
+// The outcomes of items that all have to fail, of which at least one is bad.
+fn failed_together(group: [Int], edit rng: random.Rng) -> List<Outcome<Int>> {
+  sharing = Sharing.all[rng.below(Sharing.all.size)]
+  bad = group.filter(is_bad)
+  shared = import_row(bad[rng.below(bad.size)])
+  group.map(row => match sharing {
+    :own_reasons => own_failure(row)
+    :that_of_one_bad_item => shared
+    :general_reason => rolled_back
+  })
+}
+
+test "a kept promise passes however each group of items that fail together shares its reasons" (
+  chunk: Small?,
+  seed: Int,
+) {
+  var rng = random.new(seed)
+  promise: Promise = if chunk is some(length) { :per_chunk(length) } else { :all_or_nothing }
+  report = check(
+    rows + [-3],
+    promise,
+    batch => {
+      if batch is [row] { return [import_row(row)] }
+      batch.chunks(chunk else batch.size)
+        .map(group => {
+          if group.any(is_bad) { failed_together(group, edit rng) } else { group.map(import_row) }
+        })
+        .join([])
+    },
+    Options { limits: [8], seed },
+  )
 
   expect report.problems() == ""
 }

@@ -3,7 +3,7 @@
 import batchcheck {
   check, Finding, Options, Outcome, Promise, Report, Solo, Symptom, TooFewGoodSamples, Trial,
 }
-import ./faulty { Defects, Margin, must_fail, Quirks, Refusal, Subject, Tolerance }
+import ./faulty { Defects, Excuse, Margin, must_fail, Quirks, Refusal, Small, Subject, Tolerance }
 import ./subjects { kinds, samples }
 
 // A call that fails as a whole is a failure of each item.
@@ -35,9 +35,27 @@ fn Subject.is_doomed(self, numbers: [Int], at: Int) -> Bool {
   must_fail(@promise, numbers, at, number => not @is_good(number))
 }
 
+// Whether the item has a reason of its own, and fails with one that shows a mix-up.
+fn Subject.has_moved_reason(self, numbers: [Int], at: Int) -> Bool {
+  :outcomes(outcomes) = @reply(numbers) else return false
+  :failed(own) = @solo(numbers[at]) else return false
+  :failed(given) = outcomes[at] else return false
+  if given == own { return false }
+
+  givers =
+    List.filled_by(numbers.size, other => other).filter(other => outcomes[other] == :failed(own))
+  if not givers.is_empty() and givers.all(giver => @solo(numbers[giver]) != :failed(own)) {
+    return true
+  }
+
+  @promise is :per_chunk(length)
+    and numbers[at - at % length..].first_items(length).count(number => not @is_good(number)) == 1
+    and numbers.any(number => @solo(number) == :failed(given))
+}
+
 fn Subject.is_right_at(self, numbers: [Int], at: Int) -> Bool {
   outcomes = @outcomes(numbers)
-  if outcomes.size != numbers.size { return false }
+  if outcomes.size != numbers.size or @has_moved_reason(numbers, at) { return false }
   if @is_doomed(numbers, at) or @solo(numbers[at]) is :rejected(_) | :miscounted(_) {
     return outcomes[at] is :failed(_)
   }
@@ -212,6 +230,19 @@ test "the rules hold for a function whose defects reach a batch of one" (
   seed: Int,
 ) {
   expect_true_report(Subject { promise, defects, refusal, is_faulty_alone: true }, seed)
+}
+
+test "the rules hold whichever reasons are given by the items that fail together" (
+  excuse: Excuse,
+  chunk: Small,
+  defects: Defects,
+  refusal: Refusal?,
+  quirks: Quirks,
+  seed: Int,
+) {
+  for promise in [Promise.stops_at_first_failure, :per_chunk(chunk), :all_or_nothing] {
+    expect_true_report(Subject { promise, defects, excuse, refusal, quirks }, seed)
+  }
 }
 
 test "the rules hold under a tolerance" (
