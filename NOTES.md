@@ -1,7 +1,6 @@
 # Notes
 
 ## Open questions
-1. **Should a bad item have to keep its own reason under `:per_chunk` and `:all_or_nothing`?** Today any reason will do, so a function that gives one bad item another's reason passes, even under `:per_chunk(1)`. So does one whose solo calls fail as a whole, under any promise. Comparing them would fail a function that gives every item "rolled back".
 2. **Should a check be refused if it can't tell its good samples apart?** Today `[3, 3]` counts as two, so a function that sorts them passes, and one that drops duplicates gets a size effect. Refusing equal answers would shut out a validator, whose answers are all the same. A `max_length` of 1 also passes, with no batch tried.
 3. **Under a promise that spreads a failure, is a bad item that good neighbors pad into a good one a neighbor effect?** Today it's a size effect, except under `:per_item`. Its own copies would cure it, but they'd also seem to cure a function that only validates its first chunk.
 4. **Should NaN be allowed as a solo answer?** Today it's refused as unstable, even if `is_close` says that two NaNs are close. Allowing it would make `is_close`, and not `==`, decide what a permutation is.
@@ -12,16 +11,18 @@
 1. Every item that I submit is accounted for by exactly one outcome. A reply with more or fewer never passes.
 2. My results are called permuted only when they equal the solo results as a multiset.
 3. A neighbor is blamed only if replacing it, at the same batch size, restores the right answer.
-4. A function that treats each item as it would alone, and keeps its promise, gets no findings.
+4. A function that treats each item as it would alone, and keeps its promise, gets no findings. That's so whether the items that fail together give their own reasons, that of one bad item among them, or a general one that's no sample's own.
 5. A wrong answer never passes, and nor does a failure that spreads further than I promised.
 6. Every example is a batch that my function was really given, and really got wrong.
 7. If I promise chunks, and allow batches longer than one chunk, a function that fails the whole batch for one bad sample never passes.
 8. No batch is longer than I allow.
+9. A reply never passes if it gives a bad item's reason only to items that don't fail that way alone.
 
 ## Other rules
 - Beside the spec's four kinds of discrepancy there are three more: a *miscount* (an item doesn't get exactly one outcome even alone), a *broken promise* (an item succeeds where the promise says that it fails) and *unrepeatable* (the same batch doesn't keep going wrong).
 - "Uneven sizes" means both items and batches: small items beside large ones, and lengths that don't divide evenly by a limit.
 - A failure's reason is part of its result, since otherwise two bad items could swap reasons unseen.
+- Whether a reason has moved is judged within one batch, so the reason of a sample that isn't in it counts as a general one. A bad sample that's in a chunk twice is two bad items.
 - A reply with the wrong number of outcomes is wrong for every item, since a caller can't tell whose any outcome is. So a replacement only counts as a cure if it puts the count right too.
 - A sample whose solo call fails as a whole, or gives no outcome, is a bad item with no reason of its own. In a batch it may fail for any reason.
 - A sample whose solo answer doesn't equal itself, as a NaN doesn't, is refused as unstable. In a batch, a NaN is a wrong answer, and is taken to be the same one each time.

@@ -42,7 +42,7 @@ demo/main.stet has a function with each of the four main kinds of fault. Build i
 
 **The samples** work best if they have different answers and sizes, and some are *bad*, which means that they fail alone. A limit that applies after deduplication is only reached if you give more samples than that. `check` fails with `TooFewGoodSamples` unless two succeed alone, and with `UnstableSample` if a solo result varies or is NaN.
 
-**The promise** says which items fail along with a bad one. Those have to fail, for any reason, and all the others have to get their solo results. Under the last two, the bad item itself may give any reason too.
+**The promise** says which items fail along with a bad one. Those have to fail, and all the others have to get their solo results. Under the last two, the bad item itself counts among those that have to fail.
 
 | Promise | What fails with a bad item |
 |-|-|
@@ -50,6 +50,12 @@ demo/main.stet has a function with each of the four main kinds of fault. Build i
 | `:stops_at_first_failure` | Every later item |
 | `:per_chunk(n)` | Its chunk, when the batch is cut into chunks of n |
 | `:all_or_nothing` | The whole batch |
+
+Items that have to fail may give any reason, such as "rolled back" or that of one bad item among them. But a reason may only be shared, and not moved. A bad item that fails with another reason than its own is wrong, with the symptom `:wrong_reason`, if:
+- some item in the batch gives its solo reason, and no item that has that solo reason gives it; or
+- chunks are promised, it's the only bad item in its chunk, and it gives the solo reason of another item in the batch.
+
+Neither applies to a call that fails as a whole. A sample whose solo call fails as a whole has no reason of its own, so its reason can be moved unseen.
 
 The n of `:per_chunk(n)` is tried as a limit, whatever `limits` you list. So a large n means long batches, of up to two and a half times n. With four samples, chunks of a million take over 1.5 GB of memory, and each further bad sample adds about 100 MB. To bound the batches, set `max_length`, as in `batchcheck.Options { max_length: n + 1 }`. Keep it above n if your function accepts that many, since only a batch with a second chunk can show a failure that spreads past the first.
 
@@ -104,7 +110,9 @@ These are proved for items and answers of type Int, whatever the batch function 
 - Its reply is the one that your function gave for those items. The only change is that an answer may be shown as a solo answer of that batch that it's close to, and is shown as its own item's if it's close to that.
 
 **The verdict**
-- An item is judged right exactly when the reply has one outcome for each item, or the call failed, and its outcome is the one that its solo result and the promise call for.
+- An item is judged right exactly when the reply has one outcome for each item, or the call failed, and its outcome is the one that its solo result and the promise call for, with no reason moved in either of the two ways above.
+- A reply never passes if it gives the reason of a bad item in the batch only to items that don't fail that way alone.
+- An item that has to fail, and does, is judged right if the reply only shares reasons. That means that each is one that no item in the batch gives alone, or is given by a bad item as its own, and by items that fail with that one.
 - A report is a pass exactly when no sample is miscounted, and every call after the solo results were confirmed was right for every item.
 - If chunks are promised and a second one is allowed, a pass means that each bad sample was in a batch where some item succeeded.
 

@@ -1,6 +1,6 @@
 // Decides which items a reply got wrong, from their solo results and the tester's promise.
 
-import ./outcome { Reply, Solo }
+import ./outcome { Outcome, Reply, Solo }
 
 pub type Length = Size where it >= 1
 
@@ -51,21 +51,33 @@ pub fn symptoms<Answer: Equal>(
     }
   }
 
+  // Where reasons are only shared, every item that has to fail, and does, is right.
+  claim if reply is :outcomes(outcomes) and only_shares_reasons(promise, solos, outcomes) {
+    every at in 0..solos.size {
+      if must_fail(promise, solos, at) and outcomes[at] is :failed(_) { result[at] is none }
+    }
+  }
+
   // With the wrong number of outcomes, a caller can't tell whose any of them is.
   if not reply.accounts_for(solos.size) { return List.filled(solos.size, some(Symptom.miscounted)) }
 
   doomed = doomed_items(promise, solos)
-  List.filled_by(solos.size, at => match reply {
-    :rejected(reason) => judge_failure(solos[at], doomed[at], reason)
-    :outcomes(outcomes) => match outcomes[at] {
-      :ok(answer) => judge_answer(solos[at], doomed[at], answer)
-      :failed(reason) => judge_failure(solos[at], doomed[at], reason)
+  match reply {
+    :rejected(reason) =>
+      List.filled_by(solos.size, at => judge_failure(solos[at], doomed[at], reason))
+    :outcomes(outcomes) => {
+      moved = moved_reasons(promise, solos, outcomes)
+      List.filled_by(solos.size, at => match outcomes[at] {
+        :ok(answer) => judge_answer(solos[at], doomed[at], answer)
+        :failed(_) if moved[at] => :wrong_reason
+        :failed(reason) => judge_failure(solos[at], doomed[at], reason)
+      })
     }
-  })
+  }
 }
 
 // Says for each item whether the promise spreads a failure to it. Such an item has to fail, and may
-// give any reason.
+// give any reason that hasn't been moved.
 fn doomed_items<Answer>(promise: Promise, solos: [Solo<Answer>]) -> List<Bool> {
   claim result.size == solos.size
   claim every at in 0..solos.size { result[at] == must_fail(promise, solos, at) }
@@ -92,6 +104,70 @@ fn doomed_items<Answer>(promise: Promise, solos: [Solo<Answer>]) -> List<Bool> {
     }
     :all_or_nothing => List.filled(solos.size, true)
   }
+}
+
+// Says for each item whether its failure shows that a reason was moved, and not just shared.
+fn moved_reasons<Answer>(
+  promise: Promise,
+  solos: [Solo<Answer>],
+  outcomes: [Outcome<Answer>],
+) -> List<Bool> {
+  require outcomes.size == solos.size
+  claim result.size == solos.size
+  claim every at in 0..solos.size { result[at] == is_moved(promise, solos, outcomes, at) }
+
+  // Most replies change no bad item's reason, and then there's no need to gather them.
+  changed = List.filled_by(solos.size, at => {
+    solos[at] is :failed(alone) and outcomes[at] is :failed(reason) and reason != alone
+  })
+
+  if not changed.has(true) { return changed }
+
+  var own = Set<Text>()
+  for at, solo in solos {
+    invariant every reason: Text { own.has(reason) == is_own(solos[..at], reason) }
+
+    if solo is :failed(alone) { own.add(alone) }
+  }
+
+  // Which of those the reply gives, and which it gives to an item that they belong to.
+  var given = Set<Text>(), kept = Set<Text>()
+  for at, outcome in outcomes {
+    invariant every reason: Text {
+      given.has(reason) == (own.has(reason) and is_given(outcomes[..at], reason))
+    }
+
+    invariant every reason: Text {
+      kept.has(reason) == is_kept(solos[..at], outcomes[..at], reason)
+    }
+
+    if outcome is :failed(reason) and own.has(reason) {
+      given.add(reason)
+      if solos[at] is :failed(alone) and alone == reason { kept.add(reason) }
+    }
+  }
+
+  List.filled_by(solos.size, at => {
+    changed[at]
+      and solos[at] is :failed(alone)
+      and outcomes[at] is :failed(reason)
+      and ((given.has(alone) and not kept.has(alone))
+        or (own.has(reason)
+          and promise is :per_chunk(length)
+          and has_good_chunkmates(solos, length, at)))
+  })
+}
+
+// Whether all the other items in this one's chunk are good. Each search goes outward and stops at
+// the nearest bad item, so asking of every bad item takes two passes however long the chunks are.
+fn has_good_chunkmates<Answer>(solos: [Solo<Answer>], length: Length, at: Size) -> Bool {
+  require at < solos.size
+  claim result == is_only_bad_in_chunk(solos, length, at)
+
+  start = at - at % length
+  end = min(start + length, solos.size)
+  solos[start..at].find_last_where(solo => solo.is_bad()) is none
+    and solos[at + 1..end].find_where(solo => solo.is_bad()) is none
 }
 
 fn judge_answer<Answer: Equal>(solo: Solo<Answer>, is_doomed: Bool, answer: Answer) -> Symptom? {
@@ -121,7 +197,8 @@ pub spec fn is_right<Answer: Equal>(
     :outcomes(outcomes) => outcomes.size == solos.size and match outcomes[at] {
       :ok(answer) =>
         solos[at] is :ok(alone) and answer == alone and not must_fail(promise, solos, at)
-      :failed(reason) => may_fail_with(promise, solos, at, reason)
+      :failed(reason) =>
+        may_fail_with(promise, solos, at, reason) and not is_moved(promise, solos, outcomes, at)
     }
   }
 }
@@ -137,6 +214,70 @@ spec fn may_fail_with<Answer>(
   must_fail(promise, solos, at)
     or solos[at] is :rejected(_) | :miscounted(_)
     or (solos[at] is :failed(alone) and reason == alone)
+}
+
+// A bad item fails with another reason than its own, and either its own went only to the wrong
+// items, or it has another item's though no bad item shares its chunk.
+spec fn is_moved<Answer>(
+  promise: Promise,
+  solos: [Solo<Answer>],
+  outcomes: [Outcome<Answer>],
+  at: Int,
+) -> Bool {
+  require 0 <= at < solos.size and outcomes.size == solos.size
+
+  solos[at] is :failed(alone)
+    and outcomes[at] is :failed(reason)
+    and reason != alone
+    and ((is_given(outcomes, alone) and not is_kept(solos, outcomes, alone))
+      or (promise is :per_chunk(length)
+        and is_only_bad_in_chunk(solos, length, at)
+        and is_own(solos, reason)))
+}
+
+// Each reason that the reply gives is a general one, which no item gives alone, or else it's kept
+// by a bad item that has it alone, and this is that item or one that fails with it.
+spec fn only_shares_reasons<Answer>(
+  promise: Promise,
+  solos: [Solo<Answer>],
+  outcomes: [Outcome<Answer>],
+) -> Bool {
+  outcomes.size == solos.size and every at, outcome in outcomes {
+    if outcome is :failed(reason) and is_own(solos, reason) {
+      any bad in 0..solos.size {
+        solos[bad] is :failed(alone)
+          and alone == reason
+          and outcomes[bad] is :failed(given)
+          and given == reason
+          and (bad == at or spreads(promise, bad, at))
+      }
+    }
+  }
+}
+
+spec fn is_own<Answer>(solos: [Solo<Answer>], reason: Str) -> Bool {
+  any solo in solos { solo is :failed(alone) and alone == reason }
+}
+
+spec fn is_given<Answer>(outcomes: [Outcome<Answer>], reason: Str) -> Bool {
+  any outcome in outcomes { outcome is :failed(given) and given == reason }
+}
+
+spec fn is_kept<Answer>(solos: [Solo<Answer>], outcomes: [Outcome<Answer>], reason: Str) -> Bool {
+  require outcomes.size == solos.size
+
+  any at in 0..solos.size {
+    solos[at] is :failed(alone)
+      and alone == reason
+      and outcomes[at] is :failed(given)
+      and given == reason
+  }
+}
+
+spec fn is_only_bad_in_chunk<Answer>(solos: [Solo<Answer>], length: Length, at: Int) -> Bool {
+  every other in 0..solos.size {
+    if other != at and other / length == at / length { solos[other] is :ok(_) }
+  }
 }
 
 spec fn must_fail<Answer>(promise: Promise, solos: [Solo<Answer>], at: Int) -> Bool {

@@ -40,3 +40,40 @@ test "a rejected call is a failure of every item" {
   expect symptoms(:per_item, solos, :rejected("item 1 is bad")) == [:needless_failure, none]
   expect symptoms(:all_or_nothing, solos[..1], :rejected("too long")) == [:needless_failure]
 }
+
+// The items that are wrong when all of them fail. Each letter is a reason. Alone, a dot is a good
+// item, and ! is one whose call fails as a whole.
+fn wrong_at(promise: Promise, alone: Str, together: Str) -> List<Int> {
+  solos = alone.char_list().map(letter => match letter {
+    '.' => Solo<Int>.ok(0)
+    '!' => :rejected("!")
+    else => :failed("{letter}")
+  })
+
+  outcomes = together.char_list().map(letter => Outcome<Int>.failed("{letter}"))
+  found = symptoms(promise, solos, :outcomes(outcomes))
+  expect found.all(symptom => symptom is none | some(:wrong_reason))
+  List.filled_by(found.size, at => Int(at)).filter(at => found[at] is not none)
+}
+
+test wrong_at {
+  :all_or_nothing, "ab", "ba"           => [0, 1]
+  :all_or_nothing, "ab", "aa"           => []
+  :all_or_nothing, ".a", "ax"           => [1]
+  :all_or_nothing, "aab", "axa"         => []  // One item that has the reason still gives it.
+  :all_or_nothing, "!!", "ba"           => []
+  :all_or_nothing, "!a", "a!"           => [1]
+  :stops_at_first_failure, "abc", "acb" => [1, 2]
+  :stops_at_first_failure, "abc", "aaa" => []
+  :per_chunk(2), "a..b", "aaaa"         => [3]
+  :per_chunk(2), "a.b", "aaa"           => [2]
+  :per_chunk(2), "a.bb", "aaaa"         => []
+  :per_chunk(2), "a.!b", "aaaa"         => []
+  :per_chunk(2), "a..b", "aaab"         => []  // A good item may give any reason.
+  :per_chunk(2), "!..b", "!!!!"         => []
+}
+
+test "a call that fails as a whole may give any bad item's reason where each has to fail" {
+  solos: List<Solo<Int>> = [:failed("a"), :failed("b")]
+  expect symptoms(:per_chunk(1), solos, :rejected("a")) == [none, none]
+}
