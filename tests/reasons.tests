@@ -58,6 +58,20 @@ test "the first bad item's reason may be shared, but not with another chunk's lo
   expect report.findings.all(finding => finding.symptom == :wrong_reason)
 }
 
+test "a reason that's taken from another chunk is found though chunks are long" {
+  length = each(50, 100, 1000)
+  report = check(rows, :per_chunk(length), batch => {
+    first_bad = batch.first_where(is_bad) else return batch.map(import_row)
+    batch.chunks(length)
+      .map(chunk => importing(:all_or_nothing, chunk, _ => import_row(first_bad)))
+      .join([])
+  })
+
+  expect report.findings.any(finding => {
+    finding.symptom == :wrong_reason and finding.example.items.size == length + 1
+  })
+}
+
 test "every item may give a general reason, even alone" {
   report = check(rows, :per_chunk(3), batch => importing(:per_chunk(3), batch, _ => rolled_back))
   expect report.problems() == ""
