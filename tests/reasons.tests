@@ -1,5 +1,5 @@
 // Items that fail together may share a reason, but a reason mustn't move to another item.
-import batchcheck { check, Options, Outcome, Promise }
+import batchcheck { check, Length, Options, Outcome, Promise }
 import random
 import ./faulty { must_fail, Small }
 import ./subjects { import_row, rows }
@@ -130,4 +130,35 @@ test "a kept promise passes however each group of items that fail together share
   )
 
   expect report.problems() == ""
+}
+
+type Chunk = Int where 1 <= it <= 60
+type BadRows = Int where 1 <= it <= 6
+
+// Where a failed chunk gets its reason, in a function that keeps only one for the whole batch.
+type Source = first_bad_item | last_bad_item | lowest_row
+
+test "one reason for every chunk passes only if no allowed batch could show it" (
+  source: Source,
+  chunk: Chunk,
+  bad_rows: BadRows,
+  neighbors: Chunk?,  // The most that an item may have, if there's a limit.
+  seed: Int,
+) {
+  report = check(
+    [1, 2, 3] + List.filled_by(bad_rows, at => -1 - at),
+    :per_chunk(chunk),
+    batch => {
+      bad = batch.filter(is_bad)
+      importing(:per_chunk(chunk), batch, _ => import_row(match source {
+        :first_bad_item => bad[0]
+        :last_bad_item => bad[bad.size - 1]
+        :lowest_row => bad.min() else panic("one failed")
+      }))
+    },
+    Options { limits: [], max_length: neighbors.map(most => Length(most + 1)), repeats: 1, seed },
+  )
+
+  has_second_chunk = chunk <= (neighbors else chunk)
+  expect report.is_independent() == (bad_rows == 1 or not has_second_chunk)
 }
