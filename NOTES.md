@@ -37,4 +37,5 @@
 - Findings are grouped by kind, and neighbor and size effects by symptom too. They're listed in the order found.
 - Each sample that got one outcome alone is run alone again at the end. If it's now wrong, that's reported as unrepeatable.
 - Each bad sample starts one batch of good ones and ends another, at one past each limit or promised chunk, and at the longest length that the limits or `max_length` call for. A long batch may mishandle just one of them.
+- If chunks are promised and there are several bad samples, each is also tried alone in a first chunk, with the next as the second chunk. That shows a reason that's taken from another chunk.
 - The empty batch is never submitted, since it has no item to judge.

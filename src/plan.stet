@@ -60,6 +60,10 @@ pub fn batches(good: [Size], bad: [Size], promise: Promise, options: Options) ->
   // The longest length is past any limit that the tester didn't know of, if any length is.
   if tried.last() is some(longest) { planned.extend(bad_at_each_end(longest, good, bad)) }
 
+  if promise is :per_chunk(chunk) and is_allowed(chunk + 1, options) {
+    planned.extend(bad_in_two_chunks(chunk, good, bad))
+  }
+
   allowed = planned.keys().filter(batch => is_allowed(batch.size, options))
   prove every batch in across {
     if is_allowed(batch.size, options) { allowed.has(batch) }
@@ -186,6 +190,17 @@ fn bad_at_each_end(length: Length, good: [Size], bad: [Size]) -> List<Batch> {
 
   varied = in_turn(good, length)
   bad.map(sample => [sample] + varied[1..]) + bad.map(sample => varied[..length - 1] + [sample])
+}
+
+// A reason that's taken from another chunk shows where a bad item is the only one in its own, and
+// that seldom happens by chance. So each bad sample starts a first chunk of good ones, and the next
+// bad sample is the second chunk.
+fn bad_in_two_chunks(chunk: Length, good: [Size], bad: [Size]) -> List<Batch> {
+  require not good.is_empty()
+
+  if bad.size < 2 { return [] }
+  between = in_turn(good, chunk - 1)
+  List.filled_by(bad.size, at => [bad[at]] + between + [bad[(at + 1) % bad.size]])
 }
 
 // A batch in which the samples take turns.
