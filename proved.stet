@@ -1,7 +1,7 @@
 // This file is only here for the proofs, which cover generic code for the types and functions that
 // it's given. A port stands in for the function under test, since it may reply with anything, and
 // with something else each time.
-import ./batchcheck { Options, Outcome, Promise, Reply, Report }
+import ./batchcheck { Options, Outcome, Promise, Reply, Report, Solo }
 import ./src/bench { Bench }
 import ./src/outcome { is_solo_of }
 
@@ -58,7 +58,27 @@ pub fn check_any_function(samples: [Int], promise: Promise, options: Options) ->
       or (batch is [index] and baseline.solo_replies.get(index) == shown)
   }
 
+  // A pass means that a batch of two or more was tried, and that two samples could be told apart.
+  claim if succeeds and result.is_independent() {
+    any Subject.reply(items) returned _ { items.size >= 2 }
+  }
+
+  claim if succeeds and result.is_independent() {
+    any bench.establish<Int, Int> returned baseline {
+      any one in baseline.solos {
+        any other in baseline.solos { can_tell_apart(one, other) }
+      }
+    }
+  }
+
   batchcheck.check(samples, promise, run, options, Subject.size_of, Subject.is_close)
+}
+
+// Whether a good sample would be seen to be wrong if it were given the other's solo result.
+spec fn can_tell_apart(good: Solo<Int>, other: Solo<Int>) -> Bool {
+  :ok(alone) = good else return false
+  :ok(answer) = other else return true
+  answer != alone and not Subject.is_close(answer, alone)
 }
 
 spec fn shows(

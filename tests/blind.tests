@@ -1,5 +1,6 @@
 // A check that could have seen no mix-up is refused, and doesn't pass.
-import batchcheck { check, Options, Outcome, TooFewGoodSamples, UnstableSample }
+import batchcheck { check, Length, Options, Outcome, TooFewGoodSamples, UnstableSample }
+import ./faulty { Small, Tolerance }
 import ./subjects { import_row, kinds, rows }
 
 const no_batch = "max_length is 1, so no batch could be tried. Set it to 2 or more"
@@ -74,4 +75,34 @@ test "the other refusals come first" {
     calls += 1
     imports(batch.map(_ => calls))
   }, alone) fails UnstableSample { .. }
+}
+
+type GoodRows = List<Small> where 2 <= it.size <= 4
+type Longest = Length where it <= 3
+
+fn echoes(batch: [Int]) -> List<Outcome<Int>> {
+  batch.map(row => if row < 0 { import_row(row) } else { :ok(row) })
+}
+
+test "a correct function passes exactly where one that reverses its reply would be caught" (
+  good: GoodRows,
+  has_bad: Bool,
+  tolerance: Tolerance,
+  longest: Longest,
+) {
+  var samples = good.map(Int)
+  if has_bad { samples.push(-1) }
+
+  [correct, reversed] = [false, true].map(
+    is_reversed => verdict(
+      samples,
+      batch => if is_reversed { echoes(batch).reversed() } else { echoes(batch) },
+      Options { max_length: Length(longest), repeats: 1 },
+      (answer, alone) => alone - tolerance.below <= answer <= alone + tolerance.above,
+    )
+  ) else panic("there are two")
+
+  refusal = if longest == 1 { no_batch } else { samples_alike }
+  expect correct == if reversed == "failed" { "passed" } else { refusal }
+  expect reversed == "failed" or reversed == refusal
 }
