@@ -1,7 +1,6 @@
 # Notes
 
 ## Open questions
-2. **Should a check be refused if it can't tell its good samples apart?** Today `[3, 3]` counts as two, so a function that sorts them passes, and one that drops duplicates gets a size effect. Refusing equal answers would shut out a validator, whose answers are all the same. A `max_length` of 1 also passes, with no batch tried.
 3. **Under a promise that spreads a failure, is a bad item that good neighbors pad into a good one a neighbor effect?** Today it's a size effect, except under `:per_item`. Its own copies would cure it, but they'd also seem to cure a function that only validates its first chunk.
 4. **Should NaN be allowed as a solo answer?** Today it's refused as unstable, even if `is_close` says that two NaNs are close. Allowing it would make `is_close`, and not `==`, decide what a permutation is.
 5. **Should a solo call that fails as a whole have to repeat its reason?** Today it does, so an error with a request number in it is refused as unstable, though that reason is never compared in a batch.
@@ -17,6 +16,7 @@
 7. If I promise chunks, and allow batches longer than one chunk, a function that fails the whole batch for one bad sample never passes.
 8. No batch is longer than I allow.
 9. A reply never passes if it gives a bad item's reason only to items that don't fail that way alone.
+10. A pass always means that a batch of two or more was tried, and that two samples could be told apart.
 
 ## Other rules
 - Beside the spec's four kinds of discrepancy there are three more: a *miscount* (an item doesn't get exactly one outcome even alone), a *broken promise* (an item succeeds where the promise says that it fails) and *unrepeatable* (the same batch doesn't keep going wrong).
@@ -29,6 +29,7 @@
 - A sample that gets several outcomes alone is reported as a miscount, and is left out of the batches.
 - If a sample that was miscounted alone later gets one wrong outcome alone, that's unrepeatable, and not another miscount.
 - If there are miscounts and fewer than two good samples, the report has just the miscounts, and the check isn't refused.
+- Two answers can be told apart if `is_close` rejects them either way round, since a swap would then show.
 - A permutation is looked for first, then a shift, then a broken promise. One reply shows these, so they needn't repeat.
 - If a wrong batch has samples whose answers are close but not equal, it's tried again with one standing in for the others, since they can hide a permutation or a shift. They're kept if the fault needs them.
 - In a reply of the right length, a shift needs two different outcomes in a row that have moved. A shift has to last to the end of the reply.

@@ -42,6 +42,8 @@ demo/main.stet has a function with each of the four main kinds of fault. Build i
 
 **The samples** work best if they have different answers and sizes, and some are *bad*, which means that they fail alone. A limit that applies after deduplication is only reached if you give more samples than that. `check` fails with `TooFewGoodSamples` unless two succeed alone, and with `UnstableSample` if a solo result varies or is NaN.
 
+A check that could see no mix-up fails with `BlindCheck` where it would otherwise pass. That's `:no_batch` if `max_length` is 1, or else `:samples_alike` if no sample is bad and every answer is equal or close to every other. So a validator, whose answers are all the same, needs a bad sample. A check that has findings still returns them.
+
 **The promise** says which items fail along with a bad one. Those have to fail, and all the others have to get their solo results. Under the last two, the bad item itself counts among those that have to fail.
 
 | Promise | What fails with a bad item |
@@ -102,6 +104,7 @@ These are proved for items and answers of type Int, whatever the batch function 
 - Your function is never given an empty batch, or one longer than `max_length`, even to shrink or confirm an example.
 - Each sample's solo result is what your function replied when it was given that sample alone. `check` fails with `UnstableSample` exactly when one of the solo calls that confirm those results differs, by more than `is_close` allows.
 - Otherwise it fails with `TooFewGoodSamples` exactly when fewer than two samples succeed alone, and none is miscounted.
+- Otherwise it fails with `BlindCheck` exactly when it would have passed, and `max_length` is 1 or the samples are alike. It says which, and the first if both.
 - Given two good samples, every planned batch is run. The report counts as many batches as were planned, and one more for each sample.
 - The plan puts each bad sample at the start of one batch of good ones and at the end of another, at one past each of your `limits`, if `max_length` allows that.
 
@@ -114,6 +117,7 @@ These are proved for items and answers of type Int, whatever the batch function 
 - A reply never passes if it gives the reason of a bad item in the batch only to items that don't fail that way alone.
 - An item that has to fail, and does, is judged right if the reply only shares reasons. That means that each is one that no item in the batch gives alone, or is given by a bad item as its own, and by items that fail with that one.
 - A report is a pass exactly when no sample is miscounted, and every call after the solo results were confirmed was right for every item.
+- A pass means that your function was given a batch of two or more, and that two samples could be told apart: one is good, and the other is bad or has an answer that's neither equal nor close to the first's.
 - If chunks are promised and a second one is allowed, a pass means that each bad sample was in a batch where some item succeeded.
 
 **The findings**

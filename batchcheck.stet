@@ -7,6 +7,7 @@ pub module
 import ./src/alignment
 import ./src/bench
 import ./src/blame
+import ./src/blind
 import ./src/diagnose
 import ./src/judge
 import ./src/outcome
@@ -36,6 +37,7 @@ pub type Solo<Answer> = outcome.Solo<Answer>
 // Why a check couldn't be made.
 pub type UnstableSample = bench.UnstableSample
 pub type TooFewGoodSamples = survey.TooFewGoodSamples
+pub type BlindCheck = blind.BlindCheck
 
 // Runs each sample alone and then in many batches, and reports where the results differ.
 //
@@ -50,7 +52,7 @@ pub fn check<Item: Owned + Copy, Answer: Owned + Copy + Equal, E: Shown>(
   options: Options = Options {},
   size_of: fn(Item) -> Int = unranked,
   is_close: fn(Answer, Answer) -> Bool = is_exact,
-) -> Report<Item, Answer> fails UnstableSample | TooFewGoodSamples {
+) -> Report<Item, Answer> fails UnstableSample | TooFewGoodSamples | BlindCheck {
   // The survey's claims are about this report, and these options.
   claim if succeeds {
     any survey.survey<Item, Answer>(_, surveyed) returned found {
@@ -58,8 +60,36 @@ pub fn check<Item: Owned + Copy, Answer: Owned + Copy + Equal, E: Shown>(
     }
   }
 
+  // What would have been a pass is refused exactly when the check is blind.
+  claim every survey.survey<Item, Answer>(baseline, _) returned found {
+    if not found.is_independent() {
+      succeeds
+    } else if options.max_length == 1 {
+      fails BlindCheck.no_batch
+    } else if blind.are_alike(baseline.solos, is_close) {
+      fails BlindCheck.samples_alike
+    } else {
+      succeeds
+    }
+  }
+
+  // A pass means that a batch of two or more was tried.
+  claim if succeeds and result.is_independent() {
+    any bench.Bench<Item, Answer>.submit returned trial { trial.batch.size >= 2 }
+  }
+
   baseline = bench.establish(samples, promise, options.repeats, run, is_close)
-  survey.survey(baseline, options, size_of, run, is_close)
+  found = survey.survey(baseline, options, size_of, run, is_close)
+  prove if found.is_independent() and options.max_length != 1 {
+    any plan.batches returned planned { planned.first() is some(batch) and batch.size >= 2 }
+  }
+
+  // Even a blind check can find a miscount, so it's only refused in place of a pass.
+  if found.is_independent() and blind.blindness(baseline.solos, options, is_close) is some(why) {
+    fail why
+  }
+
+  found
 }
 
 // The default for `size_of`, which leaves the samples in the order that they were given.

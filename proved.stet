@@ -58,11 +58,7 @@ pub fn check_any_function(samples: [Int], promise: Promise, options: Options) ->
       or (batch is [index] and baseline.solo_replies.get(index) == shown)
   }
 
-  // A pass means that a batch of two or more was tried, and that two samples could be told apart.
-  claim if succeeds and result.is_independent() {
-    any Subject.reply(items) returned _ { items.size >= 2 }
-  }
-
+  // A pass means that two samples could be told apart.
   claim if succeeds and result.is_independent() {
     any bench.establish<Int, Int> returned baseline {
       any one in baseline.solos {

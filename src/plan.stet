@@ -25,6 +25,7 @@ pub type Batch = List<Size>
 pub fn batches(good: [Size], bad: [Size], promise: Promise, options: Options) -> List<Batch> {
   require not good.is_empty()
   claim every batch in result { batch.size >= 2 }
+  claim options.max_length == 1 or not result.is_empty()
   claim if options.max_length is some(longest) {
     every batch in result { batch.size <= longest }
   }
@@ -50,7 +51,8 @@ pub fn batches(good: [Size], bad: [Size], promise: Promise, options: Options) ->
   if promise is :per_chunk(chunk) { limits.push(chunk) }
 
   var rng = random.new(options.seed), planned = Set<Batch>()
-  planned.extend(pairs_and_duplicates(good + bad, options.partners))
+  pairs = pairs_and_duplicates(good + bad, options.partners)
+  planned.extend(pairs)
   planned.extend(uneven_sizes(good, bad))
   tried = lengths(limits, options)
   for length in tried { planned.extend(of_length(length, good, bad, edit rng)) }
@@ -69,6 +71,8 @@ pub fn batches(good: [Size], bad: [Size], promise: Promise, options: Options) ->
     if is_allowed(batch.size, options) { allowed.has(batch) }
   }
 
+  prove planned.has(pairs[0])
+  prove options.max_length == 1 or allowed.has(pairs[0])
   prove every limit in limits {
     if is_allowed(limit + 1, options) { has_bad_at_each_end(allowed, limit + 1, good, bad) }
   }
@@ -97,6 +101,8 @@ fn is_allowed(length: Int, options: Options) -> Bool {
 }
 
 fn pairs_and_duplicates(samples: [Size], partners: Length) -> List<Batch> {
+  claim samples.is_empty() or (result.size > 0 and result[0].size == 2)
+
   var planned = List<Batch>()
   for at, sample in samples {
     planned.push([sample, sample])

@@ -1,5 +1,5 @@
 // Functions whose answers are right, but are put in the wrong places in a long batch.
-import batchcheck { check, Options, Outcome, Report }
+import batchcheck { BlindCheck, check, Options, Outcome, Report }
 import ./faulty { Margin, Small }
 import ./subjects { kinds }
 
@@ -48,11 +48,18 @@ test "answers that only change places are a permutation, whatever the tolerance"
   margin: Margin,
   seed: Int,
 ) {
-  report = checked(answers.map(Int), :reorder(reorder), limit, margin, seed)
+  are_alike = answers.all(one => answers.all(other => one - other <= margin))
+  report = checked(answers.map(Int), :reorder(reorder), limit, margin, seed) catch BlindCheck(why) {
+    expect are_alike and why == :samples_alike
+    return
+  }
+
+  expect not are_alike
   expect kinds(report).all(kind => kind == :permutation)
 }
 
-fn summary(report: Report<Int, Int>) -> List<Text> {
+fn summary(answers: [Int], move: Move, limit: Small, margin: Margin, seed: Int) -> List<Text> {
+  report = checked(answers, move, limit, margin, seed) catch BlindCheck(why) { return ["{why}"] }
   report.findings.map(finding => "{finding.cause.kind()}, {finding.symptom} in {finding.batches}")
 }
 
@@ -64,6 +71,5 @@ test "answers that differ only by rounding get the findings that equal ones do" 
 ) {
   exact = answers.map(answer => answer / 7 * 100)
   rounded = answers.map(answer => answer / 7 * 100 + answer % 7)
-  expect summary(checked(rounded, move, limit, 6, seed))
-    == summary(checked(exact, move, limit, 0, seed))
+  expect summary(rounded, move, limit, 6, seed) == summary(exact, move, limit, 0, seed)
 }

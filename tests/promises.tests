@@ -1,5 +1,5 @@
 // Failures that spread further than was promised, or not as far.
-import batchcheck { check, Length, Options, Outcome, Promise }
+import batchcheck { BlindCheck, check, Length, Options, Outcome, Promise }
 import sim
 import tasks
 import ./subjects { kinds, quick, Refused, samples, squares }
@@ -69,8 +69,12 @@ test "a promise of chunks passes exactly when it's kept in every batch that's al
       keeping(if is_spared { :per_chunk(promised) } else { behavior }, numbers)
     },
     Options { limits: limits.map(limit => Length(limit)), max_length, repeats: 1, seed },
-  )
+  ) catch BlindCheck(why) {
+    expect max_length == 1 and why == :no_batch
+    return
+  }
 
+  expect max_length != 1
   expect report.is_independent() == (min(promised, allowed) == min(kept else allowed, allowed))
 }
 
@@ -122,8 +126,12 @@ test "a slip past a limit for just one bad sample passes only if no allowed batc
       if is_spared { keeping(promise, numbers) } else { slipping(slip, promise, limit, numbers) }
     },
     Options { limits: [limit], max_length, repeats: 1, seed },
-  )
+  ) catch BlindCheck(why) {
+    expect max_length == 1 and why == :no_batch
+    return
+  }
 
+  expect max_length != 1
   expect report.is_independent() == not can_be_seen(slip, promise, limit, max_length)
 }
 

@@ -1,0 +1,48 @@
+// Recognizes a check that could see no mix-up, so that its pass would mean nothing.
+
+import ./outcome { Solo }
+import ./plan { Options }
+
+pub type BlindCheck =
+  | no_batch       // `max_length` is 1.
+  | samples_alike  // No sample is bad, and each one's answer is equal or close to every other's.
+
+BlindCheck is Shown {
+  fn text(self) -> Text {
+    match self {
+      :no_batch => "max_length is 1, so no batch could be tried. Set it to 2 or more"
+      :samples_alike => "no sample fails alone and all their answers are equal or close, so a "
+        + "mix-up couldn't be seen. Add a sample with a different answer, or a bad one"
+    }
+  }
+}
+
+// Says why a check with these solo results and options is blind, or returns none if it isn't.
+pub fn blindness<Answer: Equal>(
+  solos: [Solo<Answer>],
+  options: Options,
+  is_close: fn(Answer, Answer) -> Bool,
+) -> BlindCheck? {
+  if options.max_length == 1 { return :no_batch }
+
+  // Closeness needn't be transitive or symmetric, so each pair is tried, both ways round.
+  is_uniform = solos.all(
+    solo => solo is :ok(alone) and solos.all(other => {
+      other is :ok(answer) and (answer == alone or is_close(answer, alone))
+    })
+  )
+
+  if is_uniform { :samples_alike } else { none }
+}
+
+// No sample is bad, and every sample's answer is equal or close to every other's.
+pub spec fn are_alike<Answer: Equal>(
+  solos: [Solo<Answer>],
+  is_close: fn(Answer, Answer) -> Bool,
+) -> Bool {
+  every one in solos {
+    every other in solos {
+      one is :ok(alone) and other is :ok(answer) and (answer == alone or is_close(answer, alone))
+    }
+  }
+}
