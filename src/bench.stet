@@ -47,10 +47,12 @@ pub fn establish<Item: Owned + Copy, Answer: Owned + Copy + Equal, E: Shown>(
     identical(result.samples, samples) and result.promise == promise
   }
 
-  // It's refused exactly when a sample that's run alone again doesn't get its solo result.
+  // It's refused exactly when a sample that's run alone again doesn't get its solo result. If its
+  // call failed as a whole, it only has to do so again.
   claim succeeds
     == every Bench<Item, Answer>.submit returned again {
-      again.solos is [solo] and outcome.is_solo_of(solo, again.reply)
+      again.solos is [solo]
+        and (outcome.is_solo_of(solo, again.reply) or (solo is :rejected(_) and again.reply is :rejected(_)))
     }
 
   claim if succeeds { Bench.submit.calls.size == repeats * samples.size }

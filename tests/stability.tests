@@ -1,10 +1,11 @@
 // What has to repeat for a sample's solo result to be believed.
-import batchcheck { check, Outcome, UnstableSample }
-import ./subjects { import_row, rows }
+import batchcheck { check, Options, Outcome, Promise, TooFewGoodSamples, UnstableSample }
+import ./faulty { Defects, Quirks, Refusal, Subject }
+import ./subjects { import_row, rows, samples }
 
-data Refusal { request: Int }
+data Refused { request: Int }
 
-Refusal is Shown {
+Refused is Shown {
   fn text(self) -> Text { "request {@request} refused" }
 }
 
@@ -12,7 +13,7 @@ test "a call that fails as a whole may have a new request number each time" {
   var request = 0
   report = check(rows, :all_or_nothing, batch => {
     request += 1
-    if batch.any(row => row < 0) { fail Refusal { request } }
+    if batch.any(row => row < 0) { fail Refused { request } }
     batch.map(import_row)
   })
 
@@ -35,7 +36,39 @@ test "a reason that's an item's own outcome has to repeat" {
 test "a solo call that fails as a whole, and later returns an outcome, is unstable" {
   var has_refused = false
   expect check(rows, :all_or_nothing, batch => {
-    if batch == [-1] and not replace(edit has_refused, true) { fail Refusal { request: 1 } }
+    if batch == [-1] and not replace(edit has_refused, true) { fail Refused { request: 1 } }
     batch.map(import_row)
   }) fails UnstableSample { index: 3 }
+}
+
+// What a check makes of the subject, if the number in its failed calls goes up by `step` each time.
+fn summary(subject: Subject, step: Int, seed: Int) -> List<Text> {
+  var request = 0
+  report = check(
+    samples,
+    subject.promise,
+    numbers => {
+      request += step
+      subject.run(numbers) catch _ { fail Refused { request } }
+    },
+    Options { max_length: 10, repeats: 1, seed },
+  ) catch TooFewGoodSamples(refusal) {
+    return ["{refusal}"]
+  }
+
+  report.findings.map(finding => {
+    "{finding.cause.kind()}, {finding.symptom} in {finding.batches}: {finding.example.items}"
+  })
+}
+
+test "a function gets the same findings whether or not its failed calls are numbered" (
+  promise: Promise,
+  defects: Defects,
+  refusal: Refusal,
+  is_faulty_alone: Bool,
+  quirks: Quirks,
+  seed: Int,
+) {
+  subject = Subject { promise, defects, refusal, is_faulty_alone, quirks }
+  expect summary(subject, 1, seed) == summary(subject, 0, seed)
 }
