@@ -3,7 +3,6 @@
 ## Open questions
 3. **Under a promise that spreads a failure, is a bad item that good neighbors pad into a good one a neighbor effect?** Today it's a size effect, except under `:per_item`. Its own copies would cure it, but they'd also seem to cure a function that only validates its first chunk.
 4. **Should NaN be allowed as a solo answer?** Today it's refused as unstable, even if `is_close` says that two NaNs are close. Allowing it would make `is_close`, and not `==`, decide what a permutation is.
-5. **Should a solo call that fails as a whole have to repeat its reason?** Today it does, so an error with a request number in it is refused as unstable, though that reason is never compared in a batch.
 6. **Are very long batches worth a cheaper search?** Every wrong batch is shrunk, so a fault past a limit of 100,000 takes about a minute. Answers can only be compared by `==`, so a permutation that needs 4,000 different ones takes half a minute, and twice as many take four times as long. The alternatives are to stop shrinking once a fault has an example, and to ask for answers that can be hashed.
 
 ## Rules that always hold

@@ -40,7 +40,7 @@ demo/main.stet has a function with each of the four main kinds of fault. Build i
 ## What you supply
 `check(samples, promise, run, options, size_of, is_close)` needs only its first three arguments.
 
-**The samples** work best if they have different answers and sizes, and some are *bad*, which means that they fail alone. A limit that applies after deduplication is only reached if you give more samples than that. `check` fails with `TooFewGoodSamples` unless two succeed alone, and with `UnstableSample` if a solo result varies or is NaN.
+**The samples** work best if they have different answers and sizes, and some are *bad*, which means that they fail alone. A limit that applies after deduplication is only reached if you give more samples than that. `check` fails with `TooFewGoodSamples` unless two succeed alone, and with `UnstableSample` if a solo result varies or is NaN. A solo call that fails as a whole only has to fail as a whole each time, so its reason may have a request number in it.
 
 A check that could see no mix-up fails with `BlindCheck` where it would otherwise pass. That's `:no_batch` if `max_length` is 1, or else `:samples_alike` if no sample is bad and every answer is equal or close to every other. So a validator, whose answers are all the same, needs a bad sample. A check that has findings still returns them.
 
@@ -62,7 +62,7 @@ Neither applies to a call that fails as a whole. A sample whose solo call fails 
 The n of `:per_chunk(n)` is tried as a limit, whatever `limits` you list. So a large n means long batches, of up to two and a half times n. With four samples, chunks of a million take over 1.5 GB of memory, and each further bad sample adds about 100 MB. To bound the batches, set `max_length`, as in `batchcheck.Options { max_length: n + 1 }`. Keep it above n if your function accepts that many, since only a batch with a second chunk can show a failure that spreads past the first.
 
 **`run`** returns `:ok(answer)` or `:failed(reason)` for each item, in order. If the call itself fails, that counts as a failure of each item. It can be a closure that adapts your real function, and it may use ports.
-- Reasons are compared, so leave out anything that depends on the batch, such as an item's position.
+- The reasons in outcomes are compared, so leave out anything that depends on the batch or the call, such as an item's position or a request number.
 - With ten samples and the default options, it's called about a thousand times if it's right, and up to tens of thousands if it isn't. If it changes anything, start each call from the same state.
 - A panic ends the check. To have it count as a failed call, wrap the call in `tasks.isolated`.
 
@@ -102,7 +102,7 @@ These are proved for items and answers of type Int, whatever the batch function 
 
 **The calls**
 - Your function is never given an empty batch, or one longer than `max_length`, even to shrink or confirm an example.
-- Each sample's solo result is what your function replied when it was given that sample alone. `check` fails with `UnstableSample` exactly when one of the solo calls that confirm those results differs, by more than `is_close` allows.
+- Each sample's solo result is what your function replied when it was given that sample alone. `check` fails with `UnstableSample` exactly when one of the solo calls that confirm those results differs, by more than `is_close` allows. Two calls that fail as a whole count as the same, whatever their reasons.
 - Otherwise it fails with `TooFewGoodSamples` exactly when fewer than two samples succeed alone, and none is miscounted.
 - Otherwise it fails with `BlindCheck` exactly when it would have passed, and `max_length` is 1 or the samples are alike. It says which, and the first if both.
 - Given two good samples, every planned batch is run. The report counts as many batches as were planned, and one more for each sample.

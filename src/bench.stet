@@ -52,7 +52,8 @@ pub fn establish<Item: Owned + Copy, Answer: Owned + Copy + Equal, E: Shown>(
   claim succeeds
     == every Bench<Item, Answer>.submit returned again {
       again.solos is [solo]
-        and (outcome.is_solo_of(solo, again.reply) or (solo is :rejected(_) and again.reply is :rejected(_)))
+        and (outcome.is_solo_of(solo, again.reply)
+          or (solo is :rejected(_) and again.reply is :rejected(_)))
     }
 
   claim if succeeds { Bench.submit.calls.size == repeats * samples.size }
@@ -66,7 +67,7 @@ pub fn establish<Item: Owned + Copy, Answer: Owned + Copy + Equal, E: Shown>(
       invariant Bench.submit.calls.size == round * samples.size + samples.size - index
 
       again = baseline.submit([index], run, is_close)
-      if again.reply.into_solo() != solo { fail UnstableSample { index } }
+      if not solo.is_confirmed_by(again.reply.into_solo()) { fail UnstableSample { index } }
     }
   }
 

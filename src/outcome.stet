@@ -39,6 +39,11 @@ pub spec fn is_solo_of<Answer>(solo: Solo<Answer>, reply: Reply<Answer>) -> Bool
 // A bad item is one that has no answer even when it's alone.
 pub fn Solo.is_bad(self) -> Bool { self is not :ok(_) }
 
+// A call that fails as a whole gives its item no reason of its own, so that needn't repeat.
+pub fn Solo.is_confirmed_by<Answer: Equal>(self, again: Solo<Answer>) -> Bool {
+  if self is :rejected(_) { again is :rejected(_) } else { again == self }
+}
+
 // The solo result of an item that gets this outcome alone.
 pub fn Outcome.as_solo<Answer: Copy>(self) -> Solo<Answer> {
   claim if self is :ok(answer) { result is :ok(alone) and identical(alone, answer) }
