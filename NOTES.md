@@ -1,10 +1,5 @@
 # Notes
 
-## Open questions
-3. **Under a promise that spreads a failure, is a bad item that good neighbors pad into a good one a neighbor effect?** Today it's a size effect, except under `:per_item`. Its own copies would cure it, but they'd also seem to cure a function that only validates its first chunk.
-4. **Should NaN be allowed as a solo answer?** Today it's refused as unstable, even if `is_close` says that two NaNs are close. Allowing it would make `is_close`, and not `==`, decide what a permutation is.
-6. **Are very long batches worth a cheaper search?** Every wrong batch is shrunk, so a fault past a limit of 100,000 takes about a minute. Answers can only be compared by `==`, so a permutation that needs 4,000 different ones takes half a minute, and twice as many take four times as long. The alternatives are to stop shrinking once a fault has an example, and to ask for answers that can be hashed.
-
 ## Rules that always hold
 1. Every item that I submit is accounted for by exactly one outcome. A reply with more or fewer never passes.
 2. My results are called permuted only when they equal the solo results as a multiset.
@@ -24,7 +19,7 @@
 - Whether a reason has moved is judged within one batch, so the reason of a sample that isn't in it counts as a general one. A bad sample that's in a chunk twice is two bad items.
 - A reply with the wrong number of outcomes is wrong for every item, since a caller can't tell whose any outcome is. So a replacement only counts as a cure if it puts the count right too.
 - A sample whose solo call fails as a whole, or gives no outcome, is a bad item with no reason of its own. In a batch it may fail for any reason.
-- A sample whose solo answer doesn't equal itself, as a NaN doesn't, is refused as unstable. In a batch, a NaN is a wrong answer, and is taken to be the same one each time.
+- A sample whose solo answer doesn't equal itself, as a NaN doesn't, is refused as unstable, whatever `is_close` says. In a batch, a NaN is a wrong answer, and is taken to be the same one each time.
 - A sample that gets several outcomes alone is reported as a miscount, and is left out of the batches.
 - If a sample that was miscounted alone later gets one wrong outcome alone, that's unrepeatable, and not another miscount.
 - If there are miscounts and fewer than two good samples, the report has just the miscounts, and the check isn't refused.
@@ -32,8 +27,9 @@
 - A permutation is looked for first, then a shift, then a broken promise. One reply shows these, so they needn't repeat.
 - If a wrong batch has samples whose answers are close but not equal, it's tried again with one standing in for the others, since they can hide a permutation or a shift. They're kept if the fault needs them.
 - In a reply of the right length, a shift needs two different outcomes in a row that have moved. A shift has to last to the end of the reply.
-- Neighbors are replaced by good samples, since a bad one could excuse a failure or shorten the batch. The exception is a bad item that gets through under `:per_item`, whose own copies are tried too.
+- Neighbors are replaced by good samples, since a bad one could excuse a failure or shorten the batch. The exception is a bad item that gets through under `:per_item`, whose own copies are tried too. So under the other promises, a bad item that any good neighbor pads into a good one is a size effect.
 - If other neighbors change a wrong outcome but none restores it, that's a size effect, and the finding says that they changed it. It doesn't say so of an outcome that also changes when the same batch is repeated.
+- Every wrong batch is shrunk, so a fault past a limit of 100,000 takes about a minute. Answers are only compared by `==`, so a permutation that needs 4,000 different ones takes half a minute, and twice as many take four times as long.
 - Findings are grouped by kind, and neighbor and size effects by symptom too. They're listed in the order found.
 - Each sample that got one outcome alone is run alone again at the end. If it's now wrong, that's reported as unrepeatable.
 - Each bad sample starts one batch of good ones and ends another, at one past each limit or promised chunk, and at the longest length that the limits or `max_length` call for. A long batch may mishandle just one of them.

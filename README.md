@@ -135,4 +135,4 @@ These are proved for items and answers of type Int, whatever the batch function 
 
 **Only tested** are other types, including floats with NaN and infinity; which batches are planned, beyond the rules above; which symptom a wrong item gets; that the most fitting cause is chosen; that no other neighbor cures a size effect; the repeats that confirm an example, and so `:unrepeatable` and whether neighbors changed an outcome; how findings are grouped; how small the examples are; and the text.
 
-The tests include generated faulty functions, whose reports are held to a separate model of the rules. They misplace, drop and garble outcomes, fail whole calls, go wrong when an item is alone, and drift within or past a tolerance.
+The tests include generated faulty functions, whose reports are held to a separate model of the rules. They misplace, drop and garble outcomes, share and move reasons, fail whole calls, go wrong when an item is alone, and drift within or past a tolerance.
