@@ -16,6 +16,7 @@
 - Beside the spec's four kinds of discrepancy there are three more: a *miscount* (an item doesn't get exactly one outcome even alone), a *broken promise* (an item succeeds where the promise says that it fails) and *unrepeatable* (the same batch doesn't keep going wrong).
 - "Uneven sizes" means both items and batches: small items beside large ones, and lengths that don't divide evenly by a limit.
 - A failure's reason is part of its result, since otherwise two bad items could swap reasons unseen.
+- Under `:stops_at_first_failure`, the items that fail together are those after the first bad one. That one has to give its own reason.
 - Whether a reason has moved is judged within one batch, so the reason of a sample that isn't in it counts as a general one. A bad sample that's in a chunk twice is two bad items.
 - A reply with the wrong number of outcomes is wrong for every item, since a caller can't tell whose any outcome is. So a replacement only counts as a cure if it puts the count right too.
 - A sample whose solo call fails as a whole, or gives no outcome, is a bad item with no reason of its own. In a batch it may fail for any reason.
@@ -23,7 +24,7 @@
 - A sample that gets several outcomes alone is reported as a miscount, and is left out of the batches.
 - If a sample that was miscounted alone later gets one wrong outcome alone, that's unrepeatable, and not another miscount.
 - If there are miscounts and fewer than two good samples, the report has just the miscounts, and the check isn't refused.
-- Two answers can be told apart if `is_close` rejects them either way round, since a swap would then show.
+- Two answers can be told apart if `is_close` rejects them even one way round, since a swap would then show.
 - A permutation is looked for first, then a shift, then a broken promise. One reply shows these, so they needn't repeat.
 - If a wrong batch has samples whose answers are close but not equal, it's tried again with one standing in for the others, since they can hide a permutation or a shift. They're kept if the fault needs them.
 - In a reply of the right length, a shift needs two different outcomes in a row that have moved. A shift has to last to the end of the reply.
