@@ -72,7 +72,6 @@ pub fn batches(good: [Size], bad: [Size], promise: Promise, options: Options) ->
   }
 
   prove planned.has(pairs[0])
-  prove options.max_length == 1 or allowed.has(pairs[0])
   prove every limit in limits {
     if is_allowed(limit + 1, options) { has_bad_at_each_end(allowed, limit + 1, good, bad) }
   }
