@@ -1,7 +1,9 @@
 # Notes
 
 ## Rules that always hold
-1. Every item that I submit is accounted for by exactly one outcome. A reply with more or fewer never passes.
+These hold whether my function replies by position, by id or by key.
+
+1. Every item that I submit is accounted for by exactly one outcome. By position, a reply with more or fewer never passes. By id or by key, a reply never passes with two entries for a label, with one for a label that wasn't sent, or, unless I said what absence means, with none for one that was.
 2. My results are called permuted only when they equal the solo results as a multiset.
 3. A neighbor is blamed only if replacing it, at the same batch size, restores the right answer.
 4. A function that treats each item as it would alone, and keeps its promise, gets no findings. That's so whether the items that fail together give their own reasons, that of one bad item among them, or a general one that's no sample's own.
@@ -11,6 +13,8 @@
 8. No batch is longer than I allow.
 9. A reply never passes if it gives a bad item's reason only to items that don't fail that way alone.
 10. A pass always means that a batch of two or more was tried, and that two samples could be told apart.
+11. The order of a reply's entries never changes the verdict, or the text of the report.
+12. A check by key never calls my function if the promise is chunks or stopping at the first failure, or if two samples have the same key.
 
 ## Other rules
 - Beside the spec's four kinds of discrepancy there are three more: a *miscount* (an item doesn't get exactly one outcome even alone), a *broken promise* (an item succeeds where the promise says that it fails) and *unrepeatable* (the same batch doesn't keep going wrong).
@@ -18,10 +22,15 @@
 - A failure's reason is part of its result, since otherwise two bad items could swap reasons unseen.
 - Under `:stops_at_first_failure`, the items that fail together are those after the first bad one. That one has to give its own reason.
 - Whether a reason has moved is judged within one batch, so the reason of a sample that isn't in it counts as a general one. A bad sample that's in a chunk twice is two bad items.
-- A reply with the wrong number of outcomes is wrong for every item, since a caller can't tell whose any outcome is. So a replacement only counts as a cure if it puts the count right too.
-- A sample whose solo call fails as a whole, or gives no outcome, is a bad item with no reason of its own. In a batch it may fail for any reason.
+- By position, a reply with the wrong number of outcomes is wrong for every item, since a caller can't tell whose any outcome is. So a replacement only counts as a cure if it puts the count right too.
+- By id or by key, a missing or doubled item doesn't make the others wrong, and a victim is restored once it's right itself. A stray is the symptom of every item that would otherwise be right, so a replacement only counts as a cure if it leaves no stray.
+- Reasons can still be moved among the other items of a reply that has a missing or doubled one. That item is taken to have kept its own reason, if it has one, and to have given nobody else's. A stray's outcome is never looked at.
+- A sample whose solo call fails as a whole, or gives no outcome or no entry at all, is a bad item with no reason of its own. In a batch it may fail for any reason.
 - A sample whose solo answer doesn't equal itself, as a NaN doesn't, is refused as unstable, whatever `is_close` says. In a batch, a NaN is a wrong answer, and is taken to be the same one each time.
-- A sample that gets several outcomes alone is reported as a miscount, and is left out of the batches.
+- A sample that gets several outcomes alone, or is doubled or has a stray, is reported as a miscount, and is left out of the batches.
+- A sample that's miscounted alone has to get as many outcomes or entries each time, or it's unstable. The labels of its strays needn't repeat.
+- An outcome that absence stands for is treated, and shown, as if an entry had it. So the tolerance applies to it, and it can be part of a permutation or a shift.
+- A sample's key is read once, before any call. Chunks of any length are refused by key, even of 1.
 - If a sample that was miscounted alone later gets one wrong outcome alone, that's unrepeatable, and not another miscount.
 - If there are miscounts and fewer than two good samples, the report has just the miscounts, and the check isn't refused.
 - Two answers can be told apart if `is_close` rejects them even one way round, since a swap would then show.
