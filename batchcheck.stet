@@ -53,6 +53,20 @@ pub fn check<Item: Owned + Copy, Answer: Owned + Copy + Equal, E: Shown>(
   size_of: fn(Item) -> Int = unranked,
   is_close: fn(Answer, Answer) -> Bool = is_exact,
 ) -> Report<Item, Answer> fails UnstableSample | TooFewGoodSamples | BlindCheck {
+  check_replies(samples, promise, items => {
+    :outcomes(run(items) catch failure { return :rejected("{failure}") })
+  }, options, size_of, is_close)
+}
+
+// The check itself. `ask` calls the function under test, and returns its reply.
+fn check_replies<Item: Owned + Copy, Answer: Owned + Copy + Equal>(
+  samples: [Item],
+  promise: Promise,
+  ask: fn([Item]) -> Reply<Answer>,
+  options: Options,
+  size_of: fn(Item) -> Int,
+  is_close: fn(Answer, Answer) -> Bool,
+) -> Report<Item, Answer> fails UnstableSample | TooFewGoodSamples | BlindCheck {
   // The survey's claims are about this report, and these options.
   claim if succeeds {
     any survey.survey<Item, Answer>(_, surveyed) returned found {
@@ -78,8 +92,8 @@ pub fn check<Item: Owned + Copy, Answer: Owned + Copy + Equal, E: Shown>(
     any bench.Bench<Item, Answer>.submit returned trial { trial.batch.size >= 2 }
   }
 
-  baseline = bench.establish(samples, promise, options.repeats, run, is_close)
-  found = survey.survey(baseline, options, size_of, run, is_close)
+  baseline = bench.establish(samples, promise, options.repeats, ask, is_close)
+  found = survey.survey(baseline, options, size_of, ask, is_close)
   prove if found.is_independent() and options.max_length != 1 {
     any plan.batches returned planned { planned.first() is some(batch) and batch.size >= 2 }
   }

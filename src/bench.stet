@@ -35,12 +35,13 @@ UnstableSample is Shown {
   }
 }
 
-// Establishes the solo results, and then confirms each of them `repeats` times.
-pub fn establish<Item: Owned + Copy, Answer: Owned + Copy + Equal, E: Shown>(
+// Establishes the solo results, and then confirms each of them `repeats` times. `ask` calls the
+// function under test, and returns its reply.
+pub fn establish<Item: Owned + Copy, Answer: Owned + Copy + Equal>(
   samples: [Item],
   promise: Promise,
   repeats: Length,
-  run: fn([Item]) -> List<Outcome<Answer>> fails E,
+  ask: fn([Item]) -> Reply<Answer>,
   is_close: fn(Answer, Answer) -> Bool = are_equal,
 ) -> Bench<Item, Answer> fails UnstableSample {
   claim if succeeds {
@@ -58,7 +59,7 @@ pub fn establish<Item: Owned + Copy, Answer: Owned + Copy + Equal, E: Shown>(
 
   claim if succeeds { Bench.submit.calls.size == repeats * samples.size }
 
-  solo_replies = List.filled_by(samples.size, index => call(samples[index..index + 1], run))
+  solo_replies = List.filled_by(samples.size, index => call(samples[index..index + 1], ask))
   solos = solo_replies.map(reply => reply.into_solo())
   baseline = Bench { samples: copy samples, solos, solo_replies, promise }
   for round in 0..repeats {
@@ -66,7 +67,7 @@ pub fn establish<Item: Owned + Copy, Answer: Owned + Copy + Equal, E: Shown>(
     for index, solo in reverse baseline.solos {
       invariant Bench.submit.calls.size == round * samples.size + samples.size - index
 
-      again = baseline.submit([index], run, is_close)
+      again = baseline.submit([index], ask, is_close)
       if not solo.is_confirmed_by(again.reply.into_solo()) { fail UnstableSample { index } }
     }
   }
@@ -76,10 +77,10 @@ pub fn establish<Item: Owned + Copy, Answer: Owned + Copy + Equal, E: Shown>(
 
 pub fn are_equal<Answer: Equal>(answer: Answer, alone: Answer) -> Bool { answer == alone }
 
-pub fn Bench.submit<Item: Owned + Copy, Answer: Owned + Copy + Equal, E: Shown>(
+pub fn Bench.submit<Item: Owned + Copy, Answer: Owned + Copy + Equal>(
   self,
   batch: [Size],
-  run: fn([Item]) -> List<Outcome<Answer>> fails E,
+  ask: fn([Item]) -> Reply<Answer>,
   is_close: fn(Answer, Answer) -> Bool = are_equal,
 ) -> Trial<Item, Answer> {
   claim result.batch == batch and result.promise == @promise
@@ -92,7 +93,7 @@ pub fn Bench.submit<Item: Owned + Copy, Answer: Owned + Copy + Equal, E: Shown>(
   claim any Bench<Item, Answer>.record returned made { identical(made, result) }
 
   items = batch.map(index => @samples[index])
-  var reply = call(items, run)
+  var reply = call(items, ask)
   if edit reply is :outcomes(outcomes) { @snap_to_solos(edit outcomes, batch, is_close) }
   @record(batch, items, reply)
 }
@@ -183,12 +184,9 @@ fn Bench.record(
   Trial { batch: copy batch, items, solos, symptoms, reply, promise: @promise }
 }
 
-fn call<Item, Answer, E: Shown>(
-  items: [Item],
-  run: fn([Item]) -> List<Outcome<Answer>> fails E,
-) -> Reply<Answer> {
-  outcomes = run(items) catch failure { return :rejected("{failure}") }
-  :outcomes(outcomes)
+// Claims can count the calls of this, and not those of a parameter.
+fn call<Item, Answer>(items: [Item], ask: fn([Item]) -> Reply<Answer>) -> Reply<Answer> {
+  ask(items)
 }
 
 pub fn Trial.is_right(self) -> Bool { @symptoms.all(symptom => symptom is none) }

@@ -1,7 +1,5 @@
-data Refused {}
-
-fn moody(words: [Text]) -> List<Outcome<Int>> {
-  if words.has("rejected") { fail Refused {} }
+fn moody(words: [Text]) -> Reply<Int> {
+  if words.has("rejected") { return :rejected("refused") }
 
   var outcomes = List<Outcome<Int>>()
   for word in words {
@@ -13,14 +11,14 @@ fn moody(words: [Text]) -> List<Outcome<Int>> {
     }
   }
 
-  outcomes
+  :outcomes(outcomes)
 }
 
 const moods: List<Text> = ["fine", "failed", "rejected", "dropped", "doubled"]
 
 test "a solo result is an answer, a failure, a rejection or a miscount" {
   expect establish(moods, :per_item, 1, moody).solos
-    == [:ok(4), :failed("no"), :rejected("{Refused {}}"), :miscounted(0), :miscounted(2)]
+    == [:ok(4), :failed("no"), :rejected("refused"), :miscounted(0), :miscounted(2)]
 }
 
 test "a trial records what was sent, what came back and which items were wrong" {
@@ -38,6 +36,6 @@ test "a solo result that depends on the call before it is refused" {
   expect establish([0, 0, 5], :per_item, 1, numbers => {
     outcomes = numbers.map(number => Outcome.ok(max(number, previous)))
     previous = numbers[0]
-    outcomes
+    :outcomes(outcomes)
   }) fails UnstableSample { index: 1 }
 }

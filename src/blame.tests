@@ -1,16 +1,16 @@
-import ./outcome { Outcome }
+import ./outcome { Outcome, Reply }
 
 // Every answer is 0 if the batch has at least `needed` twos, unless it's a batch of one.
-fn upset_by_twos(numbers: [Int], needed: Int) -> List<Outcome<Int>> {
+fn upset_by_twos(numbers: [Int], needed: Int) -> Reply<Int> {
   is_upset = numbers.size > 1 and numbers.count(number => number == 2) >= needed
-  numbers.map(number => Outcome.ok(if is_upset { 0 } else { number }))
+  :outcomes(numbers.map(number => Outcome.ok(if is_upset { 0 } else { number })))
 }
 
 fn isolated(
   victim: Size,
   wrong: [Size],
   right: [Size],
-  run: fn([Int]) -> List<Outcome<Int>>,
+  run: fn([Int]) -> Reply<Int>,
 ) -> Blame<Int, Int>? {
   digits = bench.establish([0, 1, 2], :per_item, 1, run)
   spoiled = digits.submit(wrong, run)

@@ -1,4 +1,4 @@
-import ./outcome { Outcome }
+import ./outcome { Outcome, Reply }
 
 // Each of the samples 0 to 3 is its own index, and its own answer when it's alone.
 fn diagnosed(batch: [Size], answers: fn([Int]) -> List<Int>) -> Finding<Int, Int> {
@@ -9,7 +9,7 @@ fn diagnosed(batch: [Size], answers: fn([Int]) -> List<Int>) -> Finding<Int, Int
   })
 }
 
-fn succeed(answers: [Int]) -> List<Outcome<Int>> { answers.map(answer => Outcome.ok(answer)) }
+fn succeed(answers: [Int]) -> Reply<Int> { :outcomes(answers.map(answer => Outcome.ok(answer))) }
 
 test "a sort is a permutation" {
   found = diagnosed([0, 1, 3, 2], numbers => numbers.sorted())

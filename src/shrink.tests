@@ -1,6 +1,6 @@
-import ./outcome { Outcome }
+import ./outcome { Outcome, Reply }
 
-fn echo(numbers: [Int]) -> List<Outcome<Int>> { numbers.map(number => Outcome.ok(number)) }
+fn echo(numbers: [Int]) -> Reply<Int> { :outcomes(numbers.map(number => Outcome.ok(number))) }
 
 fn shrunk(batch: [Size], shows_fault: fn([Size]) -> Bool) -> List<Size> {
   digits = bench.establish([0, 1, 2, 3], :per_item, 1, echo)

@@ -2,7 +2,7 @@
 
 import ./bench { Bench, Trial }
 import ./diagnose
-import ./outcome { Outcome, Solo }
+import ./outcome { Reply, Solo }
 import ./plan { Batch, Options }
 import ./report { Report }
 import ./twins
@@ -18,11 +18,11 @@ TooFewGoodSamples is Shown {
 // The samples' indexes, by what became of them alone.
 data Groups { good: List<Size> = [], bad: List<Size> = [], miscounted: List<Size> = [] }
 
-pub fn survey<Item: Owned + Copy, Answer: Owned + Copy + Equal, E: Shown>(
+pub fn survey<Item: Owned + Copy, Answer: Owned + Copy + Equal>(
   baseline: Bench<Item, Answer>,
   options: Options,
   size_of: fn(Item) -> Int,
-  run: fn([Item]) -> List<Outcome<Answer>> fails E,
+  ask: fn([Item]) -> Reply<Answer>,
   is_close: fn(Answer, Answer) -> Bool,
 ) -> Report<Item, Answer> fails TooFewGoodSamples {
   spec good_samples = baseline.solos.count(solo => solo is :ok(_))
@@ -75,7 +75,7 @@ pub fn survey<Item: Owned + Copy, Answer: Owned + Copy + Equal, E: Shown>(
   for at, index in miscounted {
     invariant found.tally() == at and found.is_independent() == (at == 0)
 
-    record(edit found, baseline.solo_trial(index), baseline, good, options, run, is_close)
+    record(edit found, baseline.solo_trial(index), baseline, good, options, ask, is_close)
   }
 
   if good.size < 2 {
@@ -85,7 +85,7 @@ pub fn survey<Item: Owned + Copy, Answer: Owned + Copy + Equal, E: Shown>(
 
   ranked = good.sorted_by(index => size_of(baseline.samples[index]))
   planned = plan.batches(ranked, bad, baseline.promise, options)
-  run_each(edit found, planned, baseline, ranked, options, run, is_close)
+  run_each(edit found, planned, baseline, ranked, options, ask, is_close)
 
   // The plan gave each bad sample a good second chunk, and a right reply has to let that succeed.
   prove if baseline.promise is :per_chunk(chunk) and chunk < (options.max_length else chunk + 1) {
@@ -108,7 +108,7 @@ pub fn survey<Item: Owned + Copy, Answer: Owned + Copy + Equal, E: Shown>(
     baseline,
     ranked,
     options,
-    run,
+    ask,
     is_close,
   )
 
@@ -181,13 +181,13 @@ fn grouped<Answer>(solos: [Solo<Answer>]) -> Groups {
 }
 
 // Submits each batch, and enters it in the report.
-fn run_each<Item: Owned + Copy, Answer: Owned + Copy + Equal, E: Shown>(
+fn run_each<Item: Owned + Copy, Answer: Owned + Copy + Equal>(
   edit found: Report<Item, Answer>,
   batches: [Batch],
   baseline: Bench<Item, Answer>,
   good: [Size],
   options: Options,
-  run: fn([Item]) -> List<Outcome<Answer>> fails E,
+  ask: fn([Item]) -> Reply<Answer>,
   is_close: fn(Answer, Answer) -> Bool,
 ) {
   claim every batch in batches { was_run(baseline, batch) }
@@ -200,18 +200,18 @@ fn run_each<Item: Owned + Copy, Answer: Owned + Copy + Equal, E: Shown>(
     invariant found.is_independent()
       == ((old found).is_independent() and are_all_right<Item, Answer>())
 
-    trial = baseline.submit(batch, run, is_close)
-    record(edit found, trial, baseline, good, options, run, is_close)
+    trial = baseline.submit(batch, ask, is_close)
+    record(edit found, trial, baseline, good, options, ask, is_close)
   }
 }
 
-fn record<Item: Owned + Copy, Answer: Owned + Copy + Equal, E: Shown>(
+fn record<Item: Owned + Copy, Answer: Owned + Copy + Equal>(
   edit found: Report<Item, Answer>,
   take trial: Trial<Item, Answer>,
   baseline: Bench<Item, Answer>,
   good: [Size],
   options: Options,
-  run: fn([Item]) -> List<Outcome<Answer>> fails E,
+  ask: fn([Item]) -> Reply<Answer>,
   is_close: fn(Answer, Answer) -> Bool,
 ) {
   claim found.tally() == (old found).tally() + 1
@@ -223,7 +223,7 @@ fn record<Item: Owned + Copy, Answer: Owned + Copy + Equal, E: Shown>(
   } else {
     twinless = twins.merged(trial, is_close)
     found.add_finding(diagnose.diagnose(trial, twinless, good, options, next => {
-      baseline.submit(next, run, is_close)
+      baseline.submit(next, ask, is_close)
     }))
   }
 }
