@@ -9,6 +9,7 @@ import ./src/bench
 import ./src/blame
 import ./src/blind
 import ./src/diagnose
+import ./src/entries
 import ./src/judge
 import ./src/outcome
 import ./src/plan
@@ -32,6 +33,8 @@ pub type SizeEffect = diagnose.SizeEffect
 pub type Symptom = judge.Symptom
 pub type Trial<Item, Answer> = bench.Trial<Item, Answer>
 pub type Reply<Answer> = outcome.Reply<Answer>
+pub type Mismatch<Answer> = entries.Mismatch<Answer>
+pub type Received<Answer> = entries.Received<Answer>
 pub type Solo<Answer> = outcome.Solo<Answer>
 
 // Why a check couldn't be made.

@@ -21,6 +21,7 @@ fn run(items: [Int]) -> List<Outcome<Int>> {
   match Subject.reply(items) {
     :outcomes(outcomes) => outcomes
     :rejected(reason) => fail Rejected { reason }
+    :mismatched(_) => panic("a function that replies by position has no entries")
   }
 }
 

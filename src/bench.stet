@@ -193,13 +193,13 @@ pub fn Trial.is_right(self) -> Bool { @symptoms.all(symptom => symptom is none) 
 
 pub fn Trial.is_right_at(self, position: Size) -> Bool { @symptoms[position] is none }
 
-// The one outcome of the item at this position, or none if the reply has the wrong number of them.
+// The one outcome of the item at this position, or none if the reply doesn't give it one.
 pub fn Trial.outcome(self, position: Size) -> Outcome<Answer>? {
   require position < @items.size
 
-  if not @reply.accounts_for(@items.size) { return none }
   match @reply {
-    :outcomes(outcomes) => outcomes[position]
+    :outcomes(outcomes) => if outcomes.size == @items.size { outcomes[position] } else { none }
     :rejected(reason) => :failed(reason)
+    :mismatched(mismatch) => mismatch.received[position].outcome()
   }
 }

@@ -50,8 +50,9 @@ spec fn Cause.is_borne_out_by(self, example: Trial<Item, Answer>) -> Bool {
       example.reply is :outcomes(outcomes) and alignment.is_shifted(example.solos, outcomes, shift)
     :neighbor_effect(evidence) => identical(evidence.spoiled, example)
     :size_effect(effect) => example.symptoms.get(effect.victim) is some(some(_))
-    :miscount =>
-      example.items.size == 1 and example.reply is :outcomes(outcomes) and outcomes.size != 1
+    :miscount => example.items.size == 1
+      and (example.reply is :mismatched(_)
+        or (example.reply is :outcomes(outcomes) and outcomes.size != 1))
     :broken_promise => every symptom in example.symptoms {
       symptom is none | some(:partial_success)
     }

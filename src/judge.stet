@@ -1,5 +1,6 @@
 // Decides which items a reply got wrong, from their solo results and the tester's promise.
 
+import ./entries { Received }
 import ./outcome { Outcome, Reply, Solo }
 
 pub type Length = Size where it >= 1
@@ -19,6 +20,9 @@ pub table Symptom  | description: Str {
   needless_failure | "an item fails that should have succeeded"
   lost_failure     | "an item succeeds that fails alone"
   partial_success  | "an item succeeds that was promised to fail with a bad one"
+  missing          | "no entry has an item's label"
+  doubled          | "several entries have an item's label"
+  stray            | "an entry has a label that wasn't sent"
 }
 
 // Returns each item's symptom, or none for an item that the reply got right.
@@ -58,22 +62,42 @@ pub fn symptoms<Answer: Equal>(
     }
   }
 
-  // With the wrong number of outcomes, a caller can't tell whose any of them is.
-  if not reply.accounts_for(solos.size) { return List.filled(solos.size, some(Symptom.miscounted)) }
-
   doomed = doomed_items(promise, solos)
   match reply {
     :rejected(reason) =>
       List.filled_by(solos.size, at => judge_failure(solos[at], doomed[at], reason))
+    // With the wrong number of outcomes, a caller can't tell whose any of them is.
+    :outcomes(outcomes) if outcomes.size != solos.size =>
+      List.filled(solos.size, some(Symptom.miscounted))
     :outcomes(outcomes) => {
       moved = moved_reasons(promise, solos, outcomes)
-      List.filled_by(solos.size, at => match outcomes[at] {
-        :ok(answer) => judge_answer(solos[at], doomed[at], answer)
-        :failed(_) if moved[at] => :wrong_reason
-        :failed(reason) => judge_failure(solos[at], doomed[at], reason)
+      List.filled_by(
+        solos.size,
+        at => judge_outcome(solos[at], doomed[at], moved[at], outcomes[at]),
+      )
+    }
+    :mismatched(mismatch) => {
+      moved = moved_reasons(promise, solos, reasons_given(solos, mismatch.received))
+      otherwise: Symptom? = if mismatch.strays.is_empty() { none } else { :stray }
+      List.filled_by(solos.size, at => match mismatch.received[at] {
+        :one(outcome) => judge_outcome(solos[at], doomed[at], moved[at], outcome) else otherwise
+        :missing => :missing
+        :doubled(_) => :doubled
       })
     }
   }
+}
+
+// Each item's reason for failing, without the answers. A missing or doubled item mustn't make
+// another's reason look moved, so it's taken to have given its own, if it has one.
+fn reasons_given<Answer>(solos: [Solo<Answer>], received: [Received<Answer>]) -> List<Outcome<()>> {
+  require received.size == solos.size
+
+  List.filled_by(solos.size, at => match received[at] {
+    :one(:failed(reason)) => :failed(reason)
+    :missing | :doubled(_) if solos[at] is :failed(alone) => :failed(alone)
+    else => :ok(())
+  })
 }
 
 // Says for each item whether the promise spreads a failure to it. Such an item has to fail, and may
@@ -107,10 +131,10 @@ fn doomed_items<Answer>(promise: Promise, solos: [Solo<Answer>]) -> List<Bool> {
 }
 
 // Says for each item whether its failure shows that a reason was moved, and not just shared.
-fn moved_reasons<Answer>(
+fn moved_reasons<Answer, Given>(
   promise: Promise,
   solos: [Solo<Answer>],
-  outcomes: [Outcome<Answer>],
+  outcomes: [Outcome<Given>],
 ) -> List<Bool> {
   require outcomes.size == solos.size
   claim result.size == solos.size
@@ -170,6 +194,19 @@ fn has_good_chunkmates<Answer>(solos: [Solo<Answer>], length: Length, at: Size) 
     and solos[at + 1..end].find_where(solo => solo.is_bad()) is none
 }
 
+fn judge_outcome<Answer: Equal>(
+  solo: Solo<Answer>,
+  is_doomed: Bool,
+  has_moved_reason: Bool,
+  outcome: Outcome<Answer>,
+) -> Symptom? {
+  match outcome {
+    :ok(answer) => judge_answer(solo, is_doomed, answer)
+    :failed(_) if has_moved_reason => :wrong_reason
+    :failed(reason) => judge_failure(solo, is_doomed, reason)
+  }
+}
+
 fn judge_answer<Answer: Equal>(solo: Solo<Answer>, is_doomed: Bool, answer: Answer) -> Symptom? {
   :ok(alone) = solo else return :lost_failure
   if is_doomed { :partial_success } else if answer != alone { :wrong_answer } else { none }
@@ -200,7 +237,59 @@ pub spec fn is_right<Answer: Equal>(
       :failed(reason) =>
         may_fail_with(promise, solos, at, reason) and not is_moved(promise, solos, outcomes, at)
     }
+    :mismatched(mismatch) =>
+      mismatch.strays.is_empty() and is_own_entry_right(promise, solos, mismatch.received, at)
   }
+}
+
+// Whether an item has exactly one entry, and that's right, in a reply where others may not.
+spec fn is_own_entry_right<Answer: Equal>(
+  promise: Promise,
+  solos: [Solo<Answer>],
+  received: [Received<Answer>],
+  at: Int,
+) -> Bool {
+  0 <= at < solos.size and received.size == solos.size and match received[at] {
+    :one(:ok(answer)) =>
+      solos[at] is :ok(alone) and answer == alone and not must_fail(promise, solos, at)
+    :one(:failed(reason)) => may_fail_with(promise, solos, at, reason)
+      and not is_surely_moved(promise, solos, received, at)
+    :missing | :doubled(_) => false
+  }
+}
+
+// Whether an item's reason has moved, whatever the missing and doubled items would have given.
+spec fn is_surely_moved<Answer>(
+  promise: Promise,
+  solos: [Solo<Answer>],
+  received: [Received<Answer>],
+  at: Int,
+) -> Bool {
+  require 0 <= at < solos.size and received.size == solos.size
+
+  solos[at] is :failed(alone)
+    and received[at] is :one(:failed(reason))
+    and reason != alone
+    and (has_only_wrong_givers(solos, received, alone)
+      or (promise is :per_chunk(length)
+        and is_only_bad_in_chunk(solos, length, at)
+        and is_own(solos, reason)))
+}
+
+// Some item's one entry has this reason, and each item that it belongs to has one entry without it.
+spec fn has_only_wrong_givers<Answer>(
+  solos: [Solo<Answer>],
+  received: [Received<Answer>],
+  reason: Str,
+) -> Bool {
+  require received.size == solos.size
+
+  (any each in received { each is :one(:failed(given)) and given == reason })
+    and every at, solo in solos {
+      if solo is :failed(alone) and alone == reason {
+        received[at] is :one(outcome) and not (outcome is :failed(given) and given == reason)
+      }
+    }
 }
 
 spec fn may_fail_with<Answer>(
@@ -218,10 +307,10 @@ spec fn may_fail_with<Answer>(
 
 // A bad item fails with another reason than its own, and either its own went only to the wrong
 // items, or it has another item's though no bad item shares its chunk.
-spec fn is_moved<Answer>(
+spec fn is_moved<Answer, Given>(
   promise: Promise,
   solos: [Solo<Answer>],
-  outcomes: [Outcome<Answer>],
+  outcomes: [Outcome<Given>],
   at: Int,
 ) -> Bool {
   require 0 <= at < solos.size and outcomes.size == solos.size
@@ -263,7 +352,11 @@ spec fn is_given<Answer>(outcomes: [Outcome<Answer>], reason: Str) -> Bool {
   any outcome in outcomes { outcome is :failed(given) and given == reason }
 }
 
-spec fn is_kept<Answer>(solos: [Solo<Answer>], outcomes: [Outcome<Answer>], reason: Str) -> Bool {
+spec fn is_kept<Answer, Given>(
+  solos: [Solo<Answer>],
+  outcomes: [Outcome<Given>],
+  reason: Str,
+) -> Bool {
   require outcomes.size == solos.size
 
   any at in 0..solos.size {

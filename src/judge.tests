@@ -1,3 +1,4 @@
+import ./entries { Entry }
 import ./outcome { Outcome }
 
 // Judges a reply to five items, of which the fourth is bad.
@@ -76,4 +77,41 @@ test wrong_at {
 test "a call that fails as a whole may give any bad item's reason where each has to fail" {
   solos: List<Solo<Int>> = [:failed("a"), :failed("b")]
   expect symptoms(:per_chunk(1), solos, :rejected("a")) == [none, none]
+}
+
+// Judges entries for four items that are labeled a to d, of which b and c are bad in the same way.
+fn judged_entries(promise: Promise, replied: [(Str, Outcome<Int>)]) -> List<Symptom?> {
+  solos: List<Solo<Int>> = [:ok(1), :failed("bad"), :failed("bad"), :ok(4)]
+  given = replied.map(((label, outcome)) => Entry { label, outcome })
+  symptoms(promise, solos, entries.line_up(["a", "b", "c", "d"], given))
+}
+
+const bad: Outcome<Int> = :failed("bad")
+const undone: Outcome<Int> = :failed("rolled back")
+
+test "beside a missing or a doubled item, the others are judged on their own entries" {
+  expect judged_entries(:per_item, [("d", :ok(9)), ("b", bad), ("a", :ok(1)), ("b", bad)])
+    == [none, :doubled, :missing, :wrong_answer]
+}
+
+test "a stray is the symptom of the items that would otherwise be right" {
+  expect judged_entries(:per_item, [("a", :ok(1)), ("b", bad), ("e", bad), ("d", bad)])
+    == [:stray, :stray, :missing, :needless_failure]
+}
+
+test "a bad item's failure spreads even if it's missing" {
+  expect judged_entries(:all_or_nothing, [("a", undone), ("d", :ok(4))])
+    == [none, :missing, :missing, :partial_success]
+}
+
+test "a reason can be moved beside a missing item" {
+  expect judged_entries(:all_or_nothing, [("a", bad), ("b", undone), ("c", undone)])
+    == [none, :wrong_reason, :wrong_reason, :missing]
+}
+
+test "losing or doubling the entry that kept a reason doesn't make it a moved one" {
+  others: List<(Str, Outcome<Int>)> = [("a", bad), ("c", undone), ("d", undone)]
+  expect judged_entries(:all_or_nothing, others) == [none, :missing, none, none]
+  expect judged_entries(:all_or_nothing, others + [("b", bad), ("b", bad)])
+    == [none, :doubled, none, none]
 }

@@ -1,13 +1,18 @@
 // What a batch function can reply, and what its reply to a batch of one says about that item.
 
+import ./entries { Mismatch }
+
 // What became of one item: its answer, or the reason that it failed.
 pub type Outcome<Answer> = ok(Answer) | failed(Text)
 
-// What came back from one call. A call that failed as a whole is `rejected`.
-pub type Reply<Answer> = outcomes(List<Outcome<Answer>>) | rejected(Text)
+// What came back from one call.
+pub type Reply<Answer> =
+  | outcomes(List<Outcome<Answer>>)  // Entries are put in the order that their items were sent.
+  | rejected(Text)                   // The call failed as a whole.
+  | mismatched(Mismatch<Answer>)     // The entries aren't one for each label that was sent.
 
-// What became of an item that was submitted alone. `miscounted` has the number of outcomes that it
-// got in place of one.
+// What became of an item that was submitted alone. `miscounted` has the number of outcomes or
+// entries that it got in place of one of its own.
 pub type Solo<Answer> = ok(Answer) | failed(Text) | rejected(Text) | miscounted(Size)
 
 // Whether each of `size` items has exactly one outcome. A rejection counts as a failure of each.
@@ -15,6 +20,7 @@ pub fn Reply.accounts_for(self, size: Size) -> Bool {
   match self {
     :outcomes(outcomes) => outcomes.size == size
     :rejected(_) => true
+    :mismatched(_) => false
   }
 }
 
@@ -23,6 +29,7 @@ pub fn Reply.into_solo<Answer: Copy>(take self) -> Solo<Answer> {
     :outcomes([outcome]) => outcome.as_solo()
     :outcomes(outcomes) => :miscounted(outcomes.size)
     :rejected(reason) => :rejected(reason)
+    :mismatched(mismatch) => :miscounted(mismatch.entry_count())
   }
 }
 
@@ -32,7 +39,8 @@ pub spec fn is_solo_of<Answer>(solo: Solo<Answer>, reply: Reply<Answer>) -> Bool
     :ok(alone) => reply is :outcomes([:ok(answer)]) and identical(answer, alone)
     :failed(alone) => reply is :outcomes([:failed(reason)]) and reason == alone
     :rejected(alone) => reply is :rejected(reason) and reason == alone
-    :miscounted(count) => reply is :outcomes(outcomes) and outcomes.size == count and count != 1
+    :miscounted(count) => (reply is :outcomes(outcomes) and outcomes.size == count and count != 1)
+      or (reply is :mismatched(mismatch) and mismatch.entry_count() == count)
   }
 }
 

@@ -118,6 +118,11 @@ fn show_replied<Item: Owned + Copy, Answer: Owned + Copy + Equal>(
       replied = outcomes.get(position) else return "(no outcome)"
       show_result(replied.as_solo(), show_answer)
     }
+    :mismatched(mismatch) => match mismatch.received[position] {
+      :one(replied) => show_result(replied.as_solo(), show_answer)
+      :missing => "(no entry)"
+      :doubled(count) => "({count} entries)"
+    }
   }
 }
 

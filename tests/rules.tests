@@ -11,6 +11,7 @@ fn Subject.outcomes(self, numbers: [Int]) -> List<Outcome<Int>> {
   match @reply(numbers) {
     :outcomes(outcomes) => outcomes
     :rejected(reason) => numbers.map(_ => :failed(reason))
+    :mismatched(_) => panic("a subject replies by position")
   }
 }
 
@@ -20,6 +21,7 @@ fn Subject.solo(self, number: Int) -> Solo<Int> {
     :outcomes([:ok(answer)]) => :ok(answer)
     :outcomes([:failed(reason)]) => :failed(reason)
     :outcomes(outcomes) => :miscounted(outcomes.size)
+    :mismatched(_) => panic("a subject replies by position")
   }
 }
 
