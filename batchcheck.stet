@@ -11,6 +11,7 @@ import ./src/blind
 import ./src/diagnose
 import ./src/entries
 import ./src/judge
+import ./src/labeling { Labeling }
 import ./src/outcome
 import ./src/plan
 import ./src/report
@@ -18,6 +19,8 @@ import ./src/survey
 
 // What the tester supplies.
 pub type Outcome<Answer> = outcome.Outcome<Answer>
+pub type Entry<Answer> = entries.Entry<Answer>
+pub type Identified<Item> = labeling.Identified<Item>
 pub type Promise = judge.Promise
 pub type Options = plan.Options
 pub type Length = judge.Length
@@ -56,16 +59,35 @@ pub fn check<Item: Owned + Copy, Answer: Owned + Copy + Equal, E: Shown>(
   size_of: fn(Item) -> Int = unranked,
   is_close: fn(Answer, Answer) -> Bool = is_exact,
 ) -> Report<Item, Answer> fails UnstableSample | TooFewGoodSamples | BlindCheck {
-  check_replies(samples, promise, items => {
+  check_replies(samples, promise, :by_position, (items, _) => {
     :outcomes(run(items) catch failure { return :rejected("{failure}") })
   }, options, size_of, is_close)
 }
 
-// The check itself. `ask` calls the function under test, and returns its reply.
+// Like `check`, for a function that's given each item with an id, and returns entries that are
+// labeled with those ids, in any order.
+pub fn check_by_id<Item: Owned + Copy, Answer: Owned + Copy + Equal, E: Shown>(
+  samples: [Item],
+  promise: Promise,
+  run: fn([Identified<Item>]) -> List<Entry<Answer>> fails E,
+  options: Options = Options {},
+  size_of: fn(Item) -> Int = unranked,
+  is_close: fn(Answer, Answer) -> Bool = is_exact,
+) -> Report<Item, Answer> fails UnstableSample | TooFewGoodSamples | BlindCheck {
+  check_replies(samples, promise, :by_id, (items, ids) => {
+    sent = List.filled_by(items.size, at => Identified { id: ids[at], item: items[at] })
+    replied = run(sent) catch failure { return :rejected("{failure}") }
+    entries.line_up(ids, replied)
+  }, options, size_of, is_close)
+}
+
+// The check itself. `ask` calls the function under test with some items and their labels, and
+// returns its reply.
 fn check_replies<Item: Owned + Copy, Answer: Owned + Copy + Equal>(
   samples: [Item],
   promise: Promise,
-  ask: fn([Item]) -> Reply<Answer>,
+  labeled: Labeling,
+  ask: fn([Item], [Text]) -> Reply<Answer>,
   options: Options,
   size_of: fn(Item) -> Int,
   is_close: fn(Answer, Answer) -> Bool,
@@ -95,7 +117,7 @@ fn check_replies<Item: Owned + Copy, Answer: Owned + Copy + Equal>(
     any bench.Bench<Item, Answer>.submit returned trial { trial.batch.size >= 2 }
   }
 
-  baseline = bench.establish(samples, promise, options.repeats, ask, is_close)
+  baseline = bench.establish(samples, promise, labeled, options.repeats, ask, is_close)
   found = survey.survey(baseline, options, size_of, ask, is_close)
   prove if found.is_independent() and options.max_length != 1 {
     any plan.batches returned planned { planned.first() is some(batch) and batch.size >= 2 }

@@ -52,7 +52,7 @@ pub fn check_any_function(samples: [Int], promise: Promise, options: Options) ->
 
   // A trial has the function's latest reply, which was to those very items, or else it has the
   // reply that established a solo result.
-  claim before Bench<Int, Int>.record(baseline, batch, items, shown) {
+  claim before Bench<Int, Int>.record(baseline, batch, items, _, shown) {
     (last Subject.reply(given) returned reply
         and given == items
         and shows(baseline, batch, reply, shown))

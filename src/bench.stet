@@ -1,7 +1,9 @@
 // Calls the function under test. Only this module can make a Trial, so each one is the record of a
 // real call.
 
+import ./entries { Mismatch }
 import ./judge { Length, Promise, Symptom }
+import ./labeling { Labeling }
 import ./outcome { Outcome, Reply, Solo }
 
 // The samples, each with its solo result. Elsewhere a batch is a list of indexes into them.
@@ -9,6 +11,7 @@ pub type Bench<Item: Owned + Copy, Answer: Owned + Copy + Equal> {
   pub readonly samples: List<Item>,
   pub readonly solos: List<Solo<Answer>>,
   pub readonly promise: Promise,
+  pub readonly labeling: Labeling,
   pub readonly solo_replies: List<Reply<Answer>>,
 } where solos.size == samples.size and solo_replies.size == samples.size
   claim every index, solo in @solos { outcome.is_solo_of(solo, @solo_replies[index]) }
@@ -17,6 +20,7 @@ pub type Bench<Item: Owned + Copy, Answer: Owned + Copy + Equal> {
 pub type Trial<Item: Owned + Copy, Answer: Owned + Copy + Equal> {
   pub readonly batch: List<Size>,  // Each item's index among the samples.
   pub readonly items: List<Item>,
+  pub readonly labels: List<Text>,  // The ids or keys. This is empty if the reply is by position.
   pub readonly solos: List<Solo<Answer>>,
   pub readonly symptoms: List<Symptom?>,  // These are none for the items that came out right.
   pub readonly reply: Reply<Answer>,
@@ -36,16 +40,17 @@ UnstableSample is Shown {
 }
 
 // Establishes the solo results, and then confirms each of them `repeats` times. `ask` calls the
-// function under test, and returns its reply.
+// function under test with some items and their labels, and returns its reply.
 pub fn establish<Item: Owned + Copy, Answer: Owned + Copy + Equal>(
   samples: [Item],
   promise: Promise,
+  labeling: Labeling,
   repeats: Length,
-  ask: fn([Item]) -> Reply<Answer>,
+  ask: fn([Item], [Text]) -> Reply<Answer>,
   is_close: fn(Answer, Answer) -> Bool = are_equal,
 ) -> Bench<Item, Answer> fails UnstableSample {
   claim if succeeds {
-    identical(result.samples, samples) and result.promise == promise
+    identical(result.samples, samples) and result.promise == promise and result.labeling == labeling
   }
 
   // It's refused exactly when a sample that's run alone again doesn't get its solo result. If its
@@ -59,9 +64,12 @@ pub fn establish<Item: Owned + Copy, Answer: Owned + Copy + Equal>(
 
   claim if succeeds { Bench.submit.calls.size == repeats * samples.size }
 
-  solo_replies = List.filled_by(samples.size, index => call(samples[index..index + 1], ask))
+  solo_replies = List.filled_by(samples.size, index => {
+    call(samples[index..index + 1], labeling.labels([index]), ask)
+  })
+
   solos = solo_replies.map(reply => reply.into_solo())
-  baseline = Bench { samples: copy samples, solos, solo_replies, promise }
+  baseline = Bench { samples: copy samples, solos, solo_replies, promise, labeling }
   for round in 0..repeats {
     // Going backward shows up a result that depends on the call before it.
     for index, solo in reverse baseline.solos {
@@ -80,7 +88,7 @@ pub fn are_equal<Answer: Equal>(answer: Answer, alone: Answer) -> Bool { answer 
 pub fn Bench.submit<Item: Owned + Copy, Answer: Owned + Copy + Equal>(
   self,
   batch: [Size],
-  ask: fn([Item]) -> Reply<Answer>,
+  ask: fn([Item], [Text]) -> Reply<Answer>,
   is_close: fn(Answer, Answer) -> Bool = are_equal,
 ) -> Trial<Item, Answer> {
   claim result.batch == batch and result.promise == @promise
@@ -93,9 +101,11 @@ pub fn Bench.submit<Item: Owned + Copy, Answer: Owned + Copy + Equal>(
   claim any Bench<Item, Answer>.record returned made { identical(made, result) }
 
   items = batch.map(index => @samples[index])
-  var reply = call(items, ask)
+  labels = @labeling.labels(batch)
+  var reply = call(items, labels, ask)
   if edit reply is :outcomes(outcomes) { @snap_to_solos(edit outcomes, batch, is_close) }
-  @record(batch, items, reply)
+  if edit reply is :mismatched(mismatch) { @snap_mismatch(edit mismatch, batch, is_close) }
+  @record(batch, items, labels, reply)
 }
 
 // Replaces each answer by a solo answer of this batch that it's close to, preferring its own
@@ -113,14 +123,36 @@ fn Bench.snap_to_solos(
   members = Set.of(batch).keys()
   for at in 0..outcomes.size {
     :ok(answer) = outcomes[at] else continue
-    sample = if batch.get(at) is some(own) and @is_close_to(own, answer, is_close) {
-      own
-    } else {
-      members.first_where(member => @is_close_to(member, answer, is_close)) else continue
-    }
-
+    sample = @close_sample(batch.get(at), members, answer, is_close) else continue
     if @solos[sample] is :ok(alone) { outcomes[at] = :ok(alone) }
   }
+}
+
+// Does the same for the items that have one entry, where others may not.
+fn Bench.snap_mismatch(
+  self,
+  edit mismatch: Mismatch<Answer>,
+  batch: [Size],
+  is_close: fn(Answer, Answer) -> Bool,
+) {
+  members = Set.of(batch).keys()
+  for at in 0..mismatch.received.size {
+    :one(:ok(answer)) = mismatch.received[at] else continue
+    sample = @close_sample(batch.get(at), members, answer, is_close) else continue
+    if @solos[sample] is :ok(alone) { mismatch.replace_answer(at, alone) }
+  }
+}
+
+// A sample whose solo answer this one is close to, which is the item's own if that will do.
+fn Bench.close_sample(
+  self,
+  own: Size?,
+  members: [Size],
+  answer: Answer,
+  is_close: fn(Answer, Answer) -> Bool,
+) -> Size? {
+  if own is some(sample) and @is_close_to(sample, answer, is_close) { return sample }
+  members.first_where(member => @is_close_to(member, answer, is_close))
 }
 
 fn Bench.is_close_to(
@@ -163,7 +195,7 @@ pub spec fn Bench.may_show(
 pub fn Bench.solo_trial(self, index: Size) -> Trial<Item, Answer> {
   claim result.batch == [index]
 
-  @record([index], [@samples[index]], @solo_replies[index])
+  @record([index], [@samples[index]], @labeling.labels([index]), @solo_replies[index])
 }
 
 // The only maker of a Trial. proved.stet has the rules on what it's given.
@@ -171,27 +203,38 @@ fn Bench.record(
   self,
   batch: [Size],
   take items: List<Item>,
+  take labels: List<Text>,
   take reply: Reply<Answer>,
 ) -> Trial<Item, Answer> {
   claim result.batch == batch and result.promise == @promise
   claim identical(result.items, old items) and identical(result.reply, old reply)
+  claim result.labels == old labels
   claim every at, index in batch {
     index < @solos.size and identical(result.solos[at], @solos[index])
   }
 
   solos = batch.map(index => @solos[index])
   symptoms = judge.symptoms(@promise, solos, reply)
-  Trial { batch: copy batch, items, solos, symptoms, reply, promise: @promise }
+  Trial { batch: copy batch, items, labels, solos, symptoms, reply, promise: @promise }
 }
 
 // Claims can count the calls of this, and not those of a parameter.
-fn call<Item, Answer>(items: [Item], ask: fn([Item]) -> Reply<Answer>) -> Reply<Answer> {
-  ask(items)
+fn call<Item, Answer>(
+  items: [Item],
+  labels: [Text],
+  ask: fn([Item], [Text]) -> Reply<Answer>,
+) -> Reply<Answer> {
+  ask(items, labels)
 }
 
 pub fn Trial.is_right(self) -> Bool { @symptoms.all(symptom => symptom is none) }
 
 pub fn Trial.is_right_at(self, position: Size) -> Bool { @symptoms[position] is none }
+
+// The label of each entry that wasn't for any item, in sorted order.
+pub fn Trial.strays(self) -> List<Text> {
+  if @reply is :mismatched(mismatch) { mismatch.strays } else { [] }
+}
 
 // The one outcome of the item at this position, or none if the reply doesn't give it one.
 pub fn Trial.outcome(self, position: Size) -> Outcome<Answer>? {

@@ -1,4 +1,4 @@
-fn moody(words: [Text]) -> Reply<Int> {
+fn moody(words: [Text], _labels: [Text]) -> Reply<Int> {
   if words.has("rejected") { return :rejected("refused") }
 
   var outcomes = List<Outcome<Int>>()
@@ -17,12 +17,12 @@ fn moody(words: [Text]) -> Reply<Int> {
 const moods: List<Text> = ["fine", "failed", "rejected", "dropped", "doubled"]
 
 test "a solo result is an answer, a failure, a rejection or a miscount" {
-  expect establish(moods, :per_item, 1, moody).solos
+  expect establish(moods, :per_item, :by_position, 1, moody).solos
     == [:ok(4), :failed("no"), :rejected("refused"), :miscounted(0), :miscounted(2)]
 }
 
 test "a trial records what was sent, what came back and which items were wrong" {
-  bench = establish(moods, :per_item, 1, moody)
+  bench = establish(moods, :per_item, :by_position, 1, moody)
   expect bench.submit([1, 0, 0], moody).is_right()
 
   trial = bench.submit([2, 0], moody)
@@ -33,7 +33,7 @@ test "a trial records what was sent, what came back and which items were wrong" 
 
 test "a solo result that depends on the call before it is refused" {
   var previous = 0
-  expect establish([0, 0, 5], :per_item, 1, numbers => {
+  expect establish([0, 0, 5], :per_item, :by_position, 1, (numbers, _) => {
     outcomes = numbers.map(number => Outcome.ok(max(number, previous)))
     previous = numbers[0]
     :outcomes(outcomes)

@@ -10,9 +10,9 @@ fn isolated(
   victim: Size,
   wrong: [Size],
   right: [Size],
-  run: fn([Int]) -> Reply<Int>,
+  run: fn([Int], [Text]) -> Reply<Int>,
 ) -> Blame<Int, Int>? {
-  digits = bench.establish([0, 1, 2], :per_item, 1, run)
+  digits = bench.establish([0, 1, 2], :per_item, :by_position, 1, run)
   spoiled = digits.submit(wrong, run)
   restored = digits.submit(right, run)
   isolate(victim, spoiled, restored, batch => digits.submit(batch, run))
@@ -24,7 +24,7 @@ test "of several culprits, the example keeps just enough that replacing one is a
     3,
     [2, 0, 2, 1, 2, 0, 2],
     [0, 0, 0, 1, 0, 0, 0],
-    numbers => upset_by_twos(numbers, needed),
+    (numbers, _) => upset_by_twos(numbers, needed),
   ) else panic("nobody was blamed")
 
   expect blame.spoiled.items.count(number => number == 2) == needed
@@ -37,7 +37,7 @@ test "of several culprits, the example keeps just enough that replacing one is a
 
 test "nobody is blamed where the same batch was both right and wrong" {
   var pairs = 0
-  expect isolated(0, [1, 2], [1, 2], numbers => {
+  expect isolated(0, [1, 2], [1, 2], (numbers, _) => {
     if numbers.size == 2 { pairs += 1 }
     upset_by_twos(numbers, pairs)
   }) is none

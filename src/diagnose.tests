@@ -2,14 +2,16 @@ import ./outcome { Outcome, Reply }
 
 // Each of the samples 0 to 3 is its own index, and its own answer when it's alone.
 fn diagnosed(batch: [Size], answers: fn([Int]) -> List<Int>) -> Finding<Int, Int> {
-  digits = bench.establish([0, 1, 2, 3], :per_item, 1, succeed)
-  trial = digits.submit(batch, numbers => succeed(answers(numbers)))
+  digits = bench.establish([0, 1, 2, 3], :per_item, :by_position, 1, succeed)
+  trial = digits.submit(batch, (numbers, labels) => succeed(answers(numbers), labels))
   diagnose(trial, batch, [0, 1, 2, 3], Options {}, next => {
-    digits.submit(next, numbers => succeed(answers(numbers)))
+    digits.submit(next, (numbers, labels) => succeed(answers(numbers), labels))
   })
 }
 
-fn succeed(answers: [Int]) -> Reply<Int> { :outcomes(answers.map(answer => Outcome.ok(answer))) }
+fn succeed(answers: [Int], _labels: [Text]) -> Reply<Int> {
+  :outcomes(answers.map(answer => Outcome.ok(answer)))
+}
 
 test "a sort is a permutation" {
   found = diagnosed([0, 1, 3, 2], numbers => numbers.sorted())
@@ -107,7 +109,7 @@ test "neighbors that only change another item's outcome aren't mentioned" {
 }
 
 test "partners limits how many samples are tried in turn as the neighbors" {
-  digits = bench.establish([0, 1, 2, 3], :per_item, 1, succeed)
+  digits = bench.establish([0, 1, 2, 3], :per_item, :by_position, 1, succeed)
   example = digits.submit([0, 1, 2], succeed)
   expect other_company(example, 0, [0, 1, 2, 3], 1) == [[0, 1, 1], [0, 0, 0], [0, 1, 2]]
 }

@@ -61,3 +61,9 @@ pub fn Mismatch.entry_count(self) -> Size {
     :doubled(count) => count
   })
 }
+
+internal fn Mismatch.replace_answer(edit self, at: Size, take answer: Answer) {
+  require at < @received.size and @received[at] is :one(_)
+
+  @received[at] = :one(:ok(answer))
+}

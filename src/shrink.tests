@@ -1,9 +1,11 @@
 import ./outcome { Outcome, Reply }
 
-fn echo(numbers: [Int]) -> Reply<Int> { :outcomes(numbers.map(number => Outcome.ok(number))) }
+fn echo(numbers: [Int], _labels: [Text]) -> Reply<Int> {
+  :outcomes(numbers.map(number => Outcome.ok(number)))
+}
 
 fn shrunk(batch: [Size], shows_fault: fn([Size]) -> Bool) -> List<Size> {
-  digits = bench.establish([0, 1, 2, 3], :per_item, 1, echo)
+  digits = bench.establish([0, 1, 2, 3], :per_item, :by_position, 1, echo)
   shrink(
     digits.submit(batch, echo),
     next => digits.submit(next, echo),

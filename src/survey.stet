@@ -22,7 +22,7 @@ pub fn survey<Item: Owned + Copy, Answer: Owned + Copy + Equal>(
   baseline: Bench<Item, Answer>,
   options: Options,
   size_of: fn(Item) -> Int,
-  ask: fn([Item]) -> Reply<Answer>,
+  ask: fn([Item], [Text]) -> Reply<Answer>,
   is_close: fn(Answer, Answer) -> Bool,
 ) -> Report<Item, Answer> fails TooFewGoodSamples {
   spec good_samples = baseline.solos.count(solo => solo is :ok(_))
@@ -187,7 +187,7 @@ fn run_each<Item: Owned + Copy, Answer: Owned + Copy + Equal>(
   baseline: Bench<Item, Answer>,
   good: [Size],
   options: Options,
-  ask: fn([Item]) -> Reply<Answer>,
+  ask: fn([Item], [Text]) -> Reply<Answer>,
   is_close: fn(Answer, Answer) -> Bool,
 ) {
   claim every batch in batches { was_run(baseline, batch) }
@@ -211,7 +211,7 @@ fn record<Item: Owned + Copy, Answer: Owned + Copy + Equal>(
   baseline: Bench<Item, Answer>,
   good: [Size],
   options: Options,
-  ask: fn([Item]) -> Reply<Answer>,
+  ask: fn([Item], [Text]) -> Reply<Answer>,
   is_close: fn(Answer, Answer) -> Bool,
 ) {
   claim found.tally() == (old found).tally() + 1
