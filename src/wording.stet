@@ -3,11 +3,13 @@
 import unicode
 import ./bench { Trial }
 import ./diagnose { Finding }
+import ./judge { Symptom }
 import ./outcome { Solo }
 import ./report { Report }
 
 // A longer example is shown only at its ends and where it matters.
 const most_rows_in_full = 8
+const most_strays_shown = 5
 
 pub fn describe<Item: Owned + Copy, Answer: Owned + Copy + Equal>(
   checked: Report<Item, Answer>,
@@ -27,9 +29,19 @@ pub fn describe<Item: Owned + Copy, Answer: Owned + Copy + Equal>(
     text += "\n\n{finding.cause.kind().title} in {count}: {finding.symptom.description}.\n"
     text += explanation(finding, show_item)
     for line in example_table(finding, show_item, show_answer).lines() { text += "\n  {line}" }
+
+    strays = finding.example.strays()
+    if not strays.is_empty() { text += "\nStray labels: {stray_list(strays)}" }
   }
 
   text
+}
+
+fn stray_list(sorted_labels: [Text]) -> Text {
+  labels = Set.of(sorted_labels).keys()
+  shown = labels.first_items(most_strays_shown).map(label => quoted(label)).join(", ")
+  hidden = labels.size - most_strays_shown
+  if hidden > 0 { "{shown} and {hidden} more" } else { shown }
 }
 
 fn explanation<Item: Owned + Copy, Answer: Owned + Copy + Equal>(
@@ -44,11 +56,11 @@ fn explanation<Item: Owned + Copy, Answer: Owned + Copy + Equal>(
       "From item {shift.from} on, the outcomes come {distance} {direction}."
     }
     :neighbor_effect(blame) => {
-      cured = if finding.symptom == :miscounted { "The count" } else { "Item {blame.victim}" }
+      cured = if is_about_count(finding.symptom) { "The count" } else { "Item {blame.victim}" }
       replacement = show_item(blame.restored.items[blame.neighbor])
       "{cured} comes out right if item {blame.neighbor} is replaced by {replacement}."
     }
-    :size_effect(_) if finding.symptom == :miscounted => {
+    :size_effect(_) if is_about_count(finding.symptom) => {
       "In a batch of {finding.example.items.size}, replacing items didn't put the reply right."
     }
     :size_effect(effect) => {
@@ -62,6 +74,9 @@ fn explanation<Item: Owned + Copy, Answer: Owned + Copy + Equal>(
   }
 }
 
+// These symptoms are faults of the whole reply, so they have no one victim.
+fn is_about_count(symptom: Symptom) -> Bool { symptom is :miscounted | :stray }
+
 fn example_table<Item: Owned + Copy, Answer: Owned + Copy + Equal>(
   finding: Finding<Item, Answer>,
   show_item: fn(Item) -> Text,
@@ -69,13 +84,16 @@ fn example_table<Item: Owned + Copy, Answer: Owned + Copy + Equal>(
 ) -> Text {
   example = finding.example
   var rows: List<List<Text>> = [["#", "item", "alone", "in this batch"]], next = 0
+  if not example.labels.is_empty() { rows[0].insert(1, "label") }
   for at in positions_to_show(finding) {
     if at > next { rows.push(["..."]) }
     next = at + 1
 
     replied = show_replied(example, at, show_answer)
     if example.items.get(at) is some(item) {
-      rows.push(["{at}", show_item(item), show_result(example.solos[at], show_answer), replied])
+      var row: List<Text> = ["{at}", show_item(item), show_alone(example, at, show_answer), replied]
+      if example.labels.get(at) is some(label) { row.insert(1, quoted(label)) }
+      rows.push(row)
     } else {
       rows.push(["{at}", "(no item)", "", replied])
     }
@@ -94,7 +112,16 @@ fn positions_to_show<Item: Owned + Copy, Answer: Owned + Copy + Equal>(
   if rows <= most_rows_in_full { return List.filled_by(rows, at => Int(at)) }
 
   var shown = Set<Int>.of([0, items - 1, max(replies - 1, 0)])
-  if example.symptoms.find_where(symptom => symptom is not none) is some(at) { shown.add(at) }
+
+  // A stray marks all the other rows, so it mustn't hide one that's wrong in itself.
+  if example.symptoms.find_where(symptom => symptom is not none | some(:stray)) is some(at) {
+    shown.add(at)
+  }
+
+  for wanted in [Symptom.missing, :doubled] {
+    if example.symptoms.find_where(symptom => symptom == wanted) is some(at) { shown.add(at) }
+  }
+
   if example.solos.find_where(solo => solo.is_bad()) is some(at) { shown.add(at) }
   match finding.cause {
     :shift(shift) => shown.extend([shift.from, shift.from + shift.places])
@@ -104,6 +131,21 @@ fn positions_to_show<Item: Owned + Copy, Answer: Owned + Copy + Equal>(
   }
 
   shown.keys().sorted()
+}
+
+fn show_alone<Item: Owned + Copy, Answer: Owned + Copy + Equal>(
+  example: Trial<Item, Answer>,
+  position: Int,
+  show_answer: fn(Answer) -> Text,
+) -> Text {
+  solo = example.solos[position]
+
+  // A count of entries would mislead, since it includes the strays.
+  if solo is :miscounted(count) and not example.labels.is_empty() {
+    return if count == 0 { "(no entry)" } else { "(miscounted)" }
+  }
+
+  show_result(solo, show_answer)
 }
 
 // What the reply has at this position, whichever item it was meant for.

@@ -47,6 +47,7 @@ test "numbering the entries from 0 is a miscount, and no batch is tried" {
   found = only_finding(report)
   expect found.cause is :miscount and found.example.strays() == ["0"]
   expect report.batches() == 5 and report.bad_samples == 0
+  expect report.problems().ends_with(`Stray labels: "0"`)
 }
 
 test "outcomes that slip under the next item's id are a shift" {
@@ -89,7 +90,10 @@ fn padded(sent: [Identified<Int>]) -> List<Entry<Int>> {
 }
 
 test "padding that's left in the reply is a stray" {
-  found = only_finding(check_by_id(rows, :per_item, padded))
+  report = check_by_id(rows, :per_item, padded)
+  expect report.problems().count("pad") == 1
+
+  found = only_finding(report)
   expect found.cause is :size_effect(_) and found.symptom == :stray
   expect found.example.items.size == 9 and found.example.strays() == List<Text>.filled(7, "pad")
 }
