@@ -44,6 +44,8 @@ pub type Solo<Answer> = outcome.Solo<Answer>
 pub type UnstableSample = bench.UnstableSample
 pub type TooFewGoodSamples = survey.TooFewGoodSamples
 pub type BlindCheck = blind.BlindCheck
+pub type PromiseNeedsIds = labeling.PromiseNeedsIds
+pub type RepeatedKey = labeling.RepeatedKey
 
 // Runs each sample alone and then in many batches, and reports where the results differ.
 //
@@ -78,6 +80,25 @@ pub fn check_by_id<Item: Owned + Copy, Answer: Owned + Copy + Equal, E: Shown>(
     sent = List.filled_by(items.size, at => Identified { id: ids[at], item: items[at] })
     replied = run(sent) catch failure { return :rejected("{failure}") }
     entries.line_up(ids, replied)
+  }, options, size_of, is_close)
+}
+
+// Like `check`, for a function that returns entries that are labeled with the items' keys, in any
+// order. Copies of a sample share a key, and one entry answers them all.
+pub fn check_by_key<Item: Owned + Copy, Answer: Owned + Copy + Equal, E: Shown>(
+  samples: [Item],
+  promise: Promise,
+  key_of: fn(Item) -> Text,
+  run: fn([Item]) -> List<Entry<Answer>> fails E,
+  options: Options = Options {},
+  size_of: fn(Item) -> Int = unranked,
+  is_close: fn(Answer, Answer) -> Bool = is_exact,
+) -> Report<Item, Answer>
+    fails PromiseNeedsIds | RepeatedKey | UnstableSample | TooFewGoodSamples | BlindCheck {
+  keyed = labeling.by_key(samples.map(key_of), promise)
+  check_replies(samples, promise, keyed, (items, keys) => {
+    replied = run(items) catch failure { return :rejected("{failure}") }
+    entries.line_up(keys, replied)
   }, options, size_of, is_close)
 }
 

@@ -30,6 +30,18 @@ pub fn by_id(sent: [Identified<Int>], promise: Promise = :per_item) -> List<Entr
   under_ids(sent, imported(promise, items_of(sent)))
 }
 
+pub fn key_of(row: Int) -> Text { "{row}" }
+
+// Gives each copy of a sample an entry of its own.
+pub fn for_each_copy(batch: [Int], promise: Promise = :per_item) -> List<Entry<Int>> {
+  outcomes = imported(promise, batch)
+  List.filled_by(batch.size, at => Entry { label: key_of(batch[at]), outcome: outcomes[at] })
+}
+
+pub fn by_key(batch: [Int], promise: Promise = :per_item) -> List<Entry<Int>> {
+  for_each_copy(Set.of(batch).keys(), promise)
+}
+
 pub type Order = as_sent | reversed | successes_first | shuffled
 
 pub fn arranged(
