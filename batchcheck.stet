@@ -67,7 +67,8 @@ pub fn check<Item: Owned + Copy, Answer: Owned + Copy + Equal, E: Shown>(
 }
 
 // Like `check`, for a function that's given each item with an id, and returns entries that are
-// labeled with those ids, in any order.
+// labeled with those ids, in any order. `absent` is the outcome that it means by leaving an item
+// out, if it may.
 pub fn check_by_id<Item: Owned + Copy, Answer: Owned + Copy + Equal, E: Shown>(
   samples: [Item],
   promise: Promise,
@@ -75,16 +76,17 @@ pub fn check_by_id<Item: Owned + Copy, Answer: Owned + Copy + Equal, E: Shown>(
   options: Options = Options {},
   size_of: fn(Item) -> Int = unranked,
   is_close: fn(Answer, Answer) -> Bool = is_exact,
+  absent: Outcome<Answer>? = none,
 ) -> Report<Item, Answer> fails UnstableSample | TooFewGoodSamples | BlindCheck {
   check_replies(samples, promise, :by_id, (items, ids) => {
     sent = List.filled_by(items.size, at => Identified { id: ids[at], item: items[at] })
     replied = run(sent) catch failure { return :rejected("{failure}") }
-    entries.line_up(ids, replied)
+    entries.line_up(ids, replied, absent)
   }, options, size_of, is_close)
 }
 
-// Like `check`, for a function that returns entries that are labeled with the items' keys, in any
-// order. Copies of a sample share a key, and one entry answers them all.
+// Like `check_by_id`, for a function that's given just the items, and labels its entries with their
+// keys. Copies of a sample share a key, and one entry answers them all.
 pub fn check_by_key<Item: Owned + Copy, Answer: Owned + Copy + Equal, E: Shown>(
   samples: [Item],
   promise: Promise,
@@ -93,12 +95,13 @@ pub fn check_by_key<Item: Owned + Copy, Answer: Owned + Copy + Equal, E: Shown>(
   options: Options = Options {},
   size_of: fn(Item) -> Int = unranked,
   is_close: fn(Answer, Answer) -> Bool = is_exact,
+  absent: Outcome<Answer>? = none,
 ) -> Report<Item, Answer>
     fails PromiseNeedsIds | RepeatedKey | UnstableSample | TooFewGoodSamples | BlindCheck {
   keyed = labeling.by_key(samples.map(key_of), promise)
   check_replies(samples, promise, keyed, (items, keys) => {
     replied = run(items) catch failure { return :rejected("{failure}") }
-    entries.line_up(keys, replied)
+    entries.line_up(keys, replied, absent)
   }, options, size_of, is_close)
 }
 

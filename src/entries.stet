@@ -20,8 +20,13 @@ pub type Mismatch<Answer> {
 // How many entries have a label, and where the last of them is.
 data Tally { count: Size = 0, last: Size = 0 }
 
-// Gives each item the entries that have its label. Copies of a sample may have the same label.
-pub fn line_up<Answer: Copy>(labels: [Text], entries: [Entry<Answer>]) -> Reply<Answer> {
+// Gives each item the entries that have its label. Copies of a sample may have the same label. An
+// item with no entry gets the outcome `absent`, if there is one.
+pub fn line_up<Answer: Copy>(
+  labels: [Text],
+  entries: [Entry<Answer>],
+  absent: Outcome<Answer>? = none,
+) -> Reply<Answer> {
   var tallies = Map<Str, Tally>(), strays = List<Text>()
   for label in labels { tallies[label] = Tally {} }
   for at, entry in entries {
@@ -35,7 +40,7 @@ pub fn line_up<Answer: Copy>(labels: [Text], entries: [Entry<Answer>]) -> Reply<
   received = labels.map(label => {
     tally = tallies.get(label) else panic("each label has a tally")
     match tally.count {
-      0 => Received<Answer>.missing
+      0 => if absent is some(outcome) { Received<Answer>.one(outcome) } else { :missing }
       1 => :one(entries[tally.last].outcome)
       else => :doubled(tally.count)
     }
