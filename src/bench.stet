@@ -29,6 +29,9 @@ pub type Trial<Item: Owned + Copy, Answer: Owned + Copy + Equal> {
   claim every at, symptom in @symptoms {
     (symptom is none) == judge.is_right(@promise, @solos, @reply, at)
   }
+  claim if @reply is :mismatched(_) and not @batch.is_empty() {
+    any symptom in @symptoms { symptom is not none }
+  }
 
 // The sample at this index got different results alone, so there's nothing to hold a batch to.
 pub data UnstableSample { index: Size }
@@ -135,8 +138,20 @@ fn Bench.snap_mismatch(
   batch: [Size],
   is_close: fn(Answer, Answer) -> Bool,
 ) {
+  claim @may_show_mismatch(batch, old mismatch, mismatch, is_close)
+
   members = Set.of(batch).keys()
   for at in 0..mismatch.received.size {
+    invariant mismatch.strays == (old mismatch).strays
+    invariant mismatch.received.size == (old mismatch).received.size
+    invariant every other, given in (old mismatch).received {
+      if other < at and given is :one(outcome) {
+        mismatch.received[other] is :one(seen) and @may_show(batch, other, outcome, seen, is_close)
+      } else {
+        identical(mismatch.received[other], given)
+      }
+    }
+
     :one(:ok(answer)) = mismatch.received[at] else continue
     sample = @close_sample(batch.get(at), members, answer, is_close) else continue
     if @solos[sample] is :ok(alone) { mismatch.replace_answer(at, alone) }
@@ -191,9 +206,29 @@ pub spec fn Bench.may_show(
   }
 }
 
+// The same, for each item that has one entry in a reply where others may not.
+pub spec fn Bench.may_show_mismatch(
+  self,
+  batch: [Size],
+  given: Mismatch<Answer>,
+  shown: Mismatch<Answer>,
+  is_close: fn(Answer, Answer) -> Bool,
+) -> Bool {
+  shown.strays == given.strays
+    and shown.received.size == given.received.size
+    and every at, received in given.received {
+      if received is :one(outcome) {
+        shown.received[at] is :one(seen) and @may_show(batch, at, outcome, seen, is_close)
+      } else {
+        identical(shown.received[at], received)
+      }
+    }
+}
+
 // The call that established this sample's solo result.
 pub fn Bench.solo_trial(self, index: Size) -> Trial<Item, Answer> {
   claim result.batch == [index]
+  claim if @solos.get(index) is some(:miscounted(_)) { result.symptoms[0] is not none }
 
   @record([index], [@samples[index]], @labeling.labels([index]), @solo_replies[index])
 }

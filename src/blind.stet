@@ -23,6 +23,9 @@ pub fn blindness<Answer: Equal>(
   options: Options,
   is_close: fn(Answer, Answer) -> Bool,
 ) -> BlindCheck? {
+  claim (result == :no_batch) == (options.max_length == 1)
+  claim (result == :samples_alike) == (options.max_length != 1 and are_alike(solos, is_close))
+
   if options.max_length == 1 { return :no_batch }
 
   // Closeness needn't be transitive or symmetric, so each pair is tried, both ways round.

@@ -45,6 +45,23 @@ pub fn symptoms<Answer: Equal>(
     }
   }
 
+  // Whatever was promised, entries never pass if an item is missing or doubled, or there's a stray.
+  claim if reply is :mismatched(_) and not solos.is_empty() {
+    any symptom in result { symptom is not none }
+  }
+
+  // An item is missing or doubled exactly when its own entries are. A stray is the symptom of each
+  // item that would otherwise be right.
+  claim if reply is :mismatched(mismatch) {
+    mismatch.received.size == solos.size and every at, received in mismatch.received {
+      (result[at] == :missing) == (received is :missing)
+        and (result[at] == :doubled) == (received is :doubled(_))
+        and (result[at] == :stray)
+          == (not mismatch.strays.is_empty()
+            and is_own_entry_right(promise, solos, mismatch.received, at))
+    }
+  }
+
   // A reply never passes if it gives a bad item's reason only to items that don't fail that way
   // alone.
   claim if reply is :outcomes(outcomes) and every symptom in result { symptom is none } {
@@ -77,7 +94,7 @@ pub fn symptoms<Answer: Equal>(
       )
     }
     :mismatched(mismatch) => {
-      moved = moved_reasons(promise, solos, reasons_given(solos, mismatch.received))
+      moved = surely_moved_reasons(promise, solos, mismatch.received)
       otherwise: Symptom? = if mismatch.strays.is_empty() { none } else { :stray }
       List.filled_by(solos.size, at => match mismatch.received[at] {
         :one(outcome) => judge_outcome(solos[at], doomed[at], moved[at], outcome) else otherwise
@@ -88,16 +105,25 @@ pub fn symptoms<Answer: Equal>(
   }
 }
 
-// Each item's reason for failing, without the answers. A missing or doubled item mustn't make
-// another's reason look moved, so it's taken to have given its own, if it has one.
-fn reasons_given<Answer>(solos: [Solo<Answer>], received: [Received<Answer>]) -> List<Outcome<()>> {
+// Finds the moved reasons among entries. A missing or doubled item mustn't make another's reason
+// look moved, so it's taken to have given its own, if it has one.
+fn surely_moved_reasons<Answer>(
+  promise: Promise,
+  solos: [Solo<Answer>],
+  received: [Received<Answer>],
+) -> List<Bool> {
   require received.size == solos.size
+  claim result.size == solos.size
+  claim every at in 0..solos.size { result[at] == is_surely_moved(promise, solos, received, at) }
 
-  List.filled_by(solos.size, at => match received[at] {
-    :one(:failed(reason)) => :failed(reason)
+  // Only the reasons matter, and an item with no entry has no answer to put here.
+  reasons = List.filled_by(solos.size, at => match received[at] {
+    :one(:failed(reason)) => Outcome<()>.failed(reason)
     :missing | :doubled(_) if solos[at] is :failed(alone) => :failed(alone)
     else => :ok(())
   })
+
+  moved_reasons(promise, solos, reasons)
 }
 
 // Says for each item whether the promise spreads a failure to it. Such an item has to fail, and may

@@ -33,6 +33,22 @@ RepeatedKey is Shown {
 // Labels each sample with its key, if one entry for each key can answer any batch.
 pub fn by_key(take keys: List<Text>, promise: Promise) -> Labeling
     fails PromiseNeedsIds | RepeatedKey {
+  // The promise is looked at first.
+  claim if promise is :per_chunk(_) | :stops_at_first_failure {
+    fails PromiseNeedsIds
+  } else if are_distinct(old keys) {
+    succeeds and result is :by_key(kept) and kept == old keys
+  } else {
+    fails RepeatedKey
+  }
+
+  claim if fails RepeatedKey { first, repeat, key } {
+    first < repeat < (old keys).size
+      and (old keys)[first] == key
+      and (old keys)[repeat] == key
+      and are_distinct((old keys)[..repeat])
+  }
+
   match promise {
     :per_item | :all_or_nothing => {}
     :stops_at_first_failure | :per_chunk(_) => fail PromiseNeedsIds { promise }
@@ -40,6 +56,10 @@ pub fn by_key(take keys: List<Text>, promise: Promise) -> Labeling
 
   var seen = Map<Text, Size>()
   for repeat, key in keys {
+    invariant are_distinct(keys[..repeat])
+    invariant every at in 0..repeat { seen.has(keys[at]) }
+    invariant every known, at in seen { at < repeat and keys[at] == known }
+
     if seen.get(key) is some(first) { fail RepeatedKey { first, repeat, key } }
     seen[key] = repeat
   }
@@ -47,8 +67,17 @@ pub fn by_key(take keys: List<Text>, promise: Promise) -> Labeling
   :by_key(keys)
 }
 
+pub spec fn are_distinct(keys: [Text]) -> Bool {
+  every later in 0..keys.size {
+    every earlier in 0..later { keys[earlier] != keys[later] }
+  }
+}
+
 // There's a label for each item, unless the reply is by position.
 pub fn Labeling.labels(self, batch: [Size]) -> List<Text> {
+  // No two items have the same id, even if they're copies of one sample.
+  claim if self is :by_id { result.size == batch.size and are_distinct(result) }
+
   match self {
     :by_position => []
     // Ids count down, so that a function can't pass by numbering its entries itself.

@@ -40,7 +40,7 @@ pub spec fn is_solo_of<Answer>(solo: Solo<Answer>, reply: Reply<Answer>) -> Bool
     :failed(alone) => reply is :outcomes([:failed(reason)]) and reason == alone
     :rejected(alone) => reply is :rejected(reason) and reason == alone
     :miscounted(count) => (reply is :outcomes(outcomes) and outcomes.size == count and count != 1)
-      or (reply is :mismatched(mismatch) and mismatch.entry_count() == count)
+      or (reply is :mismatched(mismatch) and mismatch.exact_entry_count() == count)
   }
 }
 

@@ -56,6 +56,11 @@ pub fn survey<Item: Owned + Copy, Answer: Owned + Copy + Equal>(
     result.is_independent() == (not has_miscount and are_all_right<Item, Answer>())
   }
 
+  // A pass means that a batch of two or more was tried, if one is allowed.
+  claim if succeeds and result.is_independent() and options.max_length != 1 {
+    any Bench<Item, Answer>.submit returned trial { trial.batch.size >= 2 }
+  }
+
   // If chunks are promised and a second one is allowed, then a pass means that each bad sample was
   // in a batch that didn't all fail.
   claim if succeeds
@@ -74,10 +79,13 @@ pub fn survey<Item: Owned + Copy, Answer: Owned + Copy + Equal>(
   var found = Report<Item, Answer>.new(good.size, bad.size)
   for at, index in miscounted {
     invariant found.tally() == at and found.is_independent() == (at == 0)
+    invariant at > 0 or are_all_right<Item, Answer>()
 
     record(edit found, baseline.solo_trial(index), baseline, good, options, ask, is_close)
   }
 
+  prove miscounted.is_empty() == not has_miscount
+  prove found.is_independent() == (not has_miscount and are_all_right<Item, Answer>())
   if good.size < 2 {
     if found.is_independent() { fail TooFewGoodSamples { found: good.size } }
     return found
@@ -86,6 +94,12 @@ pub fn survey<Item: Owned + Copy, Answer: Owned + Copy + Equal>(
   ranked = good.sorted_by(index => size_of(baseline.samples[index]))
   planned = plan.batches(ranked, bad, baseline.promise, options)
   run_each(edit found, planned, baseline, ranked, options, ask, is_close)
+
+  prove found.is_independent() == (not has_miscount and are_all_right<Item, Answer>())
+
+  prove if options.max_length != 1 {
+    planned.first() is some(batch) and batch.size >= 2 and was_run(baseline, batch)
+  }
 
   // The plan gave each bad sample a good second chunk, and a right reply has to let that succeed.
   prove if baseline.promise is :per_chunk(chunk) and chunk < (options.max_length else chunk + 1) {
