@@ -5,6 +5,7 @@
 pub module
 
 import ./src/alignment
+import ./src/asking
 import ./src/bench
 import ./src/blame
 import ./src/blind
@@ -61,9 +62,15 @@ pub fn check<Item: Owned + Copy, Answer: Owned + Copy + Equal, E: Shown>(
   size_of: fn(Item) -> Int = unranked,
   is_close: fn(Answer, Answer) -> Bool = is_exact,
 ) -> Report<Item, Answer> fails UnstableSample | TooFewGoodSamples | BlindCheck {
-  check_replies(samples, promise, :by_position, (items, _) => {
-    :outcomes(run(items) catch failure { return :rejected("{failure}") })
-  }, options, size_of, is_close)
+  check_replies(
+    samples,
+    promise,
+    :by_position,
+    (items, _) => asking.by_position(items, run),
+    options,
+    size_of,
+    is_close,
+  )
 }
 
 // Like `check`, for a function that's given each item with an id, and returns entries that are
@@ -78,11 +85,15 @@ pub fn check_by_id<Item: Owned + Copy, Answer: Owned + Copy + Equal, E: Shown>(
   is_close: fn(Answer, Answer) -> Bool = is_exact,
   absent: Outcome<Answer>? = none,
 ) -> Report<Item, Answer> fails UnstableSample | TooFewGoodSamples | BlindCheck {
-  check_replies(samples, promise, :by_id, (items, ids) => {
-    sent = List.filled_by(items.size, at => Identified { id: ids[at], item: items[at] })
-    replied = run(sent) catch failure { return :rejected("{failure}") }
-    entries.line_up(ids, replied, absent)
-  }, options, size_of, is_close)
+  check_replies(
+    samples,
+    promise,
+    :by_id,
+    (items, ids) => asking.by_id(items, ids, absent, run),
+    options,
+    size_of,
+    is_close,
+  )
 }
 
 // Like `check_by_id`, for a function that's given just the items, and labels its entries with their
@@ -99,10 +110,15 @@ pub fn check_by_key<Item: Owned + Copy, Answer: Owned + Copy + Equal, E: Shown>(
 ) -> Report<Item, Answer>
     fails PromiseNeedsIds | RepeatedKey | UnstableSample | TooFewGoodSamples | BlindCheck {
   keyed = labeling.by_key(samples.map(key_of), promise)
-  check_replies(samples, promise, keyed, (items, keys) => {
-    replied = run(items) catch failure { return :rejected("{failure}") }
-    entries.line_up(keys, replied, absent)
-  }, options, size_of, is_close)
+  check_replies(
+    samples,
+    promise,
+    keyed,
+    (items, keys) => asking.by_key(items, keys, absent, run),
+    options,
+    size_of,
+    is_close,
+  )
 }
 
 // The check itself. `ask` calls the function under test with some items and their labels, and
@@ -141,8 +157,18 @@ fn check_replies<Item: Owned + Copy, Answer: Owned + Copy + Equal>(
     any bench.Bench<Item, Answer>.submit returned trial { trial.batch.size >= 2 }
   }
 
+  // It also means that two samples could be told apart.
+  claim if succeeds and result.is_independent() {
+    any bench.establish<Item, Answer> returned baseline {
+      blind.has_two_apart(baseline.solos, is_close)
+    }
+  }
+
   baseline = bench.establish(samples, promise, labeled, options.repeats, ask, is_close)
   found = survey.survey(baseline, options, size_of, ask, is_close)
+  prove if found.is_independent() {
+    any solo in baseline.solos { solo is :ok(_) }
+  }
 
   // Even a blind check can find a miscount, so it's only refused in place of a pass.
   if found.is_independent() and blind.blindness(baseline.solos, options, is_close) is some(why) {

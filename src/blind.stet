@@ -25,6 +25,9 @@ pub fn blindness<Answer: Equal>(
 ) -> BlindCheck? {
   claim (result == :no_batch) == (options.max_length == 1)
   claim (result == :samples_alike) == (options.max_length != 1 and are_alike(solos, is_close))
+  claim if result is none and any solo in solos { solo is :ok(_) } {
+    has_two_apart(solos, is_close)
+  }
 
   if options.max_length == 1 { return :no_batch }
 
@@ -46,6 +49,18 @@ pub spec fn are_alike<Answer: Equal>(
   every one in solos {
     every other in solos {
       one is :ok(alone) and other is :ok(answer) and (answer == alone or is_close(answer, alone))
+    }
+  }
+}
+
+// Some good sample would be seen to be wrong if it were given another's solo result.
+pub spec fn has_two_apart<Answer: Equal>(
+  solos: [Solo<Answer>],
+  is_close: fn(Answer, Answer) -> Bool,
+) -> Bool {
+  any one in solos {
+    one is :ok(alone) and any other in solos {
+      not (other is :ok(answer) and (answer == alone or is_close(answer, alone)))
     }
   }
 }

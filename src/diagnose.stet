@@ -96,7 +96,7 @@ pub fn diagnose<Item: Owned + Copy, Answer: Owned + Copy + Equal>(
   options: Options,
   submit: fn([Size]) -> Trial<Item, Answer>,
 ) -> Finding<Item, Answer> {
-  require not trial.is_right()
+  require not trial.is_right() and twinless.size == trial.batch.size
   claim result.batches == 1
 
   plain = without_twins(trial, twinless, submit)
@@ -113,7 +113,7 @@ fn without_twins<Item: Owned + Copy, Answer: Owned + Copy + Equal>(
   twinless: [Size],
   submit: fn([Size]) -> Trial<Item, Answer>,
 ) -> Trial<Item, Answer> {
-  require not trial.is_right()
+  require not trial.is_right() and twinless.size == trial.batch.size
 
   if twinless == trial.batch { return trial }
 

@@ -204,6 +204,7 @@ fn run_each<Item: Owned + Copy, Answer: Owned + Copy + Equal>(
   ask: fn([Item], [Text]) -> Reply<Answer>,
   is_close: fn(Answer, Answer) -> Bool,
 ) {
+  proved require every batch in batches { batch.size >= 1 }
   claim every batch in batches { was_run(baseline, batch) }
   claim found.tally() == (old found).tally() + batches.size
   claim found.is_independent() == ((old found).is_independent() and are_all_right<Item, Answer>())
