@@ -1,7 +1,7 @@
 # batchcheck
 Checks that a bulk operation treats each item as it would alone. Bulk functions sort, pad, deduplicate and split their inputs, and each trick can mix up the answers.
 
-You supply a batch function, some sample items and its promise about partial failure. The package runs each sample alone, and then in batches with duplicates, bad items, uneven sizes and lengths around internal limits. It classifies each discrepancy, and gives a small example.
+You supply a batch function, some sample items and its promise about partial failure. The package runs each sample alone, and then in batches with duplicates, bad items, uneven sizes and lengths around internal limits. It classifies each discrepancy, and gives a small example. Your function may reply by position, [by id or by key](#replies-by-id-or-by-key).
 
 ## Start
 Add this folder to your project with `stet add DIR local/batchcheck`, and write a test:
@@ -80,6 +80,92 @@ The n of `:per_chunk(n)` is tried as a limit, whatever `limits` you list. So a l
 
 **`is_close: (answer, alone) => (answer - alone).abs() < 0.001`** allows for rounding. An answer that's close to a solo answer is treated, and shown, as that answer. An equal one always counts as close.
 
+## Replies by id or by key
+Choose the check by how your function says whose an outcome is. Don't line the reply up yourself, since that hides items that were answered twice, lost or invented.
+
+| Check | Use it when your function | For example |
+|-|-|-|
+| `check` | returns one outcome for each item, in order | a model that scores a list of texts |
+| `check_by_id` | takes an id of yours with each item, and echoes it | a queue that lists its successes and then its failures |
+| `check_by_key` | answers each distinct item once, under a key that's part of the item | a lookup that returns rows in any order |
+
+With the last two, `run` fails as a whole or returns *entries*, in any order. Each is an `Entry { label, outcome }`, and labels are text, compared exactly. The samples, promises, options, `size_of`, `is_close` and refusals are those above, and a promise speaks of the order in which the items were sent.
+
+**By id,** `check_by_id(samples, promise, run, options, size_of, is_close, absent)` gives `run` each item with an id. In a batch of n they count down from "n" to "1", so a function can't pass by numbering its entries itself. Copies of a sample have different ids.
+
+```stet
+import local/batchcheck { Entry, Identified }
+
+// Lists the messages that were sent, and then those that weren't.
+fn send_all(messages: [Identified<Text>]) -> List<Entry<Int>> {
+  var sent = List<Entry<Int>>(), refused = List<Entry<Int>>()
+  for message in messages {
+    if message.item.is_empty() {
+      refused.push(Entry { label: message.id, outcome: :failed("empty message") })
+    } else {
+      sent.push(Entry { label: message.id, outcome: :ok(message.item.size) })
+    }
+  }
+
+  sent + refused
+}
+
+test "send_all treats each message as it would alone" {
+  samples: List<Text> = ["ox", "heron", "albatross", ""]
+  report = batchcheck.check_by_id(samples, :per_item, send_all)
+  expect report.problems() == ""
+}
+```
+
+**By key,** `check_by_key(samples, promise, key_of, run, options, size_of, is_close, absent)` gives `run` just the items. Copies of a sample share a key, and one entry answers them all.
+
+```stet
+import local/batchcheck { Entry }
+
+const birds: List<Text> = ["albatross", "heron", "wren"]
+
+// Returns the rows that it finds, in the table's order.
+fn find_birds(ids: [Int]) -> List<Entry<Text>> {
+  var rows = List<Entry<Text>>()
+  for id, name in birds {
+    if ids.has(id) { rows.push(Entry { label: "{id}", outcome: :ok(name) }) }
+  }
+
+  rows
+}
+
+test "find_birds treats each id as it would alone" {
+  ids = [2, 0, 1, 99]
+  report =
+    batchcheck.check_by_key(ids, :per_item, id => "{id}", find_birds, absent: :failed("not found"))
+  expect report.problems() == ""
+}
+```
+
+Before any call, `check_by_key` fails with `PromiseNeedsIds` if the promise is `:per_chunk` or `:stops_at_first_failure`, since two copies could be due different outcomes. Otherwise it fails with `RepeatedKey` if two samples have the same key. That has the first sample that repeats a key, `repeat`, and the earliest with that key, `first`.
+
+**`absent`** is the outcome that your function means by leaving an item out, such as `:failed("not found")` for a lookup, or `:ok(0)` for a service that lists only its failures. An item with no entry is then judged as if it had one with that outcome, alone and in batches.
+
+If each label that was sent has one entry, and there are no others, the reply is put in the order sent and judged as one by position is. So outcomes under each other's labels can be a permutation or a shift. Any other reply is neither, and has some of these symptoms:
+
+| Symptom | The item |
+|-|-|
+| `:missing` | has no entry, and you gave no `absent` |
+| `:doubled` | has several entries, even if they agree |
+| `:stray` | would otherwise be right, but the reply has an entry whose label wasn't sent |
+
+A missing or doubled item doesn't make the others wrong. A sample that has any of the three alone is a `:miscount`. If it's only missing, it goes in the batches as a bad sample, and otherwise it's left out of them. The text shows the labels, and up to five different stray ones:
+
+```
+Size effect in 299 batches: an entry has a label that wasn't sent.
+In a batch of 9, replacing items didn't put the reply right.
+  #    label  item  alone  in this batch
+  0    "9"    1     2      2
+  ...
+  8    "1"    3     10     10
+Stray labels: "pad"
+```
+
 ## What comes back
 `report.is_independent()` says whether the function passed. `report.findings` has one finding for each sort of discrepancy, with its `cause`, its `symptom`, the number of `batches` that showed it, and the smallest `example`. One bug can lead to several.
 
@@ -93,29 +179,37 @@ The n of `:per_chunk(n)` is tried as a limit, whatever `limits` you list. So a l
 | `:broken_promise` | Items succeed that were promised to fail with a bad one |
 | `:unrepeatable` | The same batch is sometimes right and sometimes wrong, or is wrong for different items |
 
-An example has its `items`, their `solos` and `symptoms`, and the `reply`. Positions count from 0. `"{report}"` is the text above, and so is `report.problems()`, except that it's empty for a pass. If your items or answers can't be interpolated, call `report.describe(show_item, show_answer)`.
+An example has its `items`, their `solos` and `symptoms`, and the `reply`. By id or by key, it also has each item's label in `labels`, and those of the strays in `strays()`. Its `reply` then has the outcomes in the order sent, or else is `:mismatched`, with what each item `received`. Positions count from 0. `"{report}"` is the text above, and so is `report.problems()`, except that it's empty for a pass. If your items or answers can't be interpolated, call `report.describe(show_item, show_answer)`.
 
 A pass is evidence about the batches that were tried, and no proof that your function is right.
 
 ## What's proved, and what's tested
-These are proved for items and answers of type Int, whatever the batch function replies, even if that changes from call to call. They assume that `is_close` always gives the same verdict on the same two answers.
+These are proved for items and answers of type Int, whatever the batch function replies, even if that changes from call to call. They hold by position, by id and by key, unless they say which. They assume that `is_close` always gives the same verdict on the same two answers, and `key_of` the same key for an item.
 
 **The calls**
 - Your function is never given an empty batch, or one longer than `max_length`, even to shrink or confirm an example.
-- Each sample's solo result is what your function replied when it was given that sample alone. `check` fails with `UnstableSample` exactly when one of the solo calls that confirm those results differs, by more than `is_close` allows. Two calls that fail as a whole count as the same, whatever their reasons.
+- Each sample's solo result is what your function replied when it was given that sample alone. A check that gets as far as calling it fails with `UnstableSample` exactly when one of the solo calls that confirm those results differs, by more than `is_close` allows. Two calls that fail as a whole count as the same, whatever their reasons, and so do two miscounts with as many outcomes or entries.
 - Otherwise it fails with `TooFewGoodSamples` exactly when fewer than two samples succeed alone, and none is miscounted.
 - Otherwise it fails with `BlindCheck` exactly when it would have passed, and `max_length` is 1 or the samples are alike. It says which, and the first if both.
 - Given two good samples, every planned batch is run. The report counts as many batches as were planned, and one more for each sample.
 - The plan puts each bad sample at the start of one batch of good ones and at the end of another, at one past each of your `limits`, if `max_length` allows that.
 
+**The labels**
+- By id, a batch of n has the ids "n" down to "1", which all differ. By key, each item's label is its key.
+- A check by key fails with `PromiseNeedsIds` exactly when the promise is chunks or stopping at the first failure, and otherwise with `RepeatedKey` exactly when two samples share a key. Your function is then never called. The samples that are named are the first to repeat a key, and the earliest with it.
+- Entries are put in the order sent exactly when each label has one, or has none and you gave `absent`, and there's no other. Any other list of entries is a mismatch, and a mismatch never passes.
+- Either way, each item gets the outcome of its own entry, or `absent`, or is recorded as missing or with its number of entries. The strays are the entries whose labels weren't sent.
+- The same entries in another order are lined up into the same reply, and that's all that a check sees of them.
+
 **The record of a call**
 - Its items are the samples at its indexes, and its solo results are theirs.
-- Its reply is the one that your function gave for those items. The only change is that an answer may be shown as a solo answer of that batch that it's close to, and is shown as its own item's if it's close to that.
+- Its reply is the one that your function gave for those items, with any entries lined up as above. The only change is that an answer may be shown as a solo answer of that batch that it's close to, and is shown as its own item's if it's close to that.
 
 **The verdict**
-- An item is judged right exactly when the reply has one outcome for each item, or the call failed, and its outcome is the one that its solo result and the promise call for, with no reason moved in either of the two ways above.
+- Unless the reply is a mismatch, an item is judged right exactly when the reply has one outcome for each item, or the call failed, and its outcome is the one that its solo result and the promise call for, with no reason moved in either of the two ways above.
+- In a mismatch, an item is `:missing` or `:doubled` exactly when it has no entry or several. Any other is judged on its own entry, and its reason only counts as moved if it would whatever the missing and doubled items had given. If that's right, the item is right, or is `:stray` if there's a stray.
 - A reply never passes if it gives the reason of a bad item in the batch only to items that don't fail that way alone.
-- An item that has to fail, and does, is judged right if the reply only shares reasons. That means that each is one that no item in the batch gives alone, or is given by a bad item as its own, and by items that fail with that one.
+- An item that has to fail, and does, is judged right if the reply has one outcome for each item, and only shares reasons. That means that each is one that no item in the batch gives alone, or is given by a bad item as its own, and by items that fail with that one.
 - A report is a pass exactly when no sample is miscounted, and every call after the solo results were confirmed was right for every item.
 - A pass means that your function was given a batch of two or more, and that two samples could be told apart: one is good, and the other is bad or has an answer that's neither equal nor close to the first's.
 - If chunks are promised and a second one is allowed, a pass means that each bad sample was in a batch where some item succeeded.
@@ -125,7 +219,7 @@ These are proved for items and answers of type Int, whatever the batch function 
 - Results are called permuted only when they equal the solo results as a multiset, in another order.
 - A neighbor is blamed only with two batches of the same length that differ in just that neighbor, where the victim is wrong in the example and right in the other.
 - A shift's outcomes are the solo results moved by that many places, from that item on, for as long as the reply lasts.
-- A miscount's example is one item with more or fewer than one outcome, a size effect's victim is wrong in its example, and a broken promise's example has no symptom but `:partial_success`.
+- A miscount's example is one item with more or fewer than one outcome, or with a mismatch, a size effect's victim is wrong in its example, and a broken promise's example has no symptom but `:partial_success`.
 
 **Where the proofs stop**
 - The verdict and the findings are about the replies as they're recorded. So under `is_close`, the outcomes of a permutation or a shift need only be close to the solo results.
@@ -133,6 +227,6 @@ These are proved for items and answers of type Int, whatever the batch function 
 - What's proved of a record is proved at the one function that makes them, `Bench.record`. Examples and restored batches are such records because no other code builds one, which the compiler only enforces outside src/bench.stet.
 - Two samples count as different if their indexes are. If you list an item twice, it can be its own replacement.
 
-**Only tested** are other types, including floats with NaN and infinity; which batches are planned, beyond the rules above; which symptom a wrong item gets; that the most fitting cause is chosen; that no other neighbor cures a size effect; the repeats that confirm an example, and so `:unrepeatable` and whether neighbors changed an outcome; how findings are grouped; how small the examples are; and the text.
+**Only tested** are other types, including floats with NaN and infinity; which batches are planned, beyond the rules above; which of the other symptoms a wrong item gets; that the most fitting cause is chosen; that no other neighbor cures a size effect; the repeats that confirm an example, and so `:unrepeatable` and whether neighbors changed an outcome; how findings are grouped; how small the examples are; that long replies are lined up quickly; and the text, including that it reads the same in any order of the entries.
 
-The tests include generated faulty functions, whose reports are held to a separate model of the rules. They misplace, drop and garble outcomes, share and move reasons, fail whole calls, go wrong when an item is alone, and drift within or past a tolerance.
+The tests include generated faulty functions, whose reports are held to a separate model of the rules. They misplace, drop and garble outcomes, share and move reasons, fail whole calls, go wrong when an item is alone, and drift within or past a tolerance. Those that reply with entries also drop, double, mislabel and invent them.
