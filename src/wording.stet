@@ -56,11 +56,16 @@ fn explanation<Item: Owned + Copy, Answer: Owned + Copy + Equal>(
       "From item {shift.from} on, the outcomes come {distance} {direction}."
     }
     :neighbor_effect(blame) => {
-      cured = if is_about_count(finding.symptom) { "The count" } else { "Item {blame.victim}" }
+      cure: Text = match finding.symptom {
+        :miscounted => "The count comes out right"
+        :stray => "No entry is a stray"
+        else => "Item {blame.victim} comes out right"
+      }
+
       replacement = show_item(blame.restored.items[blame.neighbor])
-      "{cured} comes out right if item {blame.neighbor} is replaced by {replacement}."
+      "{cure} if item {blame.neighbor} is replaced by {replacement}."
     }
-    :size_effect(_) if is_about_count(finding.symptom) => {
+    :size_effect(_) if finding.symptom is :miscounted | :stray => {
       "In a batch of {finding.example.items.size}, replacing items didn't put the reply right."
     }
     :size_effect(effect) => {
@@ -73,9 +78,6 @@ fn explanation<Item: Owned + Copy, Answer: Owned + Copy + Equal>(
     :unrepeatable => "The function doesn't always treat the same batch in the same way."
   }
 }
-
-// These symptoms are faults of the whole reply, so they have no one victim.
-fn is_about_count(symptom: Symptom) -> Bool { symptom is :miscounted | :stray }
 
 fn example_table<Item: Owned + Copy, Answer: Owned + Copy + Equal>(
   finding: Finding<Item, Answer>,

@@ -69,7 +69,7 @@ test listed {
 
 test "a stray has no one victim" {
   text = explained(sent => by_id(sent) + strays(if items_of(sent) == [1, 1] { ["x"] } else { [] }))
-  expect text.starts_with("The count comes out right if item 1 is replaced by 2.")
+  expect text.starts_with("No entry is a stray if item 1 is replaced by 2.")
 }
 
 test "a long example shows the rows that are wrong in themselves, though a stray marks them all" {
