@@ -17,6 +17,11 @@ pub type Mismatch<Answer> {
 }
   claim not @strays.is_empty() or any received in @received { received is not :one(_) }
 
+// Without this, no Reply could be interpolated, even one by position.
+pub Mismatch<Answer: Shown> is Shown {
+  fn text(self) -> Text { "{@received} with the strays {@strays}" }
+}
+
 // How many entries have a label, and where the last of them is.
 data Tally { count: Size = 0, last: Size = 0 }
 

@@ -99,3 +99,8 @@ test "a long example shows the rows that are wrong in themselves, though a stray
     Stray labels: "x"
     """
 }
+
+test "an example's reply can be interpolated" {
+  report = check_by_id(rows, :per_item, _ => strays(["x"]), quick)
+  expect "{report.findings[0].example.reply}" == `mismatched([missing] with the strays ["x"])`
+}
