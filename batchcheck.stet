@@ -166,9 +166,6 @@ fn check_replies<Item: Owned + Copy, Answer: Owned + Copy + Equal>(
 
   baseline = bench.establish(samples, promise, labeled, options.repeats, ask, is_close)
   found = survey.survey(baseline, options, size_of, ask, is_close)
-  prove if found.is_independent() {
-    any solo in baseline.solos { solo is :ok(_) }
-  }
 
   // Even a blind check can find a miscount, so it's only refused in place of a pass.
   if found.is_independent() and blind.blindness(baseline.solos, options, is_close) is some(why) {

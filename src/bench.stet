@@ -142,8 +142,6 @@ fn Bench.snap_mismatch(
 
   members = Set.of(batch).keys()
   for at in 0..mismatch.received.size {
-    invariant mismatch.strays == (old mismatch).strays
-    invariant mismatch.received.size == (old mismatch).received.size
     invariant every other, given in (old mismatch).received {
       if other < at and given is :one(outcome) {
         mismatch.received[other] is :one(seen) and @may_show(batch, other, outcome, seen, is_close)

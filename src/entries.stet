@@ -111,10 +111,6 @@ proof fn lined_up_alike(
   require (second is :outcomes(_)) == is_one_for_each(labels, other, absent is not none)
   claim first == second
 
-  prove every label: Text { count_with(label, one) == count_with(label, other) }
-  prove every entry in one { other.has(entry) }
-  prove every entry in other { one.has(entry) }
-  prove (first is :outcomes(_)) == (second is :outcomes(_))
   prove every label in labels {
     every a: Outcome<Int> {
       every b: Outcome<Int> {
@@ -126,16 +122,12 @@ proof fn lined_up_alike(
   }
 
   if first is :mismatched(a) and second is :mismatched(b) {
-    permutation_filter(one, other, entry => not labels.has(entry.label))
     permutation_map(
       one.filter(entry => not labels.has(entry.label)),
       other.filter(entry => not labels.has(entry.label)),
       entry => entry.label,
     )
-    prove is_permutation(stray_labels(labels, one), stray_labels(labels, other))
-    prove is_permutation(a.strays, b.strays)
     permutation_sorted(a.strays, b.strays, (x, y) => x < y)
-    prove a.received == b.received
   }
 }
 
