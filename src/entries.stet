@@ -17,7 +17,7 @@ pub type Mismatch<Answer> {
 }
   claim not @strays.is_empty() or any received in @received { received is not :one(_) }
 
-// Without this, no Reply could be interpolated, even one by position.
+// Without this, the package's own tests and demo couldn't interpolate any Reply.
 pub Mismatch<Answer: Shown> is Shown {
   fn text(self) -> Text { "{@received} with the strays {@strays}" }
 }
