@@ -207,7 +207,7 @@ These are proved for items and answers of type Int, whatever the batch function 
 
 **The verdict**
 - Unless the reply is a mismatch, an item is judged right exactly when the reply has one outcome for each item, or the call failed, and its outcome is the one that its solo result and the promise call for, with no reason moved in either of the two ways above.
-- In a mismatch, an item is `:missing` or `:doubled` exactly when it has no entry or several. Any other is judged on its own entry, and its reason only counts as moved if it would whatever the missing and doubled items had given. If that's right, the item is right, or is `:stray` if there's a stray.
+- In a mismatch, an item is `:missing` exactly when it has no entry and you gave no `absent`, and `:doubled` exactly when it has several. Any other is judged on its own entry, and its reason only counts as moved if it would whatever the missing and doubled items had given. If that's right, the item is right, or is `:stray` if there's a stray.
 - A reply never passes if it gives the reason of a bad item in the batch only to items that don't fail that way alone.
 - An item that has to fail, and does, is judged right if the reply has one outcome for each item, and only shares reasons. That means that each is one that no item in the batch gives alone, or is given by a bad item as its own, and by items that fail with that one.
 - A report is a pass exactly when no sample is miscounted, and every call after the solo results were confirmed was right for every item.

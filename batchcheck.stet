@@ -62,6 +62,9 @@ pub fn check<Item: Owned + Copy, Answer: Owned + Copy + Equal, E: Shown>(
   size_of: fn(Item) -> Int = unranked,
   is_close: fn(Answer, Answer) -> Bool = is_exact,
 ) -> Report<Item, Answer> fails UnstableSample | TooFewGoodSamples | BlindCheck {
+  claim succeeds == (check_replies returned _)
+  claim if succeeds { is_report_of_check(result, options) }
+
   check_replies(
     samples,
     promise,
@@ -85,6 +88,9 @@ pub fn check_by_id<Item: Owned + Copy, Answer: Owned + Copy + Equal, E: Shown>(
   is_close: fn(Answer, Answer) -> Bool = is_exact,
   absent: Outcome<Answer>? = none,
 ) -> Report<Item, Answer> fails UnstableSample | TooFewGoodSamples | BlindCheck {
+  claim succeeds == (check_replies returned _)
+  claim if succeeds { is_report_of_check(result, options) }
+
   check_replies(
     samples,
     promise,
@@ -109,6 +115,9 @@ pub fn check_by_key<Item: Owned + Copy, Answer: Owned + Copy + Equal, E: Shown>(
   absent: Outcome<Answer>? = none,
 ) -> Report<Item, Answer>
     fails PromiseNeedsIds | RepeatedKey | UnstableSample | TooFewGoodSamples | BlindCheck {
+  claim succeeds == (check_replies returned _)
+  claim if succeeds { is_report_of_check(result, options) }
+
   keyed = labeling.by_key(samples.map(key_of), promise)
   check_replies(
     samples,
@@ -119,6 +128,16 @@ pub fn check_by_key<Item: Owned + Copy, Answer: Owned + Copy + Equal, E: Shown>(
     size_of,
     is_close,
   )
+}
+
+// The claims of `check_replies` are about this report, and these options.
+spec fn is_report_of_check<Item: Owned + Copy, Answer: Owned + Copy + Equal>(
+  returned_report: Report<Item, Answer>,
+  options: Options,
+) -> Bool {
+  any check_replies<Item, Answer>(_, _, _, _, chosen) returned found {
+    chosen == options and identical(found, returned_report)
+  }
 }
 
 // The check itself. `ask` calls the function under test with some items and their labels, and
