@@ -1,5 +1,8 @@
 # Notes
 
+## Open question
+Should a check that's cut short pass however few calls it had? The ticket on `max_calls` says that such a report with no findings is a pass, but rules 7 and 10 say what a pass always means, and they're kept. So a would-be pass is refused, with `BlindCheck.too_few_calls`, if the cap doesn't cover the solo calls and then one batch, or one for each bad sample if a second chunk is promised and allowed.
+
 ## Rules that always hold
 These hold whether my function replies by position, by id or by key.
 
@@ -15,9 +18,12 @@ These hold whether my function replies by position, by id or by key.
 10. A pass always means that a batch of two or more was tried, and that two samples could be told apart.
 11. The order of a reply's entries never changes the verdict, or the text of the report.
 12. A check by key never calls my function if the promise is chunks or stopping at the first failure, or if two samples have the same key.
+13. My function is never called more often than I allow.
+14. A check that needs no more calls than the cap gives just what it does without one.
+15. Running out of calls never drops a batch that went wrong from the report.
 
 ## Other rules
-- Beside the spec's four kinds of discrepancy there are three more: a *miscount* (an item doesn't get exactly one outcome even alone), a *broken promise* (an item succeeds where the promise says that it fails) and *unrepeatable* (the same batch doesn't keep going wrong).
+- Beside the spec's four kinds of discrepancy there are four more: a *miscount* (an item doesn't get exactly one outcome even alone), a *broken promise* (an item succeeds where the promise says that it fails), *unrepeatable* (the same batch doesn't keep going wrong) and *unexplained* (the calls ran out before the cause was found).
 - "Uneven sizes" means both items and batches: small items beside large ones, and lengths that don't divide evenly by a limit.
 - A failure's reason is part of its result, since otherwise two bad items could swap reasons unseen.
 - Under `:stops_at_first_failure`, the items that fail together are those after the first bad one. That one has to give its own reason.
@@ -39,9 +45,14 @@ These hold whether my function replies by position, by id or by key.
 - In a reply of the right length, a shift needs two different outcomes in a row that have moved. A shift has to last to the end of the reply.
 - Neighbors are replaced by good samples, since a bad one could excuse a failure or shorten the batch. The exception is a bad item that gets through under `:per_item`, whose own copies are tried too. So under the other promises, a bad item that any good neighbor pads into a good one is a size effect.
 - If other neighbors change a wrong outcome but none restores it, that's a size effect, and the finding says that they changed it. It doesn't say so of an outcome that also changes when the same batch is repeated.
-- Every wrong batch is shrunk, so a fault past a limit of 100,000 takes about a minute. Answers are only compared by `==`, so a permutation that needs 4,000 different ones takes half a minute, and twice as many take four times as long.
+- Every wrong batch is shrunk while there are calls left, so a fault past a limit of 100,000 takes about a minute. Answers are only compared by `==`, so a permutation that needs 4,000 different ones takes half a minute, and twice as many take four times as long.
 - Findings are grouped by kind, and neighbor and size effects by symptom too. They're listed in the order found.
-- Each sample that got one outcome alone is run alone again at the end. If it's now wrong, that's reported as unrepeatable.
+- Each sample that got one outcome alone is run alone again at the end, if there are calls left. If it's now wrong, that's reported as unrepeatable.
 - Each bad sample starts one batch of good ones and ends another, at one past each limit or promised chunk, and at the longest length that the limits or `max_length` call for. A long batch may mishandle just one of them.
 - If chunks are promised and there are several bad samples, each is also tried alone in a first chunk, with the next as the second chunk. That shows a reason that's taken from another chunk.
 - The empty batch is never submitted, since it has no item to judge.
+- A cap only stops a check, and doesn't change its order, with one exception for rule 7. If the cap can't cover the plan, the batches that put each bad sample before a good second chunk are moved up to fit under it.
+- A cause that one reply shows is kept when the calls run out, though its example may not be the smallest. Any other is unexplained until its last confirming call, including those that tell whether neighbors changed a size effect's outcome.
+- If the calls run out among the solo calls, a miscount that they showed is still reported, and an unstable sample is still refused.
+- If the cap is below the number of samples, a report counts just those that were tried. The check isn't refused for too few good samples, or for samples that are alike, since the others might have settled that.
+- Of the reasons for refusing a would-be pass, too few calls comes last.
