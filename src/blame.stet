@@ -2,6 +2,7 @@
 // Removing one would change the batch's length too, and that could be the real cause.
 
 import ./bench { Trial }
+import ./budget { OutOfCalls }
 
 // Two batches that differ only at the position `neighbor`. The item at `victim` is wrong in one,
 // and right in the other.
@@ -23,7 +24,7 @@ pub fn isolate<Item: Owned + Copy, Answer: Owned + Copy + Equal>(
   victim: Size,
   take wrong: Trial<Item, Answer>,
   take right: Trial<Item, Answer>,
-  submit: fn([Size]) -> Trial<Item, Answer>,
+  submit: fn([Size]) -> Trial<Item, Answer> fails OutOfCalls,
 ) -> Blame<Item, Answer>? {
   require victim < wrong.batch.size and wrong.batch.size == right.batch.size
   require wrong.batch[victim] == right.batch[victim]

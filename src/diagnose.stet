@@ -3,6 +3,7 @@
 import ./alignment { Shift }
 import ./bench { Trial }
 import ./blame { Blame }
+import ./budget { OutOfCalls }
 import ./judge { Length, Symptom }
 import ./plan { Batch, Options }
 import ./shrink
@@ -15,6 +16,7 @@ pub table Kind    | title: Str {
   miscount        | "Miscount"
   broken_promise  | "Broken promise"
   unrepeatable    | "Unrepeatable"
+  unexplained     | "Unexplained"
 }
 
 // A kind of discrepancy, with its evidence.
@@ -26,6 +28,7 @@ pub type Cause<Item: Owned + Copy, Answer: Owned + Copy + Equal> =
   | miscount        // An item doesn't get exactly one outcome even when it's alone.
   | broken_promise  // Items succeed that were promised to fail, and nothing else is wrong.
   | unrepeatable    // The same batch doesn't always get the same verdict.
+  | unexplained     // The calls ran out before the cause was found.
 
 // The item at `victim` is right alone, and at this length is wrong among all the neighbors that
 // were tried. They may still have changed which wrong outcome it got.
@@ -56,7 +59,7 @@ spec fn Cause.is_borne_out_by(self, example: Trial<Item, Answer>) -> Bool {
     :broken_promise => every symptom in example.symptoms {
       symptom is none | some(:partial_success)
     }
-    :unrepeatable => true  // One trial can't show that.
+    :unrepeatable | :unexplained => true  // One trial can't show these.
   }
 }
 
@@ -69,6 +72,7 @@ pub fn Cause.kind(self) -> Kind {
     :miscount => :miscount
     :broken_promise => :broken_promise
     :unrepeatable => :unrepeatable
+    :unexplained => :unexplained
   }
 }
 
@@ -88,13 +92,14 @@ internal fn Finding.absorb(edit self, take other: Finding<Item, Answer>) {
 }
 
 // Shrinks a trial that went wrong, and classifies what's left. `twinless` is its batch from
-// `twins.merged`, and `good` has the samples that succeed alone.
+// `twins.merged`, and `good` has the samples that succeed alone. There's a finding even if the
+// calls run out.
 pub fn diagnose<Item: Owned + Copy, Answer: Owned + Copy + Equal>(
   take trial: Trial<Item, Answer>,
   twinless: [Size],
   good: [Size],
   options: Options,
-  submit: fn([Size]) -> Trial<Item, Answer>,
+  submit: fn([Size]) -> Trial<Item, Answer> fails OutOfCalls,
 ) -> Finding<Item, Answer> {
   require not trial.is_right() and twinless.size == trial.batch.size
   claim result.batches == 1
@@ -103,22 +108,27 @@ pub fn diagnose<Item: Owned + Copy, Answer: Owned + Copy + Equal>(
   symptom = main_symptom(plain)
   kind = visible_cause(plain)?.kind()
   example = shrink.shrink(plain, submit, smaller => shows_fault(smaller, kind, symptom))
-  cause = visible_cause(example) else return experiment(example, good, options, submit)
-  Finding { cause, symptom: main_symptom(example), example }
+  if visible_cause(example) is some(cause) {
+    return Finding { cause, symptom: main_symptom(example), example }
+  }
+
+  experiment(example, good, options, submit) catch OutOfCalls(_) {
+    Finding { cause: :unexplained, symptom: main_symptom(example), example }
+  }
 }
 
 // Tries the batch again without twins, and returns that trial if the fault doesn't need them.
 fn without_twins<Item: Owned + Copy, Answer: Owned + Copy + Equal>(
   take trial: Trial<Item, Answer>,
   twinless: [Size],
-  submit: fn([Size]) -> Trial<Item, Answer>,
+  submit: fn([Size]) -> Trial<Item, Answer> fails OutOfCalls,
 ) -> Trial<Item, Answer> {
   require not trial.is_right() and twinless.size == trial.batch.size
 
   if twinless == trial.batch { return trial }
 
   // Twins can make a permutation look like any other fault.
-  plain = submit(twinless)
+  plain = submit(twinless) catch OutOfCalls(_) { return trial }
   symptom = main_symptom(trial)
   is_same_fault = shows_fault(plain, visible_cause(trial)?.kind(), symptom)
     or shows_fault(plain, :permutation, symptom)
@@ -177,10 +187,10 @@ fn experiment<Item: Owned + Copy, Answer: Owned + Copy + Equal>(
   take example: Trial<Item, Answer>,
   good: [Size],
   options: Options,
-  submit: fn([Size]) -> Trial<Item, Answer>,
+  submit: fn([Size]) -> Trial<Item, Answer> fails OutOfCalls,
 ) -> Finding<Item, Answer> {
   require not example.is_right()
-  claim result.batches == 1
+  claim if succeeds { result.batches == 1 }
 
   symptom = main_symptom(example)
   if not is_repeatable(example, options.repeats, submit) { return unrepeatable(example) }
@@ -217,7 +227,7 @@ fn keeps_outcome<Item: Owned + Copy, Answer: Owned + Copy + Equal>(
   trial: Trial<Item, Answer>,
   victim: Size,
   repeats: Length,
-  submit: fn([Size]) -> Trial<Item, Answer>,
+  submit: fn([Size]) -> Trial<Item, Answer> fails OutOfCalls,
 ) -> Bool {
   for _ in 0..repeats {
     if has_changed(trial.outcome(victim), submit(trial.batch).outcome(victim)) { return false }
@@ -272,7 +282,7 @@ fn blame_neighbor<Item: Owned + Copy, Answer: Owned + Copy + Equal>(
   wrong: Trial<Item, Answer>,
   right: Trial<Item, Answer>,
   repeats: Length,
-  submit: fn([Size]) -> Trial<Item, Answer>,
+  submit: fn([Size]) -> Trial<Item, Answer> fails OutOfCalls,
 ) -> Finding<Item, Answer>? {
   found = try blame.isolate(victim, wrong, right, submit)
   if not is_repeatable(found.restored, repeats, submit) { return none }
@@ -287,7 +297,7 @@ fn blame_neighbor<Item: Owned + Copy, Answer: Owned + Copy + Equal>(
 fn is_repeatable<Item: Owned + Copy, Answer: Owned + Copy + Equal>(
   trial: Trial<Item, Answer>,
   repeats: Length,
-  submit: fn([Size]) -> Trial<Item, Answer>,
+  submit: fn([Size]) -> Trial<Item, Answer> fails OutOfCalls,
 ) -> Bool {
   for _ in 0..repeats {
     if submit(trial.batch).symptoms != trial.symptoms { return false }

@@ -113,3 +113,59 @@ test "partners limits how many samples are tried in turn as the neighbors" {
   example = digits.submit([0, 1, 2], succeed)
   expect other_company(example, 0, [0, 1, 2, 3], 1) == [[0, 1, 1], [0, 0, 0], [0, 1, 2]]
 }
+
+// The same as `diagnosed`, with only this many calls to look into the batch.
+fn diagnosed_within(
+  calls: Size,
+  batch: [Size],
+  answers: fn([Int]) -> List<Int>,
+) -> Finding<Int, Int> {
+  digits = bench.establish([0, 1, 2, 3], :per_item, :by_position, 1, succeed)
+  trial = digits.submit(batch, (numbers, labels) => succeed(answers(numbers), labels))
+  var left = calls
+  diagnose(trial, batch, [0, 1, 2, 3], Options {}, next => {
+    if left == 0 { fail OutOfCalls {} }
+    left -= 1
+    digits.submit(next, (numbers, labels) => succeed(answers(numbers), labels))
+  })
+}
+
+test "a cause that the reply shows is kept when the calls run out, with the smallest example so far" {
+  (calls, smallest) = each((0, 6), (1, 2))
+  found = diagnosed_within(calls, [3, 2, 1, 0, 1, 2], numbers => numbers.sorted())
+  expect found.cause is :permutation and found.example.items.size == smallest
+}
+
+fn upset_by_two(numbers: [Int]) -> List<Int> {
+  if numbers.size > 1 and numbers.has(2) { numbers.map(_ => 9) } else { copy numbers }
+}
+
+test "a neighbor effect is unexplained until the last call that confirms it" {
+  // It takes 2 cuts, 10 repeats, 2 replacements and 20 confirmations.
+  found = diagnosed_within(each(0..34), [1, 2], upset_by_two)
+  expect found.cause is :unexplained and found.symptom == :wrong_answer
+  expect found.example.items == [1, 2]
+  expect diagnosed_within(34, [1, 2], upset_by_two).cause is :neighbor_effect(_)
+}
+
+test "an unexplained batch has the smallest example so far" {
+  found = diagnosed_within(1, [1, 2, 0, 0, 0, 0], upset_by_two)
+  expect found.cause is :unexplained and found.example.items == [1, 2]
+}
+
+fn sums(numbers: [Int]) -> List<Int> {
+  List.filled_by(numbers.size, at => numbers[..at + 1].sum() + at)
+}
+
+test "a size effect is unexplained until it's known whether neighbors change the outcome" {
+  var needed = 0
+  _ = diagnosed([0, 1], numbers => {
+    needed += 1
+    sums(numbers)
+  })
+
+  // One of those calls was the wrong batch itself.
+  expect diagnosed_within(needed - 2, [0, 1], sums).cause is :unexplained
+  expect diagnosed_within(needed - 1, [0, 1], sums).cause
+    is :size_effect(SizeEffect { victim: 1, varies_with_neighbors: true })
+}

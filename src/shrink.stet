@@ -1,15 +1,17 @@
 // Cuts a batch down while it still shows the same fault.
 
 import ./bench { Trial }
+import ./budget { OutOfCalls }
 
 // A fault that needs a long batch survives no cut, and trying every place would take a call for
 // each item. This many still tries every place in a short batch.
 const cuts_per_width = 8
 
-// Returns a trial that's no longer than the given one, and still passes `shows_fault`.
+// Returns a trial that's no longer than the given one, and still passes `shows_fault`. If the
+// calls run out, that's the smallest so far.
 pub fn shrink<Item: Owned + Copy, Answer: Owned + Copy + Equal>(
   take trial: Trial<Item, Answer>,
-  submit: fn([Size]) -> Trial<Item, Answer>,
+  submit: fn([Size]) -> Trial<Item, Answer> fails OutOfCalls,
   shows_fault: fn(Trial<Item, Answer>) -> Bool,
 ) -> Trial<Item, Answer> {
   claim result.batch.size <= old trial.batch.size
@@ -52,7 +54,7 @@ fn widths(length: Size) -> List<Size> {
 fn cut<Item: Owned + Copy, Answer: Owned + Copy + Equal>(
   batch: [Size],
   width: Size,
-  submit: fn([Size]) -> Trial<Item, Answer>,
+  submit: fn([Size]) -> Trial<Item, Answer> fails OutOfCalls,
   shows_fault: fn(Trial<Item, Answer>) -> Bool,
 ) -> Trial<Item, Answer>? {
   remaining = batch.size - width
@@ -61,7 +63,7 @@ fn cut<Item: Owned + Copy, Answer: Owned + Copy + Equal>(
   gaps = min(remaining, cuts_per_width - 1)
   for step in reverse 0..gaps + 1 {
     start = remaining * step / gaps
-    trial = submit(batch[..start] + batch[start + width..])
+    trial = submit(batch[..start] + batch[start + width..]) catch OutOfCalls(_) { return none }
     if shows_fault(trial) { return trial }
   }
 

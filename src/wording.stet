@@ -76,6 +76,7 @@ fn explanation<Item: Owned + Copy, Answer: Owned + Copy + Equal>(
     :miscount => "That happens even when the item is alone."
     :broken_promise => "The failure didn't spread as far as the promise says."
     :unrepeatable => "The function doesn't always treat the same batch in the same way."
+    :unexplained => "The calls ran out before the cause was found."
   }
 }
 
@@ -129,7 +130,7 @@ fn positions_to_show<Item: Owned + Copy, Answer: Owned + Copy + Equal>(
     :shift(shift) => shown.extend([shift.from, shift.from + shift.places])
     :neighbor_effect(blame) => shown.extend([blame.victim, blame.neighbor])
     :size_effect(effect) => shown.add(effect.victim)
-    :permutation | :miscount | :broken_promise | :unrepeatable => {}
+    :permutation | :miscount | :broken_promise | :unrepeatable | :unexplained => {}
   }
 
   shown.keys().sorted()

@@ -178,6 +178,7 @@ fn expect_true_finding(service: Service, finding: Finding<Int, Int>) {
       expect service.symptoms(items).all(found => found is none | some(:partial_success))
     :miscount => expect items.size == 1 and not reply.is_regular()
     :unrepeatable => panic("this function is repeatable")
+    :unexplained => panic("there's no cap on the calls")
   }
 }
 

@@ -153,6 +153,7 @@ fn expect_true_finding(subject: Subject, finding: Finding<Int, Int>) {
     }
     :miscount => expect items.size == 1 and outcomes.size != 1
     :unrepeatable => panic("this function is repeatable")
+    :unexplained => panic("there's no cap on the calls")
   }
 }
 
