@@ -9,6 +9,7 @@ import ./src/asking
 import ./src/bench
 import ./src/blame
 import ./src/blind
+import ./src/budget { Budget }
 import ./src/diagnose
 import ./src/entries
 import ./src/judge
@@ -183,11 +184,13 @@ fn check_replies<Item: Owned + Copy, Answer: Owned + Copy + Equal>(
     }
   }
 
-  baseline = bench.establish(samples, promise, labeled, options.repeats, ask, is_close)
-  found = survey.survey(baseline, options, size_of, ask, is_close)
+  var budget = Budget.new(options.max_calls)
+  baseline = bench.establish(samples, promise, labeled, options.repeats, edit budget, ask, is_close)
+  found = survey.survey(baseline, options, edit budget, size_of, ask, is_close)
 
   // Even a blind check can find a miscount, so it's only refused in place of a pass.
-  if found.is_independent() and blind.blindness(baseline.solos, options, is_close) is some(why) {
+  if found.is_independent()
+      and blind.blindness(baseline, found.right_batches, options, is_close) is some(why) {
     fail why
   }
 

@@ -1,6 +1,7 @@
 // Calls the function under test. Only this module can make a Trial, so each one is the record of a
 // real call.
 
+import ./budget { Budget, OutOfCalls }
 import ./entries { Mismatch }
 import ./judge { Length, Promise, Symptom }
 import ./labeling { Labeling }
@@ -13,6 +14,7 @@ pub type Bench<Item: Owned + Copy, Answer: Owned + Copy + Equal> {
   pub readonly promise: Promise,
   pub readonly labeling: Labeling,
   pub readonly solo_replies: List<Reply<Answer>>,
+  pub readonly untried: Size,  // How many more samples there were when the calls ran out.
 } where solos.size == samples.size and solo_replies.size == samples.size
   claim every index, solo in @solos { outcome.is_solo_of(solo, @solo_replies[index]) }
 
@@ -42,13 +44,15 @@ UnstableSample is Shown {
   }
 }
 
-// Establishes the solo results, and then confirms each of them `repeats` times. `ask` calls the
-// function under test with some items and their labels, and returns its reply.
+// Establishes the solo results, and then confirms each of them `repeats` times, for as long as the
+// calls last. `ask` calls the function under test with some items and their labels, and returns its
+// reply.
 pub fn establish<Item: Owned + Copy, Answer: Owned + Copy + Equal>(
   samples: [Item],
   promise: Promise,
   labeling: Labeling,
   repeats: Length,
+  edit budget: Budget,
   ask: fn([Item], [Text]) -> Reply<Answer>,
   is_close: fn(Answer, Answer) -> Bool = are_equal,
 ) -> Bench<Item, Answer> fails UnstableSample {
@@ -67,17 +71,29 @@ pub fn establish<Item: Owned + Copy, Answer: Owned + Copy + Equal>(
 
   claim if succeeds { Bench.submit.calls.size == repeats * samples.size }
 
-  solo_replies = List.filled_by(samples.size, index => {
-    call(samples[index..index + 1], labeling.labels([index]), ask)
-  })
+  var solo_replies = List<Reply<Answer>>()
+  for index in 0..samples.size {
+    budget.spend() catch OutOfCalls(_) { break }
+    solo_replies.push(call(samples[index..index + 1], labeling.labels([index]), ask))
+  }
 
   solos = solo_replies.map(reply => reply.into_solo())
-  baseline = Bench { samples: copy samples, solos, solo_replies, promise, labeling }
+  untried = samples.size - solos.size
+  baseline = Bench {
+    samples: copy samples[..solos.size],
+    solos,
+    solo_replies,
+    promise,
+    labeling,
+    untried,
+  }
+
   for round in 0..repeats {
     // Going backward shows up a result that depends on the call before it.
     for index, solo in reverse baseline.solos {
       invariant Bench.submit.calls.size == round * samples.size + samples.size - index
 
+      budget.spend() catch OutOfCalls(_) { return baseline }
       again = baseline.submit([index], ask, is_close)
       if not solo.is_confirmed_by(again.reply.into_solo()) { fail UnstableSample { index } }
     }

@@ -1,3 +1,5 @@
+import ./benches { uncapped }
+
 fn moody(words: [Text], _labels: [Text]) -> Reply<Int> {
   if words.has("rejected") { return :rejected("refused") }
 
@@ -17,12 +19,12 @@ fn moody(words: [Text], _labels: [Text]) -> Reply<Int> {
 const moods: List<Text> = ["fine", "failed", "rejected", "dropped", "doubled"]
 
 test "a solo result is an answer, a failure, a rejection or a miscount" {
-  expect establish(moods, :per_item, :by_position, 1, moody).solos
+  expect uncapped(moods, moody).solos
     == [:ok(4), :failed("no"), :rejected("refused"), :miscounted(0), :miscounted(2)]
 }
 
 test "a trial records what was sent, what came back and which items were wrong" {
-  bench = establish(moods, :per_item, :by_position, 1, moody)
+  bench = uncapped(moods, moody)
   expect bench.submit([1, 0, 0], moody).is_right()
 
   trial = bench.submit([2, 0], moody)
@@ -33,7 +35,7 @@ test "a trial records what was sent, what came back and which items were wrong" 
 
 test "a solo result that depends on the call before it is refused" {
   var previous = 0
-  expect establish([0, 0, 5], :per_item, :by_position, 1, (numbers, _) => {
+  expect uncapped([0, 0, 5], (numbers, _) => {
     outcomes = numbers.map(number => Outcome.ok(max(number, previous)))
     previous = numbers[0]
     :outcomes(outcomes)

@@ -1,3 +1,4 @@
+import ./benches { uncapped }
 import ./outcome { Outcome, Reply }
 
 // Every answer is 0 if the batch has at least `needed` twos, unless it's a batch of one.
@@ -12,7 +13,7 @@ fn isolated(
   right: [Size],
   run: fn([Int], [Text]) -> Reply<Int>,
 ) -> Blame<Int, Int>? {
-  digits = bench.establish([0, 1, 2], :per_item, :by_position, 1, run)
+  digits = uncapped([0, 1, 2], run)
   spoiled = digits.submit(wrong, run)
   restored = digits.submit(right, run)
   isolate(victim, spoiled, restored, batch => digits.submit(batch, run))

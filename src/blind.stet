@@ -1,11 +1,13 @@
 // Recognizes a check that could see no mix-up, so that its pass would mean nothing.
 
+import ./bench { Bench }
 import ./outcome { Solo }
 import ./plan { Options }
 
 pub type BlindCheck =
   | no_batch       // `max_length` is 1.
   | samples_alike  // No sample is bad, and each one's answer is equal or close to every other's.
+  | too_few_calls  // `max_calls` ran out before the batches that a pass needs.
 
 BlindCheck is Shown {
   fn text(self) -> Text {
@@ -13,32 +15,40 @@ BlindCheck is Shown {
       :no_batch => "max_length is 1, so no batch could be tried. Set it to 2 or more"
       :samples_alike => "no sample fails alone and all their answers are equal or close, so a "
         + "mix-up couldn't be seen. Add a sample with a different answer, or a bad one"
+      :too_few_calls => "max_calls is too low for a pass to mean anything. It has to cover "
+        + "1 + repeats calls for each sample, and then a batch"
     }
   }
 }
 
-// Says why a check with these solo results and options is blind, or returns none if it isn't.
-pub fn blindness<Answer: Equal>(
-  solos: [Solo<Answer>],
+// Says why a check that got as far as judging this many batches is blind, or returns none if it
+// isn't.
+pub fn blindness<Item: Owned + Copy, Answer: Owned + Copy + Equal>(
+  baseline: Bench<Item, Answer>,
+  judged: Size,
   options: Options,
   is_close: fn(Answer, Answer) -> Bool,
 ) -> BlindCheck? {
   claim (result == :no_batch) == (options.max_length == 1)
-  claim (result == :samples_alike) == (options.max_length != 1 and are_alike(solos, is_close))
-  claim if result is none and any solo in solos { solo is :ok(_) } {
-    has_two_apart(solos, is_close)
+  claim (result == :samples_alike)
+    == (options.max_length != 1 and baseline.untried == 0 and are_alike(baseline.solos, is_close))
+  claim if result is none and any solo in baseline.solos { solo is :ok(_) } {
+    has_two_apart(baseline.solos, is_close)
   }
 
   if options.max_length == 1 { return :no_batch }
 
+  // The samples that weren't tried needn't be like the others.
+  if baseline.untried > 0 { return :too_few_calls }
+
   // Closeness needn't be transitive or symmetric, so each pair is tried, both ways round.
-  is_uniform = solos.all(
-    solo => solo is :ok(alone) and solos.all(other => {
+  is_uniform = baseline.solos.all(
+    solo => solo is :ok(alone) and baseline.solos.all(other => {
       other is :ok(answer) and (answer == alone or is_close(answer, alone))
     })
   )
 
-  if is_uniform { :samples_alike } else { none }
+  if is_uniform { :samples_alike } else if judged == 0 { :too_few_calls } else { none }
 }
 
 // No sample is bad, and every sample's answer is equal or close to every other's.

@@ -1,4 +1,27 @@
 // Counts the calls of the function under test, against the tester's cap.
 
+import ./judge { Length }
+
+pub type Budget {
+  pub readonly cap: Length?,
+  pub readonly spent: Size = 0,
+  // Whether a call has been refused. Just making the last one that's allowed doesn't count.
+  pub readonly has_run_out: Bool = false,
+}
+  claim if @cap is some(most) { @spent <= most }
+  claim if @has_run_out { @cap == @spent }
+
 // A call was needed, and there was none left.
 pub data OutOfCalls {}
+
+pub fn Budget.new(cap: Length?) -> Budget { Budget { cap } }
+
+// Pays for one call, which has to be done before it's made.
+pub fn Budget.spend(edit self) fails OutOfCalls {
+  if @cap == @spent {
+    @has_run_out = true
+    fail OutOfCalls {}
+  }
+
+  @spent += 1
+}

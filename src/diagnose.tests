@@ -1,8 +1,9 @@
+import ./benches { uncapped }
 import ./outcome { Outcome, Reply }
 
 // Each of the samples 0 to 3 is its own index, and its own answer when it's alone.
 fn diagnosed(batch: [Size], answers: fn([Int]) -> List<Int>) -> Finding<Int, Int> {
-  digits = bench.establish([0, 1, 2, 3], :per_item, :by_position, 1, succeed)
+  digits = uncapped([0, 1, 2, 3], succeed)
   trial = digits.submit(batch, (numbers, labels) => succeed(answers(numbers), labels))
   diagnose(trial, batch, [0, 1, 2, 3], Options {}, next => {
     digits.submit(next, (numbers, labels) => succeed(answers(numbers), labels))
@@ -109,7 +110,7 @@ test "neighbors that only change another item's outcome aren't mentioned" {
 }
 
 test "partners limits how many samples are tried in turn as the neighbors" {
-  digits = bench.establish([0, 1, 2, 3], :per_item, :by_position, 1, succeed)
+  digits = uncapped([0, 1, 2, 3], succeed)
   example = digits.submit([0, 1, 2], succeed)
   expect other_company(example, 0, [0, 1, 2, 3], 1) == [[0, 1, 1], [0, 0, 0], [0, 1, 2]]
 }
@@ -120,7 +121,7 @@ fn diagnosed_within(
   batch: [Size],
   answers: fn([Int]) -> List<Int>,
 ) -> Finding<Int, Int> {
-  digits = bench.establish([0, 1, 2, 3], :per_item, :by_position, 1, succeed)
+  digits = uncapped([0, 1, 2, 3], succeed)
   trial = digits.submit(batch, (numbers, labels) => succeed(answers(numbers), labels))
   var left = calls
   diagnose(trial, batch, [0, 1, 2, 3], Options {}, next => {

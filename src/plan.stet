@@ -10,6 +10,9 @@ pub data Options {
   // The longest batch that the function accepts. It's tried, and nothing longer is. Without it,
   // batches reach two and a half times the largest limit or the promised chunk length.
   max_length: Length? = none,
+  // The most times that the function may be called, for whatever purpose. A check that needs more
+  // is cut short.
+  max_calls: Length? = none,
   // How many other samples each one is paired with, and are tried in place of its neighbors.
   partners: Length = 16,
   // How many more times a solo result or an example has to come out the same to be believed. At

@@ -1,3 +1,4 @@
+import ./benches { uncapped }
 import ./outcome { Outcome, Reply }
 
 fn echo(numbers: [Int], _labels: [Text]) -> Reply<Int> {
@@ -5,7 +6,7 @@ fn echo(numbers: [Int], _labels: [Text]) -> Reply<Int> {
 }
 
 fn shrunk(batch: [Size], shows_fault: fn([Size]) -> Bool) -> List<Size> {
-  digits = bench.establish([0, 1, 2, 3], :per_item, :by_position, 1, echo)
+  digits = uncapped([0, 1, 2, 3], echo)
   shrink(
     digits.submit(batch, echo),
     next => digits.submit(next, echo),

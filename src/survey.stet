@@ -1,6 +1,7 @@
 // Runs the planned batches, and accounts for each one in a report.
 
 import ./bench { Bench, Trial }
+import ./budget { Budget, OutOfCalls }
 import ./diagnose
 import ./outcome { Reply, Solo }
 import ./plan { Batch, Options }
@@ -21,6 +22,7 @@ data Groups { good: List<Size> = [], bad: List<Size> = [], miscounted: List<Size
 pub fn survey<Item: Owned + Copy, Answer: Owned + Copy + Equal>(
   baseline: Bench<Item, Answer>,
   options: Options,
+  edit budget: Budget,
   size_of: fn(Item) -> Int,
   ask: fn([Item], [Text]) -> Reply<Answer>,
   is_close: fn(Answer, Answer) -> Bool,
@@ -76,24 +78,38 @@ pub fn survey<Item: Owned + Copy, Answer: Owned + Copy + Equal>(
   }
 
   Groups { good, bad, miscounted } = grouped(baseline.solos)
-  var found = Report<Item, Answer>.new(good.size, bad.size)
+  var found = Report<Item, Answer>.new(good.size, bad.size, baseline.untried)
   for at, index in miscounted {
     invariant found.tally() == at and found.is_independent() == (at == 0)
     invariant at > 0 or are_all_right<Item, Answer>()
 
-    record(edit found, baseline.solo_trial(index), baseline, good, options, ask, is_close)
+    record(
+      edit found,
+      baseline.solo_trial(index),
+      baseline,
+      good,
+      options,
+      edit budget,
+      ask,
+      is_close,
+    )
   }
 
   prove miscounted.is_empty() == not has_miscount
   prove found.is_independent() == (not has_miscount and are_all_right<Item, Answer>())
   if good.size < 2 {
-    if found.is_independent() { fail TooFewGoodSamples { found: good.size } }
+    // The samples that weren't tried may well be good.
+    if found.is_independent() and baseline.untried == 0 {
+      fail TooFewGoodSamples { found: good.size }
+    }
+
+    found.close(budget)
     return found
   }
 
   ranked = good.sorted_by(index => size_of(baseline.samples[index]))
   planned = plan.batches(ranked, bad, baseline.promise, options)
-  run_each(edit found, planned, baseline, ranked, options, ask, is_close)
+  run_each(edit found, planned, baseline, ranked, options, edit budget, ask, is_close)
 
   prove found.is_independent() == (not has_miscount and are_all_right<Item, Answer>())
 
@@ -122,10 +138,12 @@ pub fn survey<Item: Owned + Copy, Answer: Owned + Copy + Equal>(
     baseline,
     ranked,
     options,
+    edit budget,
     ask,
     is_close,
   )
 
+  found.close(budget)
   found
 }
 
@@ -194,13 +212,14 @@ fn grouped<Answer>(solos: [Solo<Answer>]) -> Groups {
   groups
 }
 
-// Submits each batch, and enters it in the report.
+// Submits each batch, and enters it in the report, for as long as the calls last.
 fn run_each<Item: Owned + Copy, Answer: Owned + Copy + Equal>(
   edit found: Report<Item, Answer>,
   batches: [Batch],
   baseline: Bench<Item, Answer>,
   good: [Size],
   options: Options,
+  edit budget: Budget,
   ask: fn([Item], [Text]) -> Reply<Answer>,
   is_close: fn(Answer, Answer) -> Bool,
 ) {
@@ -215,8 +234,9 @@ fn run_each<Item: Owned + Copy, Answer: Owned + Copy + Equal>(
     invariant found.is_independent()
       == ((old found).is_independent() and are_all_right<Item, Answer>())
 
+    budget.spend() catch OutOfCalls(_) { return }
     trial = baseline.submit(batch, ask, is_close)
-    record(edit found, trial, baseline, good, options, ask, is_close)
+    record(edit found, trial, baseline, good, options, edit budget, ask, is_close)
   }
 }
 
@@ -226,6 +246,7 @@ fn record<Item: Owned + Copy, Answer: Owned + Copy + Equal>(
   baseline: Bench<Item, Answer>,
   good: [Size],
   options: Options,
+  edit budget: Budget,
   ask: fn([Item], [Text]) -> Reply<Answer>,
   is_close: fn(Answer, Answer) -> Bool,
 ) {
@@ -238,6 +259,7 @@ fn record<Item: Owned + Copy, Answer: Owned + Copy + Equal>(
   } else {
     twinless = twins.merged(trial, is_close)
     found.add_finding(diagnose.diagnose(trial, twinless, good, options, next => {
+      budget.spend()
       baseline.submit(next, ask, is_close)
     }))
   }

@@ -20,7 +20,11 @@ pub fn describe<Item: Owned + Copy, Answer: Owned + Copy + Equal>(
   batches = checked.batches().with_noun("batch", "batches")
   samples = "{checked.good_samples} good, {checked.bad_samples} bad"
   var text = "{wrong} of {batches} went wrong (samples: {samples})."
-  if checked.bad_samples == 0 {
+  if checked.stopped_at is some(cap) {
+    text += "\nStopped at the cap of {cap.with_noun("call", "calls")}."
+  }
+
+  if checked.bad_samples == 0 and checked.untried_samples == 0 {
     text += "\nNo sample fails alone, so the promise wasn't tested."
   }
 

@@ -1,0 +1,13 @@
+// Sets up a bench, for the tests of the modules that use one.
+import ./bench { Bench }
+import ./budget { Budget }
+import ./outcome { Reply }
+
+// Establishes the solo results, with no cap on the calls.
+pub fn uncapped<Item: Owned + Copy>(
+  samples: [Item],
+  ask: fn([Item], [Text]) -> Reply<Int>,
+) -> Bench<Item, Int> {
+  var budget = Budget.new(none)
+  bench.establish(samples, :per_item, :by_position, 1, edit budget, ask)
+}
