@@ -189,8 +189,7 @@ fn check_replies<Item: Owned + Copy, Answer: Owned + Copy + Equal>(
   found = survey.survey(baseline, options, edit budget, size_of, ask, is_close)
 
   // Even a blind check can find a miscount, so it's only refused in place of a pass.
-  if found.is_independent()
-      and blind.blindness(baseline, found.right_batches, options, is_close) is some(why) {
+  if found.is_independent() and blind.blindness(baseline, found, options, is_close) is some(why) {
     fail why
   }
 

@@ -3,6 +3,7 @@
 import ./bench { Bench }
 import ./outcome { Solo }
 import ./plan { Options }
+import ./report { Report }
 
 pub type BlindCheck =
   | no_batch       // `max_length` is 1.
@@ -16,16 +17,16 @@ BlindCheck is Shown {
       :samples_alike => "no sample fails alone and all their answers are equal or close, so a "
         + "mix-up couldn't be seen. Add a sample with a different answer, or a bad one"
       :too_few_calls => "max_calls is too low for a pass to mean anything. It has to cover "
-        + "1 + repeats calls for each sample, and then a batch"
+        + "1 + repeats calls for each sample, and then a batch, or one for each bad sample if "
+        + "chunks are promised"
     }
   }
 }
 
-// Says why a check that got as far as judging this many batches is blind, or returns none if it
-// isn't.
+// Says why a check that would pass with this report is blind, or returns none if it isn't.
 pub fn blindness<Item: Owned + Copy, Answer: Owned + Copy + Equal>(
   baseline: Bench<Item, Answer>,
-  judged: Size,
+  passed: Report<Item, Answer>,
   options: Options,
   is_close: fn(Answer, Answer) -> Bool,
 ) -> BlindCheck? {
@@ -48,7 +49,10 @@ pub fn blindness<Item: Owned + Copy, Answer: Owned + Copy + Equal>(
     })
   )
 
-  if is_uniform { :samples_alike } else if judged == 0 { :too_few_calls } else { none }
+  if is_uniform { return :samples_alike }
+
+  fewest = plan.fewest_batches(passed.bad_samples, baseline.promise, options)
+  if passed.right_batches < fewest { :too_few_calls } else { none }
 }
 
 // No sample is bad, and every sample's answer is equal or close to every other's.

@@ -16,6 +16,9 @@ pub data OutOfCalls {}
 
 pub fn Budget.new(cap: Length?) -> Budget { Budget { cap } }
 
+// How many more calls may be made, or none if there's no cap.
+pub fn Budget.left(self) -> Size? { (try @cap) - @spent }
+
 // Pays for one call, which has to be done before it's made.
 pub fn Budget.spend(edit self) fails OutOfCalls {
   if @cap == @spent {

@@ -65,7 +65,7 @@ pub fn batches(good: [Size], bad: [Size], promise: Promise, options: Options) ->
   // The longest length is past any limit that the tester didn't know of, if any length is.
   if tried.last() is some(longest) { planned.extend(bad_at_each_end(longest, good, bad)) }
 
-  if promise is :per_chunk(chunk) and is_allowed(chunk + 1, options) {
+  if tested_chunk(promise, options) is some(chunk) {
     planned.extend(bad_in_two_chunks(chunk, good, bad))
   }
 
@@ -80,6 +80,47 @@ pub fn batches(good: [Size], bad: [Size], promise: Promise, options: Options) ->
   }
 
   allowed
+}
+
+// The fewest batches that a pass can rest on. That's one, unless a second chunk is promised and
+// allowed. Then each bad sample needs its own, to show that its failure doesn't spread there.
+pub fn fewest_batches(bad_samples: Size, promise: Promise, options: Options) -> Size {
+  if tested_chunk(promise, options) is none { 1 } else { max(bad_samples, 1) }
+}
+
+// Moves up the batches that a pass needs, if there are too few calls for the whole plan. They take
+// the last calls, so until those a check runs as it would without a cap.
+pub fn fit_under_cap(
+  edit planned: List<Batch>,
+  calls: Size?,
+  good: [Size],
+  bad: [Size],
+  promise: Promise,
+  options: Options,
+) {
+  chunk = tested_chunk(promise, options) else return
+  left = calls else return
+  if left >= planned.size { return }
+
+  var next = max(left - bad.size, 0)
+  for sample in bad {
+    at = planned.find_where(batch => tests_second_chunk(batch, chunk, sample, good))
+      else panic("each bad sample is planned before a good second chunk")
+    if at >= next {
+      planned.swap(next, at)
+      next += 1
+    }
+  }
+}
+
+// Whether the batch starts with this sample, and its second chunk is just one good sample.
+fn tests_second_chunk(batch: Batch, chunk: Length, sample: Size, good: [Size]) -> Bool {
+  batch.size == chunk + 1 and batch[0] == sample and good.has(batch[chunk])
+}
+
+// The promised chunk length, if a batch may have a second chunk.
+fn tested_chunk(promise: Promise, options: Options) -> Length? {
+  if promise is :per_chunk(chunk) and is_allowed(chunk + 1, options) { chunk } else { none }
 }
 
 // Whether each bad sample starts one batch of this length and ends another, with good ones beside

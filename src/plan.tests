@@ -42,3 +42,26 @@ test "the seed decides the random batches" {
   expect planned == batches([0, 1], [], :per_item, Options { limits: [20], seed: 1 })
   expect planned != batches([0, 1], [], :per_item, Options { limits: [20], seed: 2 })
 }
+
+test "the batches that test a chunk promise are moved up to fit under the cap" {
+  whole: List<Batch> = [[0, 0], [0, 1], [1, 0], [2, 1, 0], [1, 1], [0, 1, 0], [3, 1, 0], [2, 1, 1]]
+  (calls, order) = each(
+    (0, [3, 6, 2, 0, 4, 5, 1, 7]),
+    (2, [3, 6, 2, 0, 4, 5, 1, 7]),
+    (4, [0, 1, 3, 6, 4, 5, 2, 7]),
+    (6, [0, 1, 2, 3, 6, 5, 4, 7]),
+    (8, [0, 1, 2, 3, 4, 5, 6, 7]),
+  )
+
+  var planned = copy whole
+  fit_under_cap(edit planned, calls, [0, 1], [2, 3], :per_chunk(2), Options {})
+  expect planned == order.map(at => whole[at])
+}
+
+test "under the other promises, a cap leaves the plan in its order" {
+  promise = each(Promise.per_item, :stops_at_first_failure, :all_or_nothing)
+  whole = batches([0, 1], [2], promise, Options { limits: [] })
+  var planned = copy whole
+  fit_under_cap(edit planned, 3, [0, 1], [2], promise, Options { limits: [] })
+  expect planned == whole
+}

@@ -108,7 +108,8 @@ pub fn survey<Item: Owned + Copy, Answer: Owned + Copy + Equal>(
   }
 
   ranked = good.sorted_by(index => size_of(baseline.samples[index]))
-  planned = plan.batches(ranked, bad, baseline.promise, options)
+  var planned = plan.batches(ranked, bad, baseline.promise, options)
+  plan.fit_under_cap(edit planned, budget.left(), ranked, bad, baseline.promise, options)
   run_each(edit found, planned, baseline, ranked, options, edit budget, ask, is_close)
 
   prove found.is_independent() == (not has_miscount and are_all_right<Item, Answer>())

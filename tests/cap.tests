@@ -182,3 +182,34 @@ test "a report doesn't say that no sample fails alone if some weren't tried" {
   expect report.problems().lines()[..3]
     == ["1 of 1 batch went wrong (samples: 0 good, 0 bad).", "Stopped at the cap of 1 call.", ""]
 }
+
+test "a failure that spreads past its chunk never passes, whichever bad sample causes it" {
+  chunk = each(1, 2, 3, 50)
+  fatal = each(-1, -2)
+  cap = each(57, 58, 60, 100, 200, 500)
+  report = counted(rows, cap, batch => {
+    imported(if batch.has(fatal) { :all_or_nothing } else { :per_chunk(chunk) }, batch)
+  }, :per_chunk(chunk)).report
+
+  expect report.findings.any(found => found.symptom == :needless_failure)
+}
+
+test "where chunks are promised, a pass takes a batch for each bad sample" {
+  promise = Promise.per_chunk(each(1, 3, 100))
+  expect counted(
+    rows,
+    56,
+    batch => imported(promise, batch),
+    promise,
+  ) fails BlindCheck.too_few_calls
+
+  cap = each(57, 100)
+  Counted { report, calls } = counted(rows, cap, batch => imported(promise, batch), promise)
+  expect calls == cap and report.is_independent() and report.batches() == cap - 55
+}
+
+test "one batch will do where no second chunk is allowed" {
+  options = Options { max_length: 3, max_calls: 56 }
+  report = check(rows, :per_chunk(3), batch => imported(:per_chunk(3), batch), options)
+  expect report.is_independent() and report.batches() == 1
+}
