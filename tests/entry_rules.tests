@@ -1,8 +1,8 @@
 // Holds the reports on generated functions that reply with entries to the rules in NOTES.md. What's
 // right is worked out here from the ticket's words, with none of the package's code.
 import batchcheck {
-  BlindCheck, check, check_by_id, check_by_key, Entry, Finding, Options, Outcome, Promise, Report,
-  Symptom, TooFewGoodSamples, Trial,
+  BlindCheck, check, check_by_id, check_by_key, Entry, Finding, Length, Options, Outcome, Promise,
+  Report, Symptom, TooFewGoodSamples, Trial,
 }
 import random
 import ./faulty { Defects, Excuse, must_fail, Quirks, Refusal, Small, Subject }
@@ -143,7 +143,7 @@ fn expect_true_trial(service: Service, trial: Trial<Int, Int>) {
   expect trial.symptoms == service.symptoms(trial.items)
 }
 
-fn expect_true_finding(service: Service, finding: Finding<Int, Int>) {
+fn expect_true_finding(service: Service, finding: Finding<Int, Int>, is_cut_short: Bool = false) {
   items = finding.example.items
   reply = service.sorted(items)
   expect_true_trial(service, finding.example)
@@ -178,7 +178,7 @@ fn expect_true_finding(service: Service, finding: Finding<Int, Int>) {
       expect service.symptoms(items).all(found => found is none | some(:partial_success))
     :miscount => expect items.size == 1 and not reply.is_regular()
     :unrepeatable => panic("this function is repeatable")
-    :unexplained => panic("there's no cap on the calls")
+    :unexplained => expect is_cut_short
   }
 }
 
@@ -306,4 +306,44 @@ test "with one entry for each id, a function gets the findings that it would by 
   }
 
   expect by_id == by_position
+}
+
+// Checks the service under a cap, and lists the batches that it's given.
+fn Service.capped(self, max_calls: Length?, edit calls: List<List<Int>>) -> Report<Int, Int> {
+  options = Options { ..brief, max_calls }
+  if @is_by_key {
+    return check_by_key(samples, @subject.promise, key_of, numbers => {
+      calls.push(copy numbers)
+      @entries(numbers) else fail Refused {}
+    }, options, absent: @absent())
+  }
+
+  check_by_id(samples, @subject.promise, sent => {
+    calls.push(items_of(sent))
+    @entries(items_of(sent)) else fail Refused {}
+  }, options, absent: @absent())
+}
+
+test "by id and by key, a cap stops a check just where it has to, and hides no wrong reply" (
+  is_by_key: Bool,
+  is_atomic: Bool,
+  defects: Defects,
+  slips: Slips,
+  absence: Absence?,
+  place: u16,
+) {
+  promise: Promise = if is_atomic { :all_or_nothing } else { :per_item }
+  service = Service { subject: Subject { promise, defects }, is_by_key, slips, absence }
+  var needed = List<List<Int>>()
+  whole = service.capped(none, edit needed)
+
+  // The first 10 calls are of the samples alone.
+  for cap in [11 + Int(place) % needed.size, needed.size - 1, needed.size] {
+    var calls = List<List<Int>>()
+    report = service.capped(cap, edit calls)
+    expect calls == needed.first_items(cap) and report.is_cut_short() == (cap < needed.size)
+    expect report.is_cut_short() or report == whole
+    expect report.is_independent() == calls.all(batch => service.is_right(batch))
+    for finding in report.findings { expect_true_finding(service, finding, report.is_cut_short()) }
+  }
 }

@@ -1,7 +1,8 @@
 // Holds the reports on generated batch functions to the rules in NOTES.md. What's right is worked
 // out here from the spec's words, with none of the package's code.
 import batchcheck {
-  check, Finding, Options, Outcome, Promise, Report, Solo, Symptom, TooFewGoodSamples, Trial,
+  BlindCheck, check, Finding, Length, Options, Outcome, Promise, Report, Solo, Symptom,
+  TooFewGoodSamples, Trial,
 }
 import ./faulty { Defects, Excuse, Margin, must_fail, Quirks, Refusal, Small, Subject, Tolerance }
 import ./subjects { kinds, samples }
@@ -110,7 +111,7 @@ fn expect_true_trial(subject: Subject, trial: Trial<Int, Int>) {
   }
 }
 
-fn expect_true_finding(subject: Subject, finding: Finding<Int, Int>) {
+fn expect_true_finding(subject: Subject, finding: Finding<Int, Int>, is_cut_short: Bool = false) {
   items = finding.example.items
   outcomes = subject.outcomes(items)
   expect_true_trial(subject, finding.example)
@@ -153,7 +154,7 @@ fn expect_true_finding(subject: Subject, finding: Finding<Int, Int>) {
     }
     :miscount => expect items.size == 1 and outcomes.size != 1
     :unrepeatable => panic("this function is repeatable")
-    :unexplained => panic("there's no cap on the calls")
+    :unexplained => expect is_cut_short
   }
 }
 
@@ -275,4 +276,105 @@ test "a function that only drifts passes exactly when the tolerance covers it" (
   )
 
   expect report.is_independent() == (drift <= min(tolerance.below, tolerance.above))
+}
+
+// How a check ended, and the batches that it submitted, in order.
+data Run { report: Report<Int, Int>?, refusal: Text, calls: List<List<Int>> }
+
+fn Subject.capped(self, max_calls: Length?) -> Run {
+  var calls = List<List<Int>>()
+  report = check(
+    samples,
+    @promise,
+    numbers => {
+      calls.push(copy numbers)
+      @run(numbers)
+    },
+    Options { max_length: 10, repeats: 1, max_calls },
+    is_close: (answer, alone) => @is_close(answer, alone),
+  ) catch refusal {
+    return Run { report: none, refusal: "{refusal}", calls }
+  }
+
+  Run { report, refusal: "", calls }
+}
+
+// Each sample is run alone, and then once more.
+const solo_calls = 10
+
+fn Subject.has_second_chunk(self) -> Bool { @promise is :per_chunk(length) and length < 10 }
+
+fn expect_true_cut(subject: Subject, cap: Length, whole: Run) {
+  Run { report, refusal, calls } = subject.capped(cap)
+  bad = samples.filter(sample => not subject.is_good(sample))
+  moved = if subject.has_second_chunk() { bad.size } else { 0 }
+  expect calls.size == cap and whole.calls.starts_with(calls.first_items(max(cap - moved, 0)))
+
+  is_all_right = calls.all(batch => subject.is_right(batch))
+  cut = report else {
+    expect is_all_right
+    if refusal == "{BlindCheck.too_few_calls}" {
+      expect cap < solo_calls + max(moved, 1)
+    } else {
+      expect cap >= samples.size
+      expect refusal == whole.refusal or refusal == "{BlindCheck.samples_alike}"
+    }
+
+    return
+  }
+
+  expect cut.is_cut_short() and cut.is_independent() == is_all_right
+  for finding in cut.findings {
+    expect calls.has(finding.example.items)
+    expect_true_finding(subject, finding, is_cut_short: true)
+  }
+
+  if not cut.is_independent() { return }
+  expect cut.batches() == cap - solo_calls and calls.any(batch => batch.size >= 2)
+  if subject.has_second_chunk() {
+    expect bad.all(sample => calls.any(batch => {
+      batch.has(sample) and subject.outcomes(batch).any(outcome => outcome is :ok(_))
+    }))
+  }
+}
+
+type Place = Size where it < 100_000
+
+test "a check that's cut short uses every call, and the rules hold for those" (
+  subject: Subject,
+  early: Small,
+  place: Place,
+) {
+  whole = subject.capped(none)
+  for cap in [early, solo_calls - 1 + early, 1 + place % whole.calls.size, whole.calls.size - 1] {
+    if cap < whole.calls.size { expect_true_cut(subject, cap, whole) }
+  }
+}
+
+test "a check that needs no more calls than the cap gives just what it does without one" (
+  subject: Subject,
+  spare: Place,
+) {
+  whole = subject.capped(none)
+  expect whole.report?.is_cut_short() != true
+  for cap in [whole.calls.size, whole.calls.size + spare] { expect subject.capped(cap) == whole }
+}
+
+test "one more call judges at most that batch, and loses no finding" (
+  subject: Subject,
+  place: Place,
+) {
+  // With a second chunk, the two checks needn't end with the same batches.
+  if subject.has_second_chunk() { return }
+
+  cap = solo_calls + 1 + place % subject.capped(none).calls.size
+  earlier = subject.capped(cap).report else return
+  Run { report, calls, .. } = subject.capped(cap + 1)
+  later = report else panic("only a pass can be refused, and this has as much to go on")
+
+  judged = later.batches() - earlier.batches()
+  is_right = subject.is_right(calls[calls.size - 1])
+  expect judged is 0 | 1
+  expect later.right_batches - earlier.right_batches == if is_right { judged } else { 0 }
+  expect kinds(later).starts_with(kinds(earlier).filter(kind => kind != :unexplained))
 }
