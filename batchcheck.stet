@@ -159,14 +159,27 @@ fn check_replies<Item: Owned + Copy, Answer: Owned + Copy + Equal>(
     }
   }
 
+  // The cap is kept, and a report is only cut short once every call that it allows has been made.
+  claim if succeeds and options.max_calls is some(cap) { bench.call.calls.size <= cap }
+  claim if fails and options.max_calls is some(cap) { bench.call.calls.size <= cap }
+  claim if succeeds and result.stopped_at is some(cap) {
+    options.max_calls == cap and bench.call.calls.size == cap
+  }
+
   // What would have been a pass is refused exactly when the check is blind.
   claim every survey.survey<Item, Answer>(baseline, _) returned found {
     if not found.is_independent() {
       succeeds
     } else if options.max_length == 1 {
       fails BlindCheck.no_batch
-    } else if blind.are_alike(baseline.solos, is_close) {
+    } else if baseline.untried == 0 and blind.are_alike(baseline.solos, is_close) {
       fails BlindCheck.samples_alike
+    } else if options.max_calls is some(cap)
+        and cap
+          < samples.size
+            + options.repeats * samples.size
+            + blind.batches_for_pass(found.bad_samples, promise, options) {
+      fails BlindCheck.too_few_calls
     } else {
       succeeds
     }

@@ -6,6 +6,7 @@ import ./batchcheck {
 }
 import ./src/asking
 import ./src/bench { Bench }
+import ./src/budget { Budget }
 import ./src/entries { is_lined_up, is_one_for_each }
 import ./src/labeling { are_distinct }
 import ./src/outcome { is_solo_of }
@@ -41,6 +42,12 @@ pub fn check_any_function(samples: [Int], promise: Promise, options: Options) ->
     if options.max_length is some(longest) { items.size <= longest }
   }
 
+  // Each call is paid for afresh, so none gets round the count that `check_replies` holds to the
+  // cap.
+  claim before Subject.reply(_) {
+    Budget.spend returned _ and after Subject.reply returned _ { Budget.spend returned _ }
+  }
+
   // A trial is judged by the tester's promise, and its items are the samples at its indexes.
   claim before Bench<Int, Int>.record(baseline, batch, items, _) {
     baseline.promise == promise
@@ -50,13 +57,14 @@ pub fn check_any_function(samples: [Int], promise: Promise, options: Options) ->
 
   // Each sample's solo result is what the function replied when it was given that sample alone.
   claim before Bench<Int, Int>.record(baseline, _, _, _) {
-    baseline.solos.size == samples.size and every index, solo in baseline.solos {
-      any Subject.reply(items) returned reply {
-        items == [samples[index]]
-          and reply == baseline.solo_replies[index]
-          and is_solo_of(solo, reply)
+    baseline.solos.size == min(samples.size, options.max_calls else samples.size)
+      and every index, solo in baseline.solos {
+        any Subject.reply(items) returned reply {
+          items == [samples[index]]
+            and reply == baseline.solo_replies[index]
+            and is_solo_of(solo, reply)
+        }
       }
-    }
   }
 
   // A trial has the function's latest reply, which was to those very items, or else it has the
@@ -121,6 +129,11 @@ pub fn check_any_function_by_id(
     if options.max_length is some(longest) { items.size <= longest }
   }
 
+  claim before Subject.reply_with_entries(_, _) {
+    Budget.spend returned _
+      and after Subject.reply_with_entries returned _ { Budget.spend returned _ }
+  }
+
   // Ids count down to 1.
   claim before asking.by_id<Int, Int>(items, ids, meant, _) {
     meant == absent and ids.size == items.size and every at, id in ids { id == "{items.size - at}" }
@@ -131,11 +144,12 @@ pub fn check_any_function_by_id(
   }
 
   claim before Bench<Int, Int>.record(baseline, _, _, _, _) {
-    baseline.solos.size == samples.size and every index, alone in baseline.solo_replies {
-      any asking.by_id<Int, Int>(items, _, _, _) returned reply {
-        items == [samples[index]] and identical(reply, alone)
+    baseline.solos.size == min(samples.size, options.max_calls else samples.size)
+      and every index, alone in baseline.solo_replies {
+        any asking.by_id<Int, Int>(items, _, _, _) returned reply {
+          items == [samples[index]] and identical(reply, alone)
+        }
       }
-    }
   }
 
   claim before Bench<Int, Int>.record(baseline, batch, items, labels, shown) {
@@ -171,6 +185,11 @@ pub fn check_any_function_by_key(
     if options.max_length is some(longest) { items.size <= longest }
   }
 
+  claim before Subject.reply_with_entries(_, _) {
+    Budget.spend returned _
+      and after Subject.reply_with_entries returned _ { Budget.spend returned _ }
+  }
+
   claim before asking.by_key<Int, Int>(items, keys, meant, _) {
     meant == absent
       and keys.size == items.size
@@ -182,11 +201,12 @@ pub fn check_any_function_by_key(
   }
 
   claim before Bench<Int, Int>.record(baseline, _, _, _, _) {
-    baseline.solos.size == samples.size and every index, alone in baseline.solo_replies {
-      any asking.by_key<Int, Int>(items, _, _, _) returned reply {
-        items == [samples[index]] and identical(reply, alone)
+    baseline.solos.size == min(samples.size, options.max_calls else samples.size)
+      and every index, alone in baseline.solo_replies {
+        any asking.by_key<Int, Int>(items, _, _, _) returned reply {
+          items == [samples[index]] and identical(reply, alone)
+        }
       }
-    }
   }
 
   claim before Bench<Int, Int>.record(baseline, batch, items, labels, shown) {

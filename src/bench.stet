@@ -57,7 +57,23 @@ pub fn establish<Item: Owned + Copy, Answer: Owned + Copy + Equal>(
   is_close: fn(Answer, Answer) -> Bool = are_equal,
 ) -> Bench<Item, Answer> fails UnstableSample {
   claim if succeeds {
-    identical(result.samples, samples) and result.promise == promise and result.labeling == labeling
+    result.samples.size + result.untried == samples.size
+      and identical(result.samples, samples[..result.samples.size])
+      and result.promise == promise
+      and result.labeling == labeling
+  }
+
+  // Each call is paid for, and none is left out that could have been.
+  claim budget.follows(old budget, call.calls.size)
+  claim if succeeds { (result.untried == 0) == (old budget).covers(samples.size) }
+  claim if succeeds {
+    if (old budget).covers(samples.size + repeats * samples.size) {
+      call.calls.size == samples.size + repeats * samples.size
+        and Bench.submit.calls.size == repeats * samples.size
+        and budget.has_run_out == old budget.has_run_out
+    } else {
+      budget.has_run_out
+    }
   }
 
   // It's refused exactly when a sample that's run alone again doesn't get its solo result. If its
@@ -69,10 +85,11 @@ pub fn establish<Item: Owned + Copy, Answer: Owned + Copy + Equal>(
           or (solo is :rejected(_) and again.reply is :rejected(_)))
     }
 
-  claim if succeeds { Bench.submit.calls.size == repeats * samples.size }
-
   var solo_replies = List<Reply<Answer>>()
   for index in 0..samples.size {
+    invariant solo_replies.size == index and call.calls.size == index
+    invariant budget.follows(old budget, index) and budget.has_run_out == old budget.has_run_out
+
     budget.spend() catch OutOfCalls(_) { break }
     solo_replies.push(call(samples[index..index + 1], labeling.labels([index]), ask))
   }
@@ -89,9 +106,17 @@ pub fn establish<Item: Owned + Copy, Answer: Owned + Copy + Equal>(
   }
 
   for round in 0..repeats {
+    invariant Bench.submit.calls.size == round * baseline.solos.size
+    invariant call.calls.size == baseline.solos.size + Bench.submit.calls.size
+    invariant budget.follows(old budget, call.calls.size)
+    invariant budget.has_run_out == (old budget.has_run_out or untried > 0)
+
     // Going backward shows up a result that depends on the call before it.
     for index, solo in reverse baseline.solos {
-      invariant Bench.submit.calls.size == round * samples.size + samples.size - index
+      invariant Bench.submit.calls.size == round * baseline.solos.size + baseline.solos.size - index
+      invariant call.calls.size == baseline.solos.size + Bench.submit.calls.size
+      invariant budget.follows(old budget, call.calls.size)
+      invariant budget.has_run_out == (old budget.has_run_out or untried > 0)
 
       budget.spend() catch OutOfCalls(_) { return baseline }
       again = baseline.submit([index], ask, is_close)

@@ -52,5 +52,11 @@ pub fn isolate<Item: Owned + Copy, Answer: Owned + Copy + Equal>(
   }
 
   if spoiled.batch[low] == restored.batch[low] { return none }
+
+  prove spoiled.batch.size == restored.batch.size
+  prove high == low + 1 and victim != low
+  prove victim < spoiled.batch.size and low < spoiled.batch.size
+  prove every at, sample in spoiled.batch { (sample != restored.batch[at]) == (at == low) }
+  prove spoiled.symptoms[victim] is not none and restored.symptoms[victim] is none
   Blame { victim, neighbor: low, spoiled, restored }
 }

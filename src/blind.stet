@@ -1,6 +1,7 @@
 // Recognizes a check that could see no mix-up, so that its pass would mean nothing.
 
 import ./bench { Bench }
+import ./judge { Promise }
 import ./outcome { Solo }
 import ./plan { Options }
 import ./report { Report }
@@ -33,6 +34,12 @@ pub fn blindness<Item: Owned + Copy, Answer: Owned + Copy + Equal>(
   claim (result == :no_batch) == (options.max_length == 1)
   claim (result == :samples_alike)
     == (options.max_length != 1 and baseline.untried == 0 and are_alike(baseline.solos, is_close))
+  claim if result is none | some(:too_few_calls) {
+    (result is none)
+      == (baseline.untried == 0
+        and passed.right_batches >= batches_for_pass(passed.bad_samples, baseline.promise, options))
+  }
+
   claim if result is none and any solo in baseline.solos { solo is :ok(_) } {
     has_two_apart(baseline.solos, is_close)
   }
@@ -53,6 +60,15 @@ pub fn blindness<Item: Owned + Copy, Answer: Owned + Copy + Equal>(
 
   fewest = plan.fewest_batches(passed.bad_samples, baseline.promise, options)
   if passed.right_batches < fewest { :too_few_calls } else { none }
+}
+
+// A pass needs a batch, and one for each bad sample if a second chunk is promised and allowed.
+pub spec fn batches_for_pass(bad_samples: Int, promise: Promise, options: Options) -> Int {
+  if promise is :per_chunk(chunk) and chunk < (options.max_length else chunk + 1) {
+    max(bad_samples, 1)
+  } else {
+    1
+  }
 }
 
 // No sample is bad, and every sample's answer is equal or close to every other's.

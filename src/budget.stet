@@ -19,6 +19,18 @@ pub fn Budget.new(cap: Length?) -> Budget { Budget { cap } }
 // How many more calls may be made, or none if there's no cap.
 pub fn Budget.left(self) -> Size? { (try @cap) - @spent }
 
+// Whether this many more calls may be made.
+pub spec fn Budget.covers(self, calls: Int) -> Bool {
+  not (@cap is some(most) and @spent + calls > most)
+}
+
+// Whether this is what became of an earlier budget, once it had paid for that many calls.
+pub spec fn Budget.follows(self, earlier: Budget, calls: Int) -> Bool {
+  @cap == earlier.cap
+    and @spent == earlier.spent + calls
+    and (@has_run_out or not earlier.has_run_out)
+}
+
 // Pays for one call, which has to be done before it's made.
 pub fn Budget.spend(edit self) fails OutOfCalls {
   if @cap == @spent {

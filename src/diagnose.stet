@@ -201,7 +201,12 @@ fn experiment<Item: Owned + Copy, Answer: Owned + Copy + Equal>(
   last = example.symptoms.find_last_where(found => found == symptom) else panic("an item has it")
   var changed: Trial<Item, Answer>? = none
   for victim in Set.of([first, last]) {
+    // These keep the proofs of the rules on a batch's length well within the prover's limits.
+    invariant if changed is some(other) { other.batch.size == example.batch.size }
+
     for batch in other_company(example, victim, good, options.partners) {
+      invariant if changed is some(other) { other.batch.size == example.batch.size }
+
       trial = submit(batch)
       if trial.is_right_at(victim) {
         return blame_neighbor(victim, example, trial, options.repeats, submit)

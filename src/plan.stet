@@ -98,12 +98,31 @@ pub fn fit_under_cap(
   promise: Promise,
   options: Options,
 ) {
+  claim is_permutation(planned, old planned)
+  claim if (calls else (old planned).size) >= (old planned).size { planned == old planned }
+
+  // Each bad sample's batch is among those that will be run, if there's a call for each.
+  claim if promise is :per_chunk(chunk)
+      and chunk < (options.max_length else chunk + 1)
+      and calls is some(left)
+      and bad.size <= left < planned.size {
+    every sample in bad {
+      any at in 0..left { tests_second_chunk(planned[at], chunk, sample, good) }
+    }
+  }
+
   chunk = tested_chunk(promise, options) else return
   left = calls else return
   if left >= planned.size { return }
 
   var next = max(left - bad.size, 0)
-  for sample in bad {
+  for done, sample in bad {
+    invariant next <= max(left - bad.size, 0) + done and next <= planned.size
+    invariant is_permutation(planned, old planned)
+    invariant every earlier in bad[..done] {
+      any at in 0..next { tests_second_chunk(planned[at], chunk, earlier, good) }
+    }
+
     at = planned.find_where(batch => tests_second_chunk(batch, chunk, sample, good))
       else panic("each bad sample is planned before a good second chunk")
     if at >= next {

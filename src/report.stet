@@ -60,6 +60,8 @@ pub fn Report.describe(self, show_item: fn(Item) -> Text, show_answer: fn(Answer
 
 // Records whether the calls ran out, once no more will be made.
 internal fn Report.close(edit self, budget: Budget) {
+  claim @tally() == (old self).tally()
+
   if budget.has_run_out { @stopped_at = budget.cap }
 }
 

@@ -2,7 +2,7 @@
 
 import ./bench { Bench, Trial }
 import ./budget { Budget, OutOfCalls }
-import ./diagnose
+import ./diagnose { Finding }
 import ./outcome { Reply, Solo }
 import ./plan { Batch, Options }
 import ./report { Report }
@@ -30,7 +30,18 @@ pub fn survey<Item: Owned + Copy, Answer: Owned + Copy + Equal>(
   spec good_samples = baseline.solos.count(solo => solo is :ok(_))
   spec has_miscount = any solo in baseline.solos { solo is :miscounted(_) }
 
-  claim fails == (good_samples < 2 and not has_miscount)
+  claim fails == (good_samples < 2 and not has_miscount and baseline.untried == 0)
+
+  // Each call is paid for, and the report is cut short exactly when one couldn't be.
+  claim budget.follows(old budget, bench.call.calls.size)
+  claim if succeeds {
+    result.stopped_at == if budget.has_run_out { budget.cap } else { none }
+  }
+
+  claim if succeeds and result.is_independent() { result.right_batches == bench.call.calls.size }
+  claim if succeeds and result.is_independent() {
+    result.bad_samples == baseline.solos.size - good_samples
+  }
 
   // Given two good samples there's a plan, for the tester's promise and options and all the
   // samples.
@@ -44,13 +55,23 @@ pub fn survey<Item: Owned + Copy, Answer: Owned + Copy + Equal>(
       }
   }
 
-  // Each planned batch is run. The report counts each of those once, and each sample alone.
-  claim after plan.batches returned planned {
-    every batch in planned { was_run(baseline, batch) }
+  // Unless the calls run out, each planned batch is run. The report counts each of those once, and
+  // each sample alone.
+  claim if not budget.has_run_out {
+    after plan.batches returned planned {
+      every batch in planned { was_run(baseline, batch) }
+    }
   }
 
-  claim if succeeds {
+  claim if succeeds and not budget.has_run_out {
     every plan.batches returned planned { result.tally() == planned.size + baseline.solos.size }
+  }
+
+  claim if succeeds
+      and result.is_independent()
+      and not budget.has_run_out
+      and baseline.untried == 0 {
+    result.right_batches > result.bad_samples
   }
 
   // It's a pass exactly when no sample is miscounted, and every call came out right.
@@ -58,15 +79,19 @@ pub fn survey<Item: Owned + Copy, Answer: Owned + Copy + Equal>(
     result.is_independent() == (not has_miscount and are_all_right<Item, Answer>())
   }
 
-  // A pass means that a batch of two or more was tried, if one is allowed.
-  claim if succeeds and result.is_independent() and options.max_length != 1 {
+  // A pass means that a batch of two or more was tried, if one is allowed and any was judged.
+  claim if succeeds
+      and result.is_independent()
+      and options.max_length != 1
+      and result.right_batches >= 1 {
     any Bench<Item, Answer>.submit returned trial { trial.batch.size >= 2 }
   }
 
   // If chunks are promised and a second one is allowed, then a pass means that each bad sample was
-  // in a batch that didn't all fail.
+  // in a batch that didn't all fail, so long as there was a call for each.
   claim if succeeds
       and result.is_independent()
+      and result.right_batches >= max(result.bad_samples, 1)
       and baseline.promise is :per_chunk(chunk)
       and chunk < (options.max_length else chunk + 1) {
     every index, solo in baseline.solos {
@@ -81,7 +106,8 @@ pub fn survey<Item: Owned + Copy, Answer: Owned + Copy + Equal>(
   var found = Report<Item, Answer>.new(good.size, bad.size, baseline.untried)
   for at, index in miscounted {
     invariant found.tally() == at and found.is_independent() == (at == 0)
-    invariant at > 0 or are_all_right<Item, Answer>()
+    invariant at > 0 or (are_all_right<Item, Answer>() and bench.call.calls.size == 0)
+    invariant budget.follows(old budget, bench.call.calls.size)
 
     record(
       edit found,
@@ -95,7 +121,6 @@ pub fn survey<Item: Owned + Copy, Answer: Owned + Copy + Equal>(
     )
   }
 
-  prove miscounted.is_empty() == not has_miscount
   prove found.is_independent() == (not has_miscount and are_all_right<Item, Answer>())
   if good.size < 2 {
     // The samples that weren't tried may well be good.
@@ -109,17 +134,28 @@ pub fn survey<Item: Owned + Copy, Answer: Owned + Copy + Equal>(
 
   ranked = good.sorted_by(index => size_of(baseline.samples[index]))
   var planned = plan.batches(ranked, bad, baseline.promise, options)
+  spec whole = planned
+  spec before_plan = budget
   plan.fit_under_cap(edit planned, budget.left(), ranked, bad, baseline.promise, options)
   run_each(edit found, planned, baseline, ranked, options, edit budget, ask, is_close)
 
   prove found.is_independent() == (not has_miscount and are_all_right<Item, Answer>())
 
-  prove if options.max_length != 1 {
+  prove planned.size == whole.size
+  prove if not budget.has_run_out { found.tally() == miscounted.size + whole.size }
+  prove if not budget.has_run_out {
+    every batch in whole { was_run(baseline, batch) }
+  }
+
+  prove if options.max_length != 1 and before_plan.covers(1) and found.is_independent() {
     planned.first() is some(batch) and batch.size >= 2 and was_run(baseline, batch)
   }
 
   // The plan gave each bad sample a good second chunk, and a right reply has to let that succeed.
-  prove if baseline.promise is :per_chunk(chunk) and chunk < (options.max_length else chunk + 1) {
+  prove if baseline.promise is :per_chunk(chunk)
+      and chunk < (options.max_length else chunk + 1)
+      and before_plan.covers(bad.size)
+      and found.is_independent() {
     every sample in bad {
       any Bench<Item, Answer>.submit returned trial {
         trial.batch.has(sample) and has_good_second_chunk(trial)
@@ -144,6 +180,7 @@ pub fn survey<Item: Owned + Copy, Answer: Owned + Copy + Equal>(
     is_close,
   )
 
+  prove if found.is_independent() { before_plan.covers(found.right_batches) }
   found.close(budget)
   found
 }
@@ -195,6 +232,12 @@ fn grouped<Answer>(solos: [Solo<Answer>]) -> Groups {
     result.miscounted.has(index) == (solos.get(index) is some(:miscounted(_)))
   }
 
+  claim result.miscounted.is_empty() == not any solo in solos { solo is :miscounted(_) }
+  claim if result.miscounted.is_empty() {
+    result.good.size + result.bad.size == solos.size
+      and every index, solo in solos { solo is :ok(_) or result.bad.has(index) }
+  }
+
   var groups = Groups {}
   for index, solo in solos {
     match solo {
@@ -225,13 +268,27 @@ fn run_each<Item: Owned + Copy, Answer: Owned + Copy + Equal>(
   is_close: fn(Answer, Answer) -> Bool,
 ) {
   proved require every batch in batches { batch.size >= 1 }
-  claim every batch in batches { was_run(baseline, batch) }
-  claim found.tally() == (old found).tally() + batches.size
+  claim budget.follows(old budget, bench.call.calls.size)
+  claim if not budget.has_run_out {
+    (every batch in batches { was_run(baseline, batch) })
+      and found.tally() == (old found).tally() + batches.size
+  }
+
+  // While nothing goes wrong, each call judges the next batch.
+  claim if found.is_independent() {
+    found.right_batches == old found.right_batches + bench.call.calls.size
+      and every at, batch in batches {
+        if (old budget).covers(at + 1) { was_run(baseline, batch) }
+      }
+  }
+
   claim found.is_independent() == ((old found).is_independent() and are_all_right<Item, Answer>())
 
   for at, batch in batches {
     invariant every done in 0..at { was_run(baseline, batches[done]) }
     invariant found.tally() == (old found).tally() + at
+    invariant budget.follows(old budget, bench.call.calls.size)
+    invariant if found.is_independent() { bench.call.calls.size == at }
     invariant found.is_independent()
       == ((old found).is_independent() and are_all_right<Item, Answer>())
 
@@ -252,16 +309,41 @@ fn record<Item: Owned + Copy, Answer: Owned + Copy + Equal>(
   is_close: fn(Answer, Answer) -> Bool,
 ) {
   claim found.tally() == (old found).tally() + 1
+  claim budget.follows(old budget, bench.call.calls.size)
+  claim if found.is_independent() { bench.call.calls.size == 0 }
   claim found.is_independent()
     == ((old found).is_independent() and every symptom in old trial.symptoms { symptom is none })
 
   if trial.is_right() {
     found.add_right_batch()
   } else {
-    twinless = twins.merged(trial, is_close)
-    found.add_finding(diagnose.diagnose(trial, twinless, good, options, next => {
-      budget.spend()
-      baseline.submit(next, ask, is_close)
-    }))
+    found.add_finding(look_into(trial, baseline, good, options, edit budget, ask, is_close))
   }
+}
+
+// Diagnoses a wrong trial, with whatever calls are left.
+fn look_into<Item: Owned + Copy, Answer: Owned + Copy + Equal>(
+  take trial: Trial<Item, Answer>,
+  baseline: Bench<Item, Answer>,
+  good: [Size],
+  options: Options,
+  edit budget: Budget,
+  ask: fn([Item], [Text]) -> Reply<Answer>,
+  is_close: fn(Answer, Answer) -> Bool,
+) -> Finding<Item, Answer> {
+  require not trial.is_right()
+  claim result.batches == 1
+
+  // These are the parts of `Budget.follows`, which are quicker to prove one by one.
+  claim budget.cap == old budget.cap
+  claim budget.spent == old budget.spent + bench.call.calls.size
+  claim budget.has_run_out or not old budget.has_run_out
+
+  twinless = twins.merged(trial, is_close)
+  diagnose.diagnose(trial, twinless, good, options, next => {
+    invariant budget.cap == old budget.cap and (budget.has_run_out or not old budget.has_run_out)
+
+    budget.spend()
+    baseline.submit(next, ask, is_close)
+  })
 }
