@@ -42,7 +42,7 @@ demo/main.stet has a function with each of the four main kinds of fault. Build i
 
 **The samples** work best if they have different answers and sizes, and some are *bad*, which means that they fail alone. A limit that applies after deduplication is only reached if you give more samples than that. `check` fails with `TooFewGoodSamples` unless two succeed alone, and with `UnstableSample` if a solo result varies or is NaN. A solo call that fails as a whole only has to fail as a whole each time, so its reason may have a request number in it.
 
-A check that could see no mix-up fails with `BlindCheck` where it would otherwise pass. That's `:no_batch` if `max_length` is 1, or else `:samples_alike` if no sample is bad and every answer is equal or close to every other. So a validator, whose answers are all the same, needs a bad sample. A check that has findings still returns them.
+A check that could see no mix-up fails with `BlindCheck` where it would otherwise pass. That's `:no_batch` if `max_length` is 1, or else `:samples_alike` if no sample is bad and every answer is equal or close to every other. So a validator, whose answers are all the same, needs a bad sample. Otherwise it's `:too_few_calls` if `max_calls` is [too low for a pass](#capping-the-calls). A check that has findings still returns them.
 
 **The promise** says which items fail along with a bad one. Those have to fail, and all the others have to get their solo results. Under the last two, the bad item itself counts among those that have to fail.
 
@@ -63,7 +63,7 @@ The n of `:per_chunk(n)` is tried as a limit, whatever `limits` you list. So a l
 
 **`run`** returns `:ok(answer)` or `:failed(reason)` for each item, in order. If the call itself fails, that counts as a failure of each item. It can be a closure that adapts your real function, and it may use ports.
 - The reasons in outcomes are compared, so leave out anything that depends on the batch or the call, such as an item's position or a request number.
-- With ten samples and the default options, it's called about a thousand times if it's right, and up to tens of thousands if it isn't. If it changes anything, start each call from the same state.
+- With ten samples and the default options, it's called about a thousand times if it's right, and up to tens of thousands if it isn't. You can [cap that](#capping-the-calls). If it changes anything, start each call from the same state.
 - A panic ends the check. To have it count as a failed call, wrap the call in `tasks.isolated`.
 
 **The options** are written as in `batchcheck.Options { limits: [500] }`.
@@ -72,6 +72,7 @@ The n of `:per_chunk(n)` is tried as a limit, whatever `limits` you list. So a l
 |-|-|-|
 | `limits` | 8, 10, 16, 25, 32, 50, 64, 100, 128, 256 | Lengths at which the function might split or pad. Each is tried, as are its double, one either side of both, and two and a half times it. A promised chunk length is always added |
 | `max_length` | none | The longest batch that the function accepts. It's tried, and nothing longer is, whatever the limits and the promise |
+| `max_calls` | none | The most times that the function is called, for whatever purpose. It's at least 1. A check that needs more is cut short |
 | `partners` | 16 | How many other samples each one is paired with, and are tried in place of its neighbors |
 | `repeats` | 10 | How many more times a solo result or an example has to come out the same |
 | `seed` | 0 | Chooses the random batches |
@@ -79,6 +80,32 @@ The n of `:per_chunk(n)` is tried as a limit, whatever `limits` you list. So a l
 **`size_of: word => word.size`** ranks the good samples, so that the smallest and the largest meet all the others. Without it, they're taken to be listed from small to large.
 
 **`is_close: (answer, alone) => (answer - alone).abs() < 0.001`** allows for rounding. An answer that's close to a solo answer is treated, and shown, as that answer. An equal one always counts as close.
+
+## Capping the calls
+For a quick check at a known cost, pass `batchcheck.Options { max_calls: 100 }`. Every call counts, including solo calls, repeats, and those that shrink or confirm an example. A check that needs no more calls than that gives just what it does without a cap. Any other stops when they run out, and reports on the batches that it has judged:
+
+```
+0 of 45 batches went wrong (samples: 3 good, 2 bad).
+Stopped at the cap of 100 calls.
+```
+
+`report.is_cut_short()` says whether that happened. It isn't a finding, so this report is a pass, and its `problems()` is empty. If the calls run out while a wrong batch is being looked into, that's still a finding, with the smallest example so far. Its cause is `:unexplained` if finding one needed more calls. Earlier findings keep their causes.
+
+**To choose a cap,** go by where the calls are spent.
+1. Each sample is run alone 1 + `repeats` times, which is 55 calls for five samples and 110 for ten. A lower `repeats` leaves more for batches.
+2. Each batch then takes one call. Pairs and triples come first, and then longer and longer batches, so **a low cap misses faults that need a long one.** Run an uncapped check now and then, or list just your own `limits` to reach them sooner.
+3. Each wrong batch takes more calls before the next is tried, typically a few dozen for a neighbor or size effect. So if a finding is unexplained, check again with a hundred or two more.
+
+With the default options, a correct function gets this far:
+
+| Samples | Lowest cap that passes | Longest batch at a cap of 200 | At 400 | Calls for the whole check |
+|-|-|-|-|-|
+| 3 good, 2 bad | 56 | 11 | 99 | 599 |
+| 8 good, 2 bad | 111 | 3 | 10 | 874 |
+
+A correct function's whole check takes the solo calls plus `report.batches()`. A cap of that many misses no planned batch while your function is right, and still bounds the cost when it isn't.
+
+A pass has to mean something, so the cap has to cover the solo calls and one batch. If you promise chunks and `max_length` allows a second, it has to cover a batch for each bad sample, to show that its failure doesn't spread there. Those are moved up to take the last calls, if the cap can't cover every batch. With a lower cap, a check that would pass fails with `BlindCheck.too_few_calls`. The other refusals still apply, except that samples aren't called too few or alike unless each was tried. `report.untried_samples` counts any that weren't.
 
 ## Replies by id or by key
 Choose the check by how your function says whose an outcome is. Don't line the reply up yourself, since that hides items that were answered twice, lost or invented.
@@ -178,6 +205,7 @@ Stray labels: "pad"
 | `:miscount` | An item doesn't get exactly one outcome even alone |
 | `:broken_promise` | Items succeed that were promised to fail with a bad one |
 | `:unrepeatable` | The same batch is sometimes right and sometimes wrong, or is wrong for different items |
+| `:unexplained` | The batch went wrong, and `max_calls` ran out before the cause was found |
 
 An example has its `items`, their `solos` and `symptoms`, and the `reply`. By id or by key, it also has each item's label in `labels`, and those of the strays in `strays()`. Its `reply` then has the outcomes in the order sent, or else is `:mismatched`, with what each item `received`. Positions count from 0. `"{report}"` is the text above, and so is `report.problems()`, except that it's empty for a pass. If your items or answers can't be interpolated, call `report.describe(show_item, show_answer)`.
 
@@ -188,10 +216,11 @@ These are proved for items and answers of type Int, whatever the batch function 
 
 **The calls**
 - Your function is never given an empty batch, or one longer than `max_length`, even to shrink or confirm an example.
+- A check that returns or is refused has called it no more than `max_calls` times. A report is only cut short once exactly that many calls have been made.
 - Each sample's solo result is what your function replied when it was given that sample alone. A check that gets as far as calling it fails with `UnstableSample` exactly when one of the solo calls that confirm those results differs, by more than `is_close` allows. Two calls that fail as a whole count as the same, whatever their reasons, and so do two miscounts with as many outcomes or entries.
-- Otherwise it fails with `TooFewGoodSamples` exactly when fewer than two samples succeed alone, and none is miscounted.
-- Otherwise it fails with `BlindCheck` exactly when it would have passed, and `max_length` is 1 or the samples are alike. It says which, and the first if both.
-- Given two good samples, every planned batch is run. The report counts as many batches as were planned, and one more for each sample.
+- Otherwise it fails with `TooFewGoodSamples` exactly when every sample was tried, fewer than two succeed alone, and none is miscounted.
+- Otherwise it fails with `BlindCheck` exactly when it would have passed, and `max_length` is 1, the samples were all tried and are alike, or `max_calls` is too low for a pass. It says the first of those that applies.
+- Given two good samples, every planned batch is run, unless the report is cut short. A whole report counts as many batches as were planned, and one more for each sample.
 - The plan puts each bad sample at the start of one batch of good ones and at the end of another, at one past each of your `limits`, if `max_length` allows that.
 
 **The labels**
@@ -210,7 +239,7 @@ These are proved for items and answers of type Int, whatever the batch function 
 - In a mismatch, an item is `:missing` exactly when it has no entry and you gave no `absent`, and `:doubled` exactly when it has several. Any other is judged on its own entry, and its reason only counts as moved if it would whatever the missing and doubled items had given. If that's right, the item is right, or is `:stray` if there's a stray.
 - A reply never passes if it gives the reason of a bad item in the batch only to items that don't fail that way alone.
 - An item that has to fail, and does, is judged right if the reply has one outcome for each item, and only shares reasons. That means that each is one that no item in the batch gives alone, or is given by a bad item as its own, and by items that fail with that one.
-- A report is a pass exactly when no sample is miscounted, and every call after the solo results were confirmed was right for every item.
+- A report is a pass exactly when no sample is miscounted, and every call after the solo results were confirmed was right for every item. That's so even if it's cut short, and so are the next two.
 - A pass means that your function was given a batch of two or more, and that two samples could be told apart: one is good, and the other is bad or has an answer that's neither equal nor close to the first's.
 - If chunks are promised and a second one is allowed, a pass means that each bad sample was in a batch where some item succeeded.
 
@@ -227,6 +256,6 @@ These are proved for items and answers of type Int, whatever the batch function 
 - What's proved of a record is proved at the one function that makes them, `Bench.record`. Examples and restored batches are such records because no other code builds one, which the compiler only enforces outside src/bench.stet.
 - Two samples count as different if their indexes are. If you list an item twice, it can be its own replacement.
 
-**Only tested** are other types, including floats with NaN and infinity; which batches are planned, beyond the rules above; which of the other symptoms a wrong item gets; that the most fitting cause is chosen; that no other neighbor cures a size effect; the repeats that confirm an example, and so `:unrepeatable` and whether neighbors changed an outcome; how findings are grouped; how small the examples are; that long replies are lined up quickly; and the text, including that it reads the same in any order of the entries.
+**Only tested** are other types, including floats with NaN and infinity; which batches are planned, beyond the rules above; which of the other symptoms a wrong item gets; that the most fitting cause is chosen; that no other neighbor cures a size effect; the repeats that confirm an example, and so `:unrepeatable` and whether neighbors changed an outcome; how findings are grouped; that a cap which covers a check leaves its report just the same; that a report that's cut short counts each batch that it judged, and keeps its earlier findings; when a cause is unexplained; how small the examples are; that long replies are lined up quickly; and the text, including that it reads the same in any order of the entries.
 
-The tests include generated faulty functions, whose reports are held to a separate model of the rules. They misplace, drop and garble outcomes, share and move reasons, fail whole calls, go wrong when an item is alone, and drift within or past a tolerance. Those that reply with entries also drop, double, mislabel and invent them.
+The tests include generated faulty functions, whose reports are held to a separate model of the rules. They misplace, drop and garble outcomes, share and move reasons, fail whole calls, go wrong when an item is alone, and drift within or past a tolerance. Those that reply with entries also drop, double, mislabel and invent them. Both sorts are also checked under caps, and compared with their uncapped checks.
