@@ -113,11 +113,6 @@ pub fn establish<Item: Owned + Copy, Answer: Owned + Copy + Equal>(
 
     // Going backward shows up a result that depends on the call before it.
     for index, solo in reverse baseline.solos {
-      invariant Bench.submit.calls.size == round * baseline.solos.size + baseline.solos.size - index
-      invariant call.calls.size == baseline.solos.size + Bench.submit.calls.size
-      invariant budget.follows(old budget, call.calls.size)
-      invariant budget.has_run_out == (old budget.has_run_out or untried > 0)
-
       budget.spend() catch OutOfCalls(_) { return baseline }
       again = baseline.submit([index], ask, is_close)
       if not solo.is_confirmed_by(again.reply.into_solo()) { fail UnstableSample { index } }

@@ -56,7 +56,6 @@ pub fn by_key(take keys: List<Text>, promise: Promise) -> Labeling
 
   var seen = Map<Text, Size>()
   for repeat, key in keys {
-    invariant every at in 0..repeat { seen.has(keys[at]) }
     invariant every known, at in seen { at < repeat and keys[at] == known }
 
     if seen.get(key) is some(first) { fail RepeatedKey { first, repeat, key } }

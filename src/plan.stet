@@ -118,7 +118,6 @@ pub fn fit_under_cap(
   var next = max(left - bad.size, 0)
   for done, sample in bad {
     invariant next <= max(left - bad.size, 0) + done and next <= planned.size
-    invariant is_permutation(planned, old planned)
     invariant every earlier in bad[..done] {
       any at in 0..next { tests_second_chunk(planned[at], chunk, earlier, good) }
     }

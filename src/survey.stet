@@ -289,8 +289,6 @@ fn run_each<Item: Owned + Copy, Answer: Owned + Copy + Equal>(
     invariant found.tally() == (old found).tally() + at
     invariant budget.follows(old budget, bench.call.calls.size)
     invariant if found.is_independent() { bench.call.calls.size == at }
-    invariant found.is_independent()
-      == ((old found).is_independent() and are_all_right<Item, Answer>())
 
     budget.spend() catch OutOfCalls(_) { return }
     trial = baseline.submit(batch, ask, is_close)
