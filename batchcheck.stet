@@ -190,6 +190,11 @@ fn check_replies<Item: Owned + Copy, Answer: Owned + Copy + Equal>(
     any bench.Bench<Item, Answer>.submit returned trial { trial.batch.size >= 2 }
   }
 
+  // However low the cap, it rests on as many batches as the survey's claims about a pass need.
+  claim if succeeds and result.is_independent() {
+    result.right_batches >= blind.batches_for_pass(result.bad_samples, promise, options)
+  }
+
   // It also means that two samples could be told apart.
   claim if succeeds and result.is_independent() {
     any bench.establish<Item, Answer> returned baseline {

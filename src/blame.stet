@@ -53,6 +53,7 @@ pub fn isolate<Item: Owned + Copy, Answer: Owned + Copy + Equal>(
 
   if spoiled.batch[low] == restored.batch[low] { return none }
 
+  // These are Blame's claims, one by one, for the long proofs that read through this function.
   prove spoiled.batch.size == restored.batch.size
   prove high == low + 1 and victim != low
   prove victim < spoiled.batch.size and low < spoiled.batch.size
