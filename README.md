@@ -217,16 +217,17 @@ These are proved for items and answers of type Int, whatever the batch function 
 **The calls**
 - Your function is never given an empty batch, or one longer than `max_length`, even to shrink or confirm an example.
 - A check that returns or is refused has called it no more than `max_calls` times. A report is only cut short once exactly that many calls have been made.
-- Each sample's solo result is what your function replied when it was given that sample alone. A check that gets as far as calling it fails with `UnstableSample` exactly when one of the solo calls that confirm those results differs, by more than `is_close` allows. Two calls that fail as a whole count as the same, whatever their reasons, and so do two miscounts with as many outcomes or entries.
+- Each sample's solo result is what your function replied when it was given that sample alone.
+- Once it has called your function, a check fails with `UnstableSample` exactly when a repeated solo call, as it's recorded, differs from the first by more than `is_close` allows. Two calls that fail as a whole count as the same, whatever their reasons, and so do two miscounts with as many outcomes or entries.
 - Otherwise it fails with `TooFewGoodSamples` exactly when every sample was tried, fewer than two succeed alone, and none is miscounted.
-- Otherwise it fails with `BlindCheck` exactly when it would have passed, and `max_length` is 1, the samples were all tried and are alike, or `max_calls` is too low for a pass. It says the first of those that applies.
+- Otherwise a check that would pass fails with `BlindCheck` in just three cases, and names the first that applies: `max_length` is 1; the samples were all tried and are alike; or `max_calls` is [too low for a pass](#capping-the-calls).
 - Given two good samples, every planned batch is run, unless the report is cut short. A whole report counts as many batches as were planned, and one more for each sample.
 - The plan puts each bad sample at the start of one batch of good ones and at the end of another, at one past each of your `limits`, if `max_length` allows that.
 
 **The labels**
 - By id, a batch of n has the ids "n" down to "1", which all differ. By key, each item's label is its key.
 - A check by key fails with `PromiseNeedsIds` exactly when the promise is chunks or stopping at the first failure, and otherwise with `RepeatedKey` exactly when two samples share a key. Your function is then never called. The samples that are named are the first to repeat a key, and the earliest with it.
-- Entries are put in the order sent exactly when each label has one, or has none and you gave `absent`, and there's no other. Any other list of entries is a mismatch, and a mismatch never passes.
+- A reply is a *mismatch* exactly when it has a stray, several entries for a label, or none for a label when you gave no `absent`. A mismatch never passes. Any other reply's entries are put in the order sent.
 - Either way, each item gets the outcome of its own entry, or `absent`, or is recorded as missing or with its number of entries. The strays are the entries whose labels weren't sent.
 - The same entries in another order are lined up into the same reply, and that's all that a check sees of them.
 
@@ -235,27 +236,44 @@ These are proved for items and answers of type Int, whatever the batch function 
 - Its reply is the one that your function gave for those items, with any entries lined up as above. The only change is that an answer may be shown as a solo answer of that batch that it's close to, and is shown as its own item's if it's close to that.
 
 **The verdict**
-- Unless the reply is a mismatch, an item is judged right exactly when the reply has one outcome for each item, or the call failed, and its outcome is the one that its solo result and the promise call for, with no reason moved in either of the two ways above.
-- In a mismatch, an item is `:missing` exactly when it has no entry and you gave no `absent`, and `:doubled` exactly when it has several. Any other is judged on its own entry, and its reason only counts as moved if it would whatever the missing and doubled items had given. If that's right, the item is right, or is `:stray` if there's a stray.
+- By position, a reply with too many or too few outcomes is wrong for every item. A call that fails as a whole counts as a failure of each.
+- Otherwise, unless the reply is a mismatch, an item is judged right exactly when it gets what its solo result and the promise call for, and its reason wasn't [moved](#what-you-supply).
+- In a mismatch, an item is `:missing` exactly when it has no entry and you gave no `absent`, and `:doubled` exactly when it has several. Any other item is judged on its own entry, and a missing or doubled one can't make its reason look moved. If its entry is right, so is the item, except that it's `:stray` if the reply has a stray.
 - A reply never passes if it gives the reason of a bad item in the batch only to items that don't fail that way alone.
-- An item that has to fail, and does, is judged right if the reply has one outcome for each item, and only shares reasons. That means that each is one that no item in the batch gives alone, or is given by a bad item as its own, and by items that fail with that one.
-- A report is a pass exactly when no sample is miscounted, and every call after the solo results were confirmed was right for every item. That's so even if it's cut short, and so are the next two.
-- A pass means that your function was given a batch of two or more, and that two samples could be told apart: one is good, and the other is bad or has an answer that's neither equal nor close to the first's.
-- If chunks are promised and a second one is allowed, a pass means that each bad sample was in a batch where some item succeeded.
+- Sharing a reason is allowed. Items that have to fail, and do, are judged right if the reply has one outcome for each item, and every reason in it is general or shared. A general reason is one that no item in the batch gives alone. A shared one is given by a bad item as its own, and otherwise only by items that fail with it.
+
+**A pass,** even one that's cut short
+- A report is a pass exactly when no sample is miscounted, and every call after the solo results were confirmed was judged right for every item.
+- A pass means that your function was given a batch of two or more.
+- It means that two samples could be told apart by their solo results: one is good, and the other is bad or has an answer that's neither equal nor close to the first's. They needn't have been in a batch together.
+- If chunks are promised and a second one is allowed, it means that each bad sample was in a batch where some item succeeded.
 
 **The findings**
 - Every finding's example has an item that's wrong.
 - Results are called permuted only when they equal the solo results as a multiset, in another order.
 - A neighbor is blamed only with two batches of the same length that differ in just that neighbor, where the victim is wrong in the example and right in the other.
 - A shift's outcomes are the solo results moved by that many places, from that item on, for as long as the reply lasts.
-- A miscount's example is one item with more or fewer than one outcome, or with a mismatch, a size effect's victim is wrong in its example, and a broken promise's example has no symptom but `:partial_success`.
+- A miscount's example is a single item, whose reply is a mismatch or doesn't have exactly one outcome.
+- A size effect's victim is wrong in its example, and a broken promise's example has no symptom but `:partial_success`.
 
 **Where the proofs stop**
+- A pass that's cut short may have shown very little. At the lowest cap, its only batch can be two copies of one sample. It needn't have tested the promise at all: under `:per_item`, with 30 good samples and 2 bad, a cap of 1,800 puts no bad one in a batch.
+- The rules on moved reasons leave out a sample whose solo call fails as a whole, since it has no reason of its own.
+- For a sample that's run alone again, the proofs would let the record hold its first reply in place of the new one. So it's only tested that a solo result which changes is noticed, whether among the repeats or at the end of a check.
 - The verdict and the findings are about the replies as they're recorded. So under `is_close`, the outcomes of a permutation or a shift need only be close to the solo results.
-- They don't show that a check ends, or never panics. Indexes, sums and each `require` are checked as it runs, unless the compiler can rule out a fault.
+- The proofs don't show that a check ends, or never panics. Indexes, sums and each `require` are checked as it runs, unless the compiler can rule out a fault.
 - What's proved of a record is proved at the one function that makes them, `Bench.record`. Examples and restored batches are such records because no other code builds one, which the compiler only enforces outside src/bench.stet.
 - Two samples count as different if their indexes are. If you list an item twice, it can be its own replacement.
 
-**Only tested** are other types, including floats with NaN and infinity; which batches are planned, beyond the rules above; which of the other symptoms a wrong item gets; that the most fitting cause is chosen; that no other neighbor cures a size effect; the repeats that confirm an example, and so `:unrepeatable` and whether neighbors changed an outcome; how findings are grouped; that a cap which covers a check leaves its report just the same; that a report that's cut short counts each batch that it judged, and keeps its earlier findings; when a cause is unexplained; how small the examples are; that long replies are lined up quickly; and the text, including that it reads the same in any order of the entries.
+**Only tested**
+- Other types, including floats with NaN and infinity.
+- Which batches are planned, beyond the rules above.
+- Which of the other symptoms a wrong item gets, that the most fitting cause is chosen, and that no other neighbor cures a size effect.
+- The repeats that confirm an example, and so `:unrepeatable` and whether neighbors changed an outcome.
+- How findings are grouped, and how small their examples are.
+- That a cap which covers a check leaves its report just the same.
+- That a report that's cut short counts each batch that it judged and keeps its earlier findings, and when a cause is unexplained.
+- That long replies are lined up quickly.
+- The text, including that `problems()` is empty only for a pass, and that it reads the same in any order of the entries.
 
 The tests include generated faulty functions, whose reports are held to a separate model of the rules. They misplace, drop and garble outcomes, share and move reasons, fail whole calls, go wrong when an item is alone, and drift within or past a tolerance. Those that reply with entries also drop, double, mislabel and invent them. Both sorts are also checked under caps, and compared with their uncapped checks.
