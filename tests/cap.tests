@@ -4,14 +4,14 @@ import batchcheck {
   TooFewGoodSamples, UnstableSample,
 }
 import ./labeled { by_id, by_key, imported, items_of, key_of, only_finding, under_ids }
-import ./subjects { import_row, kinds, rows }
+import ./subjects { import_row, kinds, Refused, rows, rows_up_to }
 
 data Counted { report: Report<Int, Int>, calls: Size }
 
 fn counted(
   samples: [Int],
   max_calls: Length?,
-  run: fn([Int]) -> List<Outcome<Int>>,
+  run: fn([Int]) -> List<Outcome<Int>> fails Refused,
   promise: Promise = :per_item,
 ) -> Counted {
   var calls = 0
@@ -212,4 +212,54 @@ test "one batch will do where no second chunk is allowed" {
   options = Options { max_length: 3, max_calls: 56 }
   report = check(rows, :per_chunk(3), batch => imported(:per_chunk(3), batch), options)
   expect report.is_independent() and report.batches() == 1
+}
+
+test "a failure that spreads is found under a cap, among many good samples" {
+  found = only_finding(counted(rows_up_to(30), 1800, rolls_back).report)
+  expect found.cause is :neighbor_effect(_)
+  expect found.example.items.size == 2 and found.example.items.count(row => row < 0) == 1
+}
+
+test "a broken promise is found under a cap, among many good samples" {
+  promise = each(Promise.all_or_nothing, :stops_at_first_failure)
+  expect kinds(counted(rows_up_to(30), 1800, imports, promise).report) == [:broken_promise]
+}
+
+test "the first batch shows a reversal" {
+  expect kinds(counted(rows, 56, reverses).report) == [:permutation]
+
+  report = counted(rows, 60, batch => {
+    if batch.any(row => row < 0) { fail Refused {} }
+    reverses(batch)
+  }, :all_or_nothing).report
+
+  expect kinds(report) == [:permutation]
+}
+
+fn checked_correctly(way: Way, samples: [Int], max_calls: Length) -> Report<Int, Int> {
+  options = Options { max_calls }
+  match way {
+    :position => check(samples, :per_item, imports, options)
+    :id => check_by_id(samples, :per_item, sent => by_id(sent), options)
+    :key => check_by_key(samples, :per_item, key_of, batch => by_key(batch), options)
+  }
+}
+
+test "a pass takes one batch, and two for each bad sample, however the function replies" {
+  way = each(Way.all)
+  (good, lowest) = each((3, 60), (8, 115))
+  expect checked_correctly(way, rows_up_to(good), lowest - 1) fails BlindCheck.too_few_calls
+  expect checked_correctly(way, rows_up_to(good), lowest).is_independent()
+}
+
+test "the lowest cap that passes a promise of chunks tests it" {
+  promise = Promise.per_chunk(100)
+  expect counted(
+    rows,
+    61,
+    batch => imported(promise, batch),
+    promise,
+  ) fails BlindCheck.too_few_calls
+  expect counted(rows, 62, batch => imported(promise, batch), promise).report.is_independent()
+  expect not counted(rows, 62, rolls_back, promise).report.is_independent()
 }

@@ -24,3 +24,6 @@ pub const rows: List<Int> = [1, 2, 3, -1, -2]
 pub fn import_row(row: Int) -> Outcome<Int> {
   if row < 0 { :failed("bad {-row}") } else { :ok(row * row + 1) }
 }
+
+// The rows from 1 to `last`, and the two bad ones.
+pub fn rows_up_to(last: Size) -> List<Int> { List.filled_by(last, at => at + 1) + [-1, -2] }
