@@ -1,8 +1,5 @@
 # Notes
 
-## Open question
-Should a check that's cut short pass however few calls it had? The ticket on `max_calls` says that such a report with no findings is a pass, but rules 7 and 10 say what a pass always means, and they're kept. So a would-be pass is refused, with `BlindCheck.too_few_calls`, if the cap doesn't cover the solo calls and then one batch, or one for each bad sample if a second chunk is promised and allowed.
-
 ## Rules that always hold
 These hold whether my function replies by position, by id or by key.
 
@@ -21,6 +18,7 @@ These hold whether my function replies by position, by id or by key.
 13. My function is never called more often than I allow.
 14. A check that needs no more calls than the cap gives just what it does without one.
 15. Running out of calls never drops a batch that went wrong from the report.
+16. A pass, even one that's cut short, means that each bad sample was sent both before and after a good one, and that two good samples that can be told apart, if there are any, were sent as a pair.
 
 ## Other rules
 - Beside the spec's four kinds of discrepancy there are four more: a *miscount* (an item doesn't get exactly one outcome even alone), a *broken promise* (an item succeeds where the promise says that it fails), *unrepeatable* (the same batch doesn't keep going wrong) and *unexplained* (the calls ran out before the cause was found).
@@ -51,7 +49,8 @@ These hold whether my function replies by position, by id or by key.
 - Each bad sample starts one batch of good ones and ends another, at one past each limit or promised chunk, and at the longest length that the limits or `max_length` call for. A long batch may mishandle just one of them.
 - If chunks are promised and there are several bad samples, each is also tried alone in a first chunk, with the next as the second chunk. That shows a reason that's taken from another chunk.
 - The empty batch is never submitted, since it has no item to judge.
-- A cap only stops a check, and doesn't change its order, with one exception for rule 7. If the cap can't cover the plan, the batches that put each bad sample before a good second chunk are moved up to fit under it.
+- A cap only stops a check, and doesn't change its order.
+- A pass needs the same cap whether or not two good samples can be told apart, though there's then no such pair to send.
 - A cause that one reply shows is kept when the calls run out, though its example may not be the smallest. Any other is unexplained until its last confirming call, including those that tell whether neighbors changed a size effect's outcome.
 - If the calls run out among the solo calls, a miscount that they showed is still reported, and an unstable sample is still refused.
 - If the cap is below the number of samples, a report counts just those that were tried. The check isn't refused for too few good samples, or for samples that are alike, since the others might have settled that.

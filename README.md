@@ -93,19 +93,24 @@ Stopped at the cap of 100 calls.
 
 **To choose a cap,** go by where the calls are spent.
 1. Each sample is run alone 1 + `repeats` times, which is 55 calls for five samples and 110 for ten. A lower `repeats` leaves more for batches.
-2. Each batch then takes one call. Pairs and triples come first, and then longer and longer batches, so **a low cap misses faults that need a long one.** Run an uncapped check now and then, or list just your own `limits` to reach them sooner.
+2. Each batch then takes one call. After the opening batches below come pairs and triples, and then longer and longer batches, so **a low cap misses faults that need a long one.** Run an uncapped check now and then, or list just your own `limits` to reach them sooner.
 3. Each wrong batch takes more calls before the next is tried, typically a few dozen for a neighbor or size effect. So if a finding is unexplained, check again with a hundred or two more.
 
 With the default options, a correct function gets this far:
 
 | Samples | Lowest cap that passes | Longest batch at a cap of 200 | At 400 | Calls for the whole check |
 |-|-|-|-|-|
-| 3 good, 2 bad | 56 | 11 | 99 | 599 |
-| 8 good, 2 bad | 111 | 3 | 10 | 874 |
+| 3 good, 2 bad | 60 | 11 | 99 | 599 |
+| 8 good, 2 bad | 115 | 3 | 10 | 874 |
 
 A correct function's whole check takes the solo calls plus `report.batches()`. A cap of that many misses no planned batch while your function is right, and still bounds the cost when it isn't.
 
-A pass has to mean something, so the cap has to cover the solo calls and one batch. If you promise chunks and `max_length` allows a second, it has to cover a batch for each bad sample, to show that its failure doesn't spread there. Those are moved up to take the last calls, if the cap can't cover every batch. With a lower cap, a check that would pass fails with `BlindCheck.too_few_calls`. The other refusals still apply, except that samples aren't called too few or alike unless each was tried. `report.untried_samples` counts any that weren't.
+A pass has to mean something, so every check opens with these batches, in order:
+- a pair of good samples whose answers can be told apart, if there are two such;
+- each bad sample paired with a good one, in both orders;
+- if you promise chunks and `max_length` allows a second, each bad sample in a first chunk, to show that its failure doesn't spread to the second.
+
+So the cap has to cover the solo calls, one batch, and two for each bad sample, or three with a second chunk. With a lower cap, a check that would pass fails with `BlindCheck.too_few_calls`. The other refusals still apply, except that samples aren't called too few or alike unless each was tried. `report.untried_samples` counts any that weren't.
 
 ## Replies by id or by key
 Choose the check by how your function says whose an outcome is. Don't line the reply up yourself, since that hides items that were answered twice, lost or invented.
@@ -257,7 +262,7 @@ These are proved for items and answers of type Int, whatever the batch function 
 - A size effect's victim is wrong in its example, and a broken promise's example has no symptom but `:partial_success`.
 
 **Where the proofs stop**
-- A pass that's cut short may have shown very little. At the lowest cap, its only batch can be two copies of one sample. It needn't have tested the promise at all: under `:per_item`, with 30 good samples and 2 bad, a cap of 1,800 puts no bad one in a batch.
+- A pass that's cut short may have shown little. At the lowest cap, it rests on just the opening batches.
 - The rules on moved reasons leave out a sample whose solo call fails as a whole, since it has no reason of its own.
 - For a sample that's run alone again, the proofs would let the record hold its first reply in place of the new one. So it's only tested that a solo result which changes is noticed, whether among the repeats or at the end of a check.
 - The verdict and the findings are about the replies as they're recorded. So under `is_close`, the outcomes of a permutation or a shift need only be close to the solo results.

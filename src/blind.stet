@@ -3,7 +3,7 @@
 import ./bench { Bench }
 import ./judge { Promise }
 import ./outcome { Solo }
-import ./plan { Options }
+import ./plan { Options, Pair }
 import ./report { Report }
 
 pub type BlindCheck =
@@ -18,8 +18,8 @@ BlindCheck is Shown {
       :samples_alike => "no sample fails alone and all their answers are equal or close, so a "
         + "mix-up couldn't be seen. Add a sample with a different answer, or a bad one"
       :too_few_calls => "max_calls is too low for a pass to mean anything. It has to cover "
-        + "1 + repeats calls for each sample, and then a batch, or one for each bad sample if "
-        + "chunks are promised"
+        + "1 + repeats calls for each sample, one batch, and two more for each bad sample, or "
+        + "three if chunks are promised"
     }
   }
 }
@@ -62,12 +62,57 @@ pub fn blindness<Item: Owned + Copy, Answer: Owned + Copy + Equal>(
   if passed.right_batches < fewest { :too_few_calls } else { none }
 }
 
-// A pass needs a batch, and one for each bad sample if a second chunk is promised and allowed.
+// Two of these good samples that would be seen to be wrong if their answers were swapped.
+pub fn pair_apart<Answer: Equal>(
+  solos: [Solo<Answer>],
+  good: [Size],
+  is_close: fn(Answer, Answer) -> Bool,
+) -> Pair? {
+  claim if result is some((one, other)) { are_apart(solos, one, other, is_close) }
+  claim if result is none {
+    every one in good {
+      every other in good { not are_apart(solos, one, other, is_close) }
+    }
+  }
+
+  // Closeness needn't be transitive or symmetric, so each two different answers are tried, both
+  // ways round.
+  var different = List<Size>()
+  for sample in good {
+    if different.any(known => solos[known] == solos[sample]) { continue }
+
+    :ok(answer) = solos[sample] else panic("a good sample has an answer")
+    partner = different.first_where(known => {
+      solos[known] is :ok(alone) and not (is_close(answer, alone) and is_close(alone, answer))
+    })
+
+    if partner is some(known) { return (known, sample) }
+    different.push(sample)
+  }
+
+  none
+}
+
+// Both samples are good, and at least one would be seen to be wrong with the other's answer.
+pub spec fn are_apart<Answer: Equal>(
+  solos: [Solo<Answer>],
+  one: Int,
+  other: Int,
+  is_close: fn(Answer, Answer) -> Bool,
+) -> Bool {
+  solos.get(one) is some(:ok(alone))
+    and solos.get(other) is some(:ok(answer))
+    and answer != alone
+    and not (is_close(answer, alone) and is_close(alone, answer))
+}
+
+// A pass needs a batch, and two for each bad sample, or three if a second chunk is promised and
+// allowed.
 pub spec fn batches_for_pass(bad_samples: Int, promise: Promise, options: Options) -> Int {
   if promise is :per_chunk(chunk) and chunk < (options.max_length else chunk + 1) {
-    max(bad_samples, 1)
+    1 + 3 * bad_samples
   } else {
-    1
+    1 + 2 * bad_samples
   }
 }
 

@@ -16,9 +16,6 @@ pub data OutOfCalls {}
 
 pub fn Budget.new(cap: Length?) -> Budget { Budget { cap } }
 
-// How many more calls may be made, or none if there's no cap.
-pub fn Budget.left(self) -> Size? { (try @cap) - @spent }
-
 // Whether this many more calls may be made.
 pub spec fn Budget.covers(self, calls: Int) -> Bool {
   not (@cap is some(most) and @spent + calls > most)

@@ -22,10 +22,18 @@ pub data Options {
 }
 
 pub type Batch = List<Size>
+pub type Pair = (Size, Size)
 
 // `good` has the samples that succeed alone, from the smallest to the largest, and `bad` has those
-// that fail. No batch is listed twice, and each has at least two items.
-pub fn batches(good: [Size], bad: [Size], promise: Promise, options: Options) -> List<Batch> {
+// that fail. `apart` is two good ones whose answers can be told apart, if there are any. No batch
+// is listed twice, and each has at least two items.
+pub fn batches(
+  good: [Size],
+  bad: [Size],
+  apart: Pair?,
+  promise: Promise,
+  options: Options,
+) -> List<Batch> {
   require not good.is_empty()
   claim every batch in result { batch.size >= 2 }
   claim options.max_length == 1 or not result.is_empty()
@@ -40,15 +48,14 @@ pub fn batches(good: [Size], bad: [Size], promise: Promise, options: Options) ->
     }
   }
 
-  // If a second chunk is allowed, each bad sample is in a batch whose second chunk is all good, and
-  // so has to succeed.
-  claim if promise is :per_chunk(chunk) and chunk < (options.max_length else chunk + 1) {
-    every sample in bad {
-      any batch in result {
-        batch.size == chunk + 1 and batch[0] == sample and good.has(batch[chunk])
-      }
-    }
+  // What a pass needs comes first, so it's run under any cap that allows a pass.
+  spec fewest = fewest_batches(bad.size, promise, options)
+  claim if options.max_length != 1 {
+    result.size + 1 >= fewest
+      and is_enough_for_pass(result.first_items(fewest), good, bad, apart, promise, options)
   }
+
+  if options.max_length == 1 { return [] }
 
   var limits = options.limits
   if promise is :per_chunk(chunk) { limits.push(chunk) }
@@ -69,7 +76,10 @@ pub fn batches(good: [Size], bad: [Size], promise: Promise, options: Options) ->
     planned.extend(bad_in_two_chunks(chunk, good, bad))
   }
 
-  allowed = planned.keys().filter(batch => is_allowed(batch.size, options))
+  first = opening(good, bad, apart, promise, options)
+  opened = Set.of(first)
+  allowed = first
+    + planned.keys().filter(batch => is_allowed(batch.size, options) and not opened.has(batch))
   prove every batch in across {
     if is_allowed(batch.size, options) { allowed.has(batch) }
   }
@@ -82,57 +92,68 @@ pub fn batches(good: [Size], bad: [Size], promise: Promise, options: Options) ->
   allowed
 }
 
-// The fewest batches that a pass can rest on. That's one, unless a second chunk is promised and
-// allowed. Then each bad sample needs its own, to show that its failure doesn't spread there.
-pub fn fewest_batches(bad_samples: Size, promise: Promise, options: Options) -> Size {
-  if tested_chunk(promise, options) is none { 1 } else { max(bad_samples, 1) }
+// The fewest batches that a pass can rest on, which leaves room for the whole opening.
+pub fn fewest_batches(bad_samples: Size, promise: Promise, options: Options) -> Int {
+  1 + bad_samples * if tested_chunk(promise, options) is none { 2 } else { 3 }
 }
 
-// Moves up the batches that a pass needs, if there are too few calls for the whole plan. They take
-// the last calls, so until those a check runs as it would without a cap.
-pub fn fit_under_cap(
-  edit planned: List<Batch>,
-  calls: Size?,
+// The batches that every check starts with. The first shows a mix-up, and the others show how far
+// each bad sample's failure spreads.
+fn opening(
   good: [Size],
   bad: [Size],
+  apart: Pair?,
   promise: Promise,
   options: Options,
-) {
-  claim is_permutation(planned, old planned)
-  claim if (calls else (old planned).size) >= (old planned).size { planned == old planned }
+) -> List<Batch> {
+  require not good.is_empty() and options.max_length != 1
+  claim every batch in result { is_allowed(batch.size, options) }
+  claim result.size <= fewest_batches(bad.size, promise, options) <= result.size + 1
+  claim is_enough_for_pass(result, good, bad, apart, promise, options)
 
-  // Each bad sample's batch is among those that will be run, if there's a call for each.
-  claim if promise is :per_chunk(chunk)
-      and chunk < (options.max_length else chunk + 1)
-      and calls is some(left)
-      and bad.size <= left < planned.size {
-    every sample in bad {
-      any at in 0..left { tests_second_chunk(planned[at], chunk, sample, good) }
-    }
+  var planned = List<Batch>()
+  if apart is some((one, other)) { planned.push([one, other]) }
+  for sample in bad {
+    planned.push([good[0], sample])
+    planned.push([sample, good[0]])
   }
 
-  chunk = tested_chunk(promise, options) else return
-  left = calls else return
-  if left >= planned.size { return }
+  if tested_chunk(promise, options) is some(chunk) { planned += bad_at_start(chunk + 1, good, bad) }
 
-  var next = max(left - bad.size, 0)
-  for done, sample in bad {
-    invariant next <= max(left - bad.size, 0) + done and next <= planned.size
-    invariant every earlier in bad[..done] {
-      any at in 0..next { tests_second_chunk(planned[at], chunk, earlier, good) }
-    }
+  planned
+}
 
-    at = planned.find_where(batch => tests_second_chunk(batch, chunk, sample, good))
-      else panic("each bad sample is planned before a good second chunk")
-    if at >= next {
-      planned.swap(next, at)
-      next += 1
+// The pair that can be told apart is there, and each bad sample is paired with a good one both ways
+// round. If a second chunk is allowed, each is also put before a good one, which has to succeed.
+spec fn is_enough_for_pass(
+  planned: [Batch],
+  good: [Size],
+  bad: [Size],
+  apart: Pair?,
+  promise: Promise,
+  options: Options,
+) -> Bool {
+  (if apart is some((one, other)) { has_pair(planned, one, other) })
+    and (every sample in bad {
+      any partner in good {
+        has_pair(planned, partner, sample) and has_pair(planned, sample, partner)
+      }
+    })
+    and if promise is :per_chunk(chunk) and chunk < (options.max_length else chunk + 1) {
+      every sample in bad {
+        any batch in planned { tests_second_chunk(batch, chunk, sample, good) }
+      }
     }
+}
+
+spec fn has_pair(planned: [Batch], one: Size, other: Size) -> Bool {
+  any batch in planned {
+    batch is [first, second] and first == one and second == other
   }
 }
 
 // Whether the batch starts with this sample, and its second chunk is just one good sample.
-fn tests_second_chunk(batch: Batch, chunk: Length, sample: Size, good: [Size]) -> Bool {
+spec fn tests_second_chunk(batch: Batch, chunk: Length, sample: Size, good: [Size]) -> Bool {
   batch.size == chunk + 1 and batch[0] == sample and good.has(batch[chunk])
 }
 
@@ -256,7 +277,14 @@ fn bad_at_each_end(length: Length, good: [Size], bad: [Size]) -> List<Batch> {
   claim has_bad_at_each_end(result, length, good, bad)
 
   varied = in_turn(good, length)
-  bad.map(sample => [sample] + varied[1..]) + bad.map(sample => varied[..length - 1] + [sample])
+  bad_at_start(length, good, bad) + bad.map(sample => varied[..length - 1] + [sample])
+}
+
+fn bad_at_start(length: Length, good: [Size], bad: [Size]) -> List<Batch> {
+  require not good.is_empty()
+
+  varied = in_turn(good, length)
+  bad.map(sample => [sample] + varied[1..])
 }
 
 // A reason that's taken from another chunk shows where a bad item is the only one in its own, and

@@ -1,6 +1,7 @@
 // Runs the planned batches, and accounts for each one in a report.
 
 import ./bench { Bench, Trial }
+import ./blind
 import ./budget { Budget, OutOfCalls }
 import ./diagnose { Finding }
 import ./outcome { Reply, Solo }
@@ -46,7 +47,7 @@ pub fn survey<Item: Owned + Copy, Answer: Owned + Copy + Equal>(
   // Given two good samples there's a plan, for the tester's promise and options and all the
   // samples.
   claim if good_samples >= 2 { plan.batches called }
-  claim before plan.batches(good, bad, promise, planned_options) {
+  claim before plan.batches(good, bad, _, promise, planned_options) {
     promise == baseline.promise
       and planned_options == options
       and every index, solo in baseline.solos {
@@ -70,8 +71,9 @@ pub fn survey<Item: Owned + Copy, Answer: Owned + Copy + Equal>(
   claim if succeeds
       and result.is_independent()
       and not budget.has_run_out
-      and baseline.untried == 0 {
-    result.right_batches > result.bad_samples
+      and baseline.untried == 0
+      and options.max_length != 1 {
+    result.right_batches >= blind.batches_for_pass(result.bad_samples, baseline.promise, options)
   }
 
   // It's a pass exactly when no sample is miscounted, and every call came out right.
@@ -88,10 +90,11 @@ pub fn survey<Item: Owned + Copy, Answer: Owned + Copy + Equal>(
   }
 
   // If chunks are promised and a second one is allowed, then a pass means that each bad sample was
-  // in a batch that didn't all fail, so long as there was a call for each.
+  // in a batch that didn't all fail, so long as there were calls enough for a pass.
   claim if succeeds
       and result.is_independent()
-      and result.right_batches >= max(result.bad_samples, 1)
+      and result.right_batches
+        >= blind.batches_for_pass(result.bad_samples, baseline.promise, options)
       and baseline.promise is :per_chunk(chunk)
       and chunk < (options.max_length else chunk + 1) {
     every index, solo in baseline.solos {
@@ -133,18 +136,16 @@ pub fn survey<Item: Owned + Copy, Answer: Owned + Copy + Equal>(
   }
 
   ranked = good.sorted_by(index => size_of(baseline.samples[index]))
-  var planned = plan.batches(ranked, bad, baseline.promise, options)
-  spec whole = planned
+  apart = blind.pair_apart(baseline.solos, ranked, is_close)
+  planned = plan.batches(ranked, bad, apart, baseline.promise, options)
   spec before_plan = budget
-  plan.fit_under_cap(edit planned, budget.left(), ranked, bad, baseline.promise, options)
   run_each(edit found, planned, baseline, ranked, options, edit budget, ask, is_close)
 
   prove found.is_independent() == (not has_miscount and are_all_right<Item, Answer>())
 
-  prove planned.size == whole.size
-  prove if not budget.has_run_out { found.tally() == miscounted.size + whole.size }
+  prove if not budget.has_run_out { found.tally() == miscounted.size + planned.size }
   prove if not budget.has_run_out {
-    every batch in whole { was_run(baseline, batch) }
+    every batch in planned { was_run(baseline, batch) }
   }
 
   prove if options.max_length != 1 and before_plan.covers(1) and found.is_independent() {
@@ -154,7 +155,7 @@ pub fn survey<Item: Owned + Copy, Answer: Owned + Copy + Equal>(
   // The plan gave each bad sample a good second chunk, and a right reply has to let that succeed.
   prove if baseline.promise is :per_chunk(chunk)
       and chunk < (options.max_length else chunk + 1)
-      and before_plan.covers(bad.size)
+      and before_plan.covers(blind.batches_for_pass(bad.size, baseline.promise, options))
       and found.is_independent() {
     every sample in bad {
       any Bench<Item, Answer>.submit returned trial {

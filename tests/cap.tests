@@ -96,7 +96,7 @@ test "a wrong batch is unexplained if the calls run out before its cause is foun
     The calls ran out before the cause was found.
       #  item  alone  in this batch
       0  1     2      3
-      1  1     2      3
+      1  2     5      6
     """
 }
 
@@ -160,9 +160,14 @@ test "a sample that's unstable on the last call is still refused" {
   }) fails UnstableSample { index: 4 }
 }
 
-test "a cap that leaves no call for a batch is refused in place of a pass" {
-  expect counted(rows, each(1..=55), reverses) fails BlindCheck.too_few_calls
-  expect counted(rows, 56, imports).report.batches() == 1
+test "a cap that leaves too few calls for batches is refused in place of a pass" {
+  cap = each(1..=59)
+  expect counted(rows, cap, imports) fails BlindCheck.too_few_calls
+  if cap <= 55 {
+    expect counted(rows, cap, reverses) fails BlindCheck.too_few_calls
+  }
+
+  expect counted(rows, 60, imports).report.batches() == 5
   expect "{BlindCheck.too_few_calls}".starts_with("max_calls is too low")
 }
 
@@ -186,7 +191,7 @@ test "a report doesn't say that no sample fails alone if some weren't tried" {
 test "a failure that spreads past its chunk never passes, whichever bad sample causes it" {
   chunk = each(1, 2, 3, 50)
   fatal = each(-1, -2)
-  cap = each(57, 58, 60, 100, 200, 500)
+  cap = each(62, 63, 65, 100, 200, 500)
   report = counted(rows, cap, batch => {
     imported(if batch.has(fatal) { :all_or_nothing } else { :per_chunk(chunk) }, batch)
   }, :per_chunk(chunk)).report
@@ -194,24 +199,24 @@ test "a failure that spreads past its chunk never passes, whichever bad sample c
   expect report.findings.any(found => found.symptom == :needless_failure)
 }
 
-test "where chunks are promised, a pass takes a batch for each bad sample" {
+test "where chunks are promised, a pass takes a third batch for each bad sample" {
   promise = Promise.per_chunk(each(1, 3, 100))
   expect counted(
     rows,
-    56,
+    each(56, 61),
     batch => imported(promise, batch),
     promise,
   ) fails BlindCheck.too_few_calls
 
-  cap = each(57, 100)
+  cap = each(62, 100)
   Counted { report, calls } = counted(rows, cap, batch => imported(promise, batch), promise)
   expect calls == cap and report.is_independent() and report.batches() == cap - 55
 }
 
-test "one batch will do where no second chunk is allowed" {
-  options = Options { max_length: 3, max_calls: 56 }
+test "two batches for each bad sample will do where no second chunk is allowed" {
+  options = Options { max_length: 3, max_calls: 60 }
   report = check(rows, :per_chunk(3), batch => imported(:per_chunk(3), batch), options)
-  expect report.is_independent() and report.batches() == 1
+  expect report.is_independent() and report.batches() == 5
 }
 
 test "a failure that spreads is found under a cap, among many good samples" {

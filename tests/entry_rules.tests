@@ -340,7 +340,12 @@ test "by id and by key, a cap stops a check just where it has to, and hides no w
   // The first 10 calls are of the samples alone.
   for cap in [11 + Int(place) % needed.size, needed.size - 1, needed.size] {
     var calls = List<List<Int>>()
-    report = service.capped(cap, edit calls)
+    report = service.capped(cap, edit calls) catch BlindCheck(why) {
+      expect why == :too_few_calls and cap < 11 + 2 * whole.bad_samples
+      expect calls == needed.first_items(cap) and calls.all(batch => service.is_right(batch))
+      continue
+    }
+
     expect calls == needed.first_items(cap) and report.is_cut_short() == (cap < needed.size)
     expect report.is_cut_short() or report == whole
     expect report.is_independent() == calls.all(batch => service.is_right(batch))

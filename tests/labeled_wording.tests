@@ -21,7 +21,7 @@ test "each item is shown with its label, and a doubled one with its number of en
     In a batch of 2, item 1 stayed wrong when its neighbors were replaced.
       #  label  item  alone  in this batch
       0  "2"    1     2      2
-      1  "1"    1     2      (3 entries)
+      1  "1"    2     5      (3 entries)
     """
 }
 

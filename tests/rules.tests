@@ -307,14 +307,14 @@ fn Subject.has_second_chunk(self) -> Bool { @promise is :per_chunk(length) and l
 fn expect_true_cut(subject: Subject, cap: Length, whole: Run) {
   Run { report, refusal, calls } = subject.capped(cap)
   bad = samples.filter(sample => not subject.is_good(sample))
-  moved = if subject.has_second_chunk() { bad.size } else { 0 }
-  expect calls.size == cap and whole.calls.starts_with(calls.first_items(max(cap - moved, 0)))
+  lowest = solo_calls + 1 + bad.size * if subject.has_second_chunk() { 3 } else { 2 }
+  expect calls.size == cap and whole.calls.starts_with(calls)
 
   is_all_right = calls.all(batch => subject.is_right(batch))
   cut = report else {
     expect is_all_right
     if refusal == "{BlindCheck.too_few_calls}" {
-      expect cap < solo_calls + max(moved, 1)
+      expect cap < lowest
     } else {
       expect cap >= samples.size
       expect refusal == whole.refusal or refusal == "{BlindCheck.samples_alike}"
@@ -330,7 +330,7 @@ fn expect_true_cut(subject: Subject, cap: Length, whole: Run) {
   }
 
   if not cut.is_independent() { return }
-  expect cut.batches() == cap - solo_calls and calls.any(batch => batch.size >= 2)
+  expect cap >= lowest and cut.batches() == cap - solo_calls and calls.any(batch => batch.size >= 2)
   if subject.has_second_chunk() {
     expect bad.all(sample => calls.any(batch => {
       batch.has(sample) and subject.outcomes(batch).any(outcome => outcome is :ok(_))
@@ -364,9 +364,6 @@ test "one more call judges at most that batch, and loses no finding" (
   subject: Subject,
   place: Place,
 ) {
-  // With a second chunk, the two checks needn't end with the same batches.
-  if subject.has_second_chunk() { return }
-
   cap = solo_calls + 1 + place % subject.capped(none).calls.size
   earlier = subject.capped(cap).report else return
   Run { report, calls, .. } = subject.capped(cap + 1)
