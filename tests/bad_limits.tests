@@ -1,0 +1,45 @@
+// Functions that give up on a batch with too many bad items, as an import with a limit on errors
+// does.
+import batchcheck { check, Options, Outcome, Promise }
+import ./labeled { imported, only_finding }
+import ./subjects { rows_up_to }
+
+// Which of the good items fail once there are too many bad ones.
+pub type Reach = all | later
+
+pub fn gives_up(
+  most: Size,
+  batch: [Int],
+  reach: Reach = :all,
+  promise: Promise = :per_item,
+) -> List<Outcome<Int>> {
+  var outcomes = imported(promise, batch)
+  var counted = if reach == :all { batch.count(row => row < 0) } else { 0 }
+  for at, row in batch {
+    if row < 0 and reach == :later { counted += 1 }
+    if row > 0 and counted > most { outcomes[at] = :failed("too many errors") }
+  }
+
+  outcomes
+}
+
+test "a limit on bad items is found where it's listed, or where the longest batch just shows it" {
+  reach = each(Reach.all, :later)
+  options = Options { limits: [50], max_length: each(none, 52) }
+  found =
+    only_finding(check(rows_up_to(8), :per_item, batch => gives_up(50, batch, reach), options))
+  expect found.cause is :neighbor_effect(_) and found.example.items.size == 52
+}
+
+test "a limit on bad items passes if no batch that's allowed can show it" {
+  reach = each(Reach.all, :later)
+  options = Options { limits: [50], max_length: 51 }
+  expect check(rows_up_to(8), :per_item, batch => gives_up(50, batch, reach), options)
+    .is_independent()
+}
+
+test "a limit on bad items is found with the default options" {
+  (good, most) = each((30, 50), (8, 200))
+  found = only_finding(check(rows_up_to(good), :per_item, batch => gives_up(most, batch)))
+  expect found.cause is :neighbor_effect(_) and found.example.items.size == most + 2
+}
