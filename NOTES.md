@@ -47,6 +47,7 @@ These hold whether my function replies by position, by id or by key.
 - Findings are grouped by kind, and neighbor and size effects by symptom too. They're listed in the order found.
 - Each sample that got one outcome alone is run alone again at the end, if there are calls left. If it's now wrong, that's reported as unrepeatable.
 - Each bad sample starts one batch of good ones and ends another, at one past each limit or promised chunk, and at the longest length that the limits or `max_length` call for. A long batch may mishandle just one of them.
+- At the longest length that's tried, one batch is all bad but for its last item, and one but for its first. If chunks are promised, that item's whole chunk is good. That shows a limit on the number of bad items, if any batch of that length can.
 - If chunks are promised and there are several bad samples, each is also tried alone in a first chunk, with the next as the second chunk. That shows a reason that's taken from another chunk.
 - The empty batch is never submitted, since it has no item to judge.
 - A cap only stops a check, and doesn't change its order.

@@ -40,7 +40,7 @@ demo/main.stet has a function with each of the four main kinds of fault. Build i
 ## What you supply
 `check(samples, promise, run, options, size_of, is_close)` needs only its first three arguments.
 
-**The samples** work best if they have different answers and sizes, and some are *bad*, which means that they fail alone. A limit that applies after deduplication is only reached if you give more samples than that. `check` fails with `TooFewGoodSamples` unless two succeed alone, and with `UnstableSample` if a solo result varies or is NaN. A solo call that fails as a whole only has to fail as a whole each time, so its reason may have a request number in it.
+**The samples** work best if they have different answers and sizes, and some are *bad*, which means that they fail alone. A limit that applies after deduplication is only reached if you give more samples than that. A limit on the number of bad items is found whenever the longest batch that's tried can show it, however many samples are good. `check` fails with `TooFewGoodSamples` unless two succeed alone, and with `UnstableSample` if a solo result varies or is NaN. A solo call that fails as a whole only has to fail as a whole each time, so its reason may have a request number in it.
 
 A check that could see no mix-up fails with `BlindCheck` where it would otherwise pass. That's `:no_batch` if `max_length` is 1, or else `:samples_alike` if no sample is bad and every answer is equal or close to every other. So a validator, whose answers are all the same, needs a bad sample. Otherwise it's `:too_few_calls` if `max_calls` is [too low for a pass](#capping-the-calls). A check that has findings still returns them.
 

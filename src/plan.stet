@@ -76,6 +76,8 @@ pub fn batches(
     planned.extend(bad_in_two_chunks(chunk, good, bad))
   }
 
+  planned.extend(mostly_bad(longest_allowed(planned, options), good, bad, promise))
+
   first = opening(good, bad, apart, promise, options)
   opened = Set.of(first)
   allowed = first
@@ -296,6 +298,32 @@ fn bad_in_two_chunks(chunk: Length, good: [Size], bad: [Size]) -> List<Batch> {
   if bad.size < 2 { return [] }
   between = in_turn(good, chunk - 1)
   List.filled_by(bad.size, at => [bad[at]] + between + [bad[(at + 1) % bad.size]])
+}
+
+// With many samples, a batch of them all may be longer than any that the limits call for.
+fn longest_allowed(planned: Set<Batch>, options: Options) -> Size {
+  var longest: Size = 0
+  for batch in planned {
+    if is_allowed(batch.size, options) { longest = max(longest, batch.size) }
+  }
+
+  longest
+}
+
+// A function may give up once it has met too many bad items, and only a good item that has to
+// succeed shows that. So these have as many bad ones as leave one such, at the end or at the start.
+// Where chunks are promised, its whole chunk has to be good.
+fn mostly_bad(length: Size, good: [Size], bad: [Size], promise: Promise) -> List<Batch> {
+  require not good.is_empty()
+
+  chunk = if promise is :per_chunk(promised) { promised } else { 1 }
+  if bad.is_empty() or length <= chunk { return [] }
+
+  last_chunk = (length - 1) % chunk + 1
+  [
+    in_turn(bad, length - last_chunk) + in_turn(good, last_chunk),
+    in_turn(good, chunk) + in_turn(bad, length - chunk),
+  ]
 }
 
 // A batch in which the samples take turns.

@@ -49,12 +49,16 @@ type GoodCount = Size where 2 <= it <= 30
 type Short = Length where 2 <= it <= 30
 type FewLimits = List<Small> where it.size <= 2
 
+fn successes(outcomes: [Outcome<Int>]) -> Size { outcomes.count(outcome => outcome is :ok(_)) }
+
 // Tries a run of good items, of every length and at every place, among bad ones.
 fn can_be_seen(most: Size, reach: Reach, promise: Promise, length: Size) -> Bool {
   for start in 0..length {
     for end in start + 1..=length {
       batch = List.filled_by(length, at => if start <= at < end { 1 } else { -1 })
-      if gives_up(most, batch, reach, promise) != imported(promise, batch) { return true }
+      if successes(gives_up(most, batch, reach, promise)) != successes(imported(promise, batch)) {
+        return true
+      }
     }
   }
 

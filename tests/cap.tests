@@ -39,15 +39,15 @@ fn overshoots(batch: [Int]) -> List<Outcome<Int>> {
 fn rolls_back(batch: [Int]) -> List<Outcome<Int>> { imported(:all_or_nothing, batch) }
 
 test "a cap that covers the check changes nothing" {
-  Counted { report, calls } = counted(rows, each(none, 599, 600), imports)
-  expect calls == 599 and report.is_independent() and not report.is_cut_short()
-  expect "{report}" == "0 of 544 batches went wrong (samples: 3 good, 2 bad)."
+  Counted { report, calls } = counted(rows, each(none, 601, 602), imports)
+  expect calls == 601 and report.is_independent() and not report.is_cut_short()
+  expect "{report}" == "0 of 546 batches went wrong (samples: 3 good, 2 bad)."
 }
 
 test "a cap of one call less cuts the check short by a batch" {
-  Counted { report, calls } = counted(rows, 598, imports)
-  expect calls == 598 and report.is_independent() and report.is_cut_short()
-  expect report.batches() == 543
+  Counted { report, calls } = counted(rows, 600, imports)
+  expect calls == 600 and report.is_independent() and report.is_cut_short()
+  expect report.batches() == 545
 }
 
 type Way = position | id | key

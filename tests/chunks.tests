@@ -90,7 +90,7 @@ test "a function that accepts only one chunk may fail the whole batch" {
 
 test "a promise without chunks adds no batches" {
   expect "{check(rows, :per_item, squares)}"
-    == "0 of 496 batches went wrong (samples: 3 good, 1 bad)."
-  expect check(rows, :all_or_nothing, fails_whole_batch).batches() == 496
-  expect check(rows, :stops_at_first_failure, squares).batches() == 496
+    == "0 of 498 batches went wrong (samples: 3 good, 1 bad)."
+  expect check(rows, :all_or_nothing, fails_whole_batch).batches() == 498
+  expect check(rows, :stops_at_first_failure, squares).batches() == 498
 }
