@@ -1,7 +1,8 @@
 // An example has no items that play no part in its fault.
-import batchcheck { check, Outcome }
+import batchcheck { check, Options, Outcome, Promise }
 import ./bad_limits { gives_up }
-import ./labeled { only_finding }
+import ./faulty { Small }
+import ./labeled { imported, only_finding }
 import ./subjects { import_row, rows_up_to }
 
 fn limits_threes(most: Size, batch: [Int]) -> List<Outcome<Int>> {
@@ -28,4 +29,46 @@ test "a fault that needs every item of its example doesn't take a call for each 
   }))
 
   expect found.cause is :size_effect(_) and found.example.items.size == 101 and calls < 30_000
+}
+
+type Weight = Size where it <= 2
+type Most = Size where 2 <= it <= 60
+type Harm = fails_good_items | loses_last_outcome
+
+// A function that goes wrong once its batch is too heavy. Samples that weigh nothing play no part.
+data Scales { weights: [Weight; 6], most: Most, harm: Harm, promise: Promise }
+
+const weighed = rows_up_to(4)
+
+fn Scales.run(self, batch: [Int]) -> List<Outcome<Int>> {
+  outcomes = imported(@promise, batch)
+  weight = batch.sum(row => Int(@weights[weighed.find(row) else panic("it's a sample")]))
+  if weight <= @most { return outcomes }
+  match @harm {
+    :fails_good_items =>
+      outcomes.map(each => if each is :ok(_) { :failed("too heavy") } else { each })
+    :loses_last_outcome => copy outcomes[..batch.size - 1]
+  }
+}
+
+fn Scales.is_right(self, batch: [Int]) -> Bool { @run(batch) == imported(@promise, batch) }
+
+test "no item or promised chunk can be left out of an example, however its fault is scattered" (
+  weights: [Weight; 6],
+  most: Most,
+  harm: Harm,
+  chunk: Small?,
+  seed: Int,
+) {
+  promise: Promise = if chunk is some(length) { :per_chunk(length) } else { :per_item }
+  scales = Scales { weights, most, harm, promise }
+  options = Options { limits: [40], repeats: 1, seed }
+  for found in check(weighed, promise, batch => scales.run(batch), options).findings {
+    items = found.example.items
+    for width in [1, Int(chunk else 1)] {
+      for start in 0..items.size by width {
+        expect scales.is_right(items[..start] + items[min(start + width, items.size)..])
+      }
+    }
+  }
 }
