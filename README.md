@@ -212,6 +212,8 @@ Stray labels: "pad"
 | `:unrepeatable` | The same batch is sometimes right and sometimes wrong, or is wrong for different items |
 | `:unexplained` | The batch went wrong, and `max_calls` ran out before the cause was found |
 
+**The search for a small example has a limit.** Every wrong batch is shrunk by cutting out runs of items, at up to eight places for each width. An example that the report will show is then pared, for as long as it gets smaller and the calls last: all the copies of each sample are left out in turn, then each promised chunk, and then each item. A step is skipped if it has more than 1,000 samples, chunks or items to try. So no single item can be left out of an example of up to 1,000 without losing its fault, but a longer one may have items that play no part. Some quite different batch may still be shorter.
+
 An example has its `items`, their `solos` and `symptoms`, and the `reply`. By id or by key, it also has each item's label in `labels`, and those of the strays in `strays()`. Its `reply` then has the outcomes in the order sent, or else is `:mismatched`, with what each item `received`. Positions count from 0. `"{report}"` is the text above, and so is `report.problems()`, except that it's empty for a pass. If your items or answers can't be interpolated, call `report.describe(show_item, show_answer)`.
 
 A pass is evidence about the batches that were tried, and no proof that your function is right.

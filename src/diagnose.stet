@@ -91,23 +91,58 @@ internal fn Finding.absorb(edit self, take other: Finding<Item, Answer>) {
   @batches = batches
 }
 
-// Shrinks a trial that went wrong, and classifies what's left. `twinless` is its batch from
-// `twins.merged`, and `good` has the samples that succeed alone. There's a finding even if the
-// calls run out.
+// Whether a report that has the known findings would show this one's example.
+fn Finding.would_be_shown(self, known: [Finding<Item, Answer>]) -> Bool {
+  not known.any(other => other.is_like(self) and other.example.items.size <= @example.items.size)
+}
+
+// Finds a small example of a trial that went wrong, and its cause. `twinless` is its batch from
+// `twins.merged`, `good` has the samples that succeed alone, and `known` has the findings so far.
+// There's a finding even if the calls run out.
 pub fn diagnose<Item: Owned + Copy, Answer: Owned + Copy + Equal>(
   take trial: Trial<Item, Answer>,
   twinless: [Size],
   good: [Size],
+  known: [Finding<Item, Answer>],
   options: Options,
   submit: fn([Size]) -> Trial<Item, Answer> fails OutOfCalls,
 ) -> Finding<Item, Answer> {
   require not trial.is_right() and twinless.size == trial.batch.size
   claim result.batches == 1
 
-  plain = without_twins(trial, twinless, submit)
-  symptom = main_symptom(plain)
-  kind = visible_cause(plain)?.kind()
-  example = shrink.shrink(plain, submit, smaller => shows_fault(smaller, kind, symptom))
+  var finding = classify(without_twins(trial, twinless, submit), good, options, submit)
+
+  // Hundreds of batches may go wrong in one way, so only an example that will be seen is pared.
+  while finding.would_be_shown(known) {
+    invariant finding.batches == 1
+
+    symptom = main_symptom(finding.example)
+    kind = visible_cause(finding.example)?.kind()
+    pared = shrink.pare(finding.example, submit, smaller => shows_fault(smaller, kind, symptom))
+    if pared.batch.size == finding.example.batch.size { break }
+
+    // A cause is worth more than a smaller example, if the calls don't cover both.
+    closer = classify(pared, good, options, submit)
+    if closer.cause is :unexplained { break }
+    finding = closer
+  }
+
+  finding
+}
+
+// Shrinks a trial that went wrong, and classifies what's left.
+fn classify<Item: Owned + Copy, Answer: Owned + Copy + Equal>(
+  take trial: Trial<Item, Answer>,
+  good: [Size],
+  options: Options,
+  submit: fn([Size]) -> Trial<Item, Answer> fails OutOfCalls,
+) -> Finding<Item, Answer> {
+  require not trial.is_right()
+  claim result.batches == 1
+
+  symptom = main_symptom(trial)
+  kind = visible_cause(trial)?.kind()
+  example = shrink.shrink(trial, submit, smaller => shows_fault(smaller, kind, symptom))
   if visible_cause(example) is some(cause) {
     return Finding { cause, symptom: main_symptom(example), example }
   }

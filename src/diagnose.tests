@@ -5,7 +5,7 @@ import ./outcome { Outcome, Reply }
 fn diagnosed(batch: [Size], answers: fn([Int]) -> List<Int>) -> Finding<Int, Int> {
   digits = uncapped([0, 1, 2, 3], succeed)
   trial = digits.submit(batch, (numbers, labels) => succeed(answers(numbers), labels))
-  diagnose(trial, batch, [0, 1, 2, 3], Options {}, next => {
+  diagnose(trial, batch, [0, 1, 2, 3], [], Options {}, next => {
     digits.submit(next, (numbers, labels) => succeed(answers(numbers), labels))
   })
 }
@@ -124,7 +124,7 @@ fn diagnosed_within(
   digits = uncapped([0, 1, 2, 3], succeed)
   trial = digits.submit(batch, (numbers, labels) => succeed(answers(numbers), labels))
   var left = calls
-  diagnose(trial, batch, [0, 1, 2, 3], Options {}, next => {
+  diagnose(trial, batch, [0, 1, 2, 3], [], Options {}, next => {
     if left == 0 { fail OutOfCalls {} }
     left -= 1
     digits.submit(next, (numbers, labels) => succeed(answers(numbers), labels))
@@ -165,8 +165,21 @@ test "a size effect is unexplained until it's known whether neighbors change the
     sums(numbers)
   })
 
-  // One of those calls was the wrong batch itself.
-  expect diagnosed_within(needed - 2, [0, 1], sums).cause is :unexplained
-  expect diagnosed_within(needed - 1, [0, 1], sums).cause
+  // One of those calls was the wrong batch itself, and the last four only try to pare the example.
+  expect diagnosed_within(needed - 6, [0, 1], sums).cause is :unexplained
+  expect diagnosed_within(needed - each(1..=5), [0, 1], sums).cause
     is :size_effect(SizeEffect { victim: 1, varies_with_neighbors: true })
+}
+
+fn upset_by_twenty_twos(numbers: [Int]) -> List<Int> {
+  has_too_many = numbers.count(number => number == 2) >= 20
+  numbers.map(number => if number == 2 and has_too_many { 9 } else { number })
+}
+
+test "a cause that has been found isn't lost if the calls run out while its example is pared" {
+  batch = plan.in_turn([0, 2, 1, 3, 1], 100)
+  found = List.filled_by(400, calls => diagnosed_within(calls, batch, upset_by_twenty_twos))
+  explained = found.find_where(each => each.cause is :neighbor_effect(_)) else panic("it never was")
+  expect found[explained..].all(each => each.cause is :neighbor_effect(_))
+  expect found[explained].example.items.size > 20 and found[399].example.items.size == 20
 }

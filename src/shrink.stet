@@ -7,6 +7,10 @@ import ./budget { OutOfCalls }
 // each item. This many still tries every place in a short batch.
 const cuts_per_width = 8
 
+// Paring takes a call for each sample, chunk or item, and those calls are long where there are
+// many. So it skips any of the three that a batch has more of than this.
+const most_parts = 1000
+
 // Returns a trial that's no longer than the given one, and still passes `shows_fault`. If the
 // calls run out, that's the smallest so far.
 pub fn shrink<Item: Owned + Copy, Answer: Owned + Copy + Equal>(
@@ -68,4 +72,48 @@ fn cut<Item: Owned + Copy, Answer: Owned + Copy + Equal>(
   }
 
   none
+}
+
+// Tries leaving out all the copies of each sample, then each promised chunk, and then each item.
+// That finds what `shrink` can't, where the items that a fault needs are scattered among others,
+// but it takes far more calls. If they run out, it returns the smallest so far.
+pub fn pare<Item: Owned + Copy, Answer: Owned + Copy + Equal>(
+  take trial: Trial<Item, Answer>,
+  submit: fn([Size]) -> Trial<Item, Answer> fails OutOfCalls,
+  shows_fault: fn(Trial<Item, Answer>) -> Bool,
+) -> Trial<Item, Answer> {
+  claim result.batch.size <= old trial.batch.size
+
+  var smallest = trial
+  samples = Set.of(smallest.batch).keys()
+  if samples.size <= most_parts {
+    for sample in samples {
+      invariant smallest.batch.size <= old trial.batch.size
+
+      rest = smallest.batch.filter(other => other != sample)
+      if rest.is_empty() { continue }
+      smaller = submit(rest) catch OutOfCalls(_) { return smallest }
+      if shows_fault(smaller) { smallest = smaller }
+    }
+  }
+
+  // Leaving out less than a whole chunk moves the later items into other chunks.
+  chunk = if smallest.promise is :per_chunk(length) { length } else { 1 }
+  for width in Set.of([chunk, 1]) {
+    invariant smallest.batch.size <= old trial.batch.size
+
+    parts = smallest.batch.size.ceil_div(width)
+    if parts > most_parts { continue }
+    for part in reverse 0..parts {
+      invariant smallest.batch.size <= old trial.batch.size
+
+      start = part * width
+      rest = smallest.batch[..start] + smallest.batch[min(start + width, smallest.batch.size)..]
+      if rest.is_empty() { continue }
+      smaller = submit(rest) catch OutOfCalls(_) { return smallest }
+      if shows_fault(smaller) { smallest = smaller }
+    }
+  }
+
+  smallest
 }

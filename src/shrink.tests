@@ -39,3 +39,23 @@ test "no item can be left out of a short example" (digits: List<Digit>) {
   left = shrunk(batch, rest => rest.sum() >= 5)
   expect left.sum() >= 5 and left.all(digit => left.sum() - digit < 5)
 }
+
+fn pared(batch: [Size], shows_fault: fn([Size]) -> Bool) -> List<Size> {
+  digits = uncapped([0, 1, 2, 3], echo)
+  pare(
+    digits.submit(batch, echo),
+    next => digits.submit(next, echo),
+    trial => shows_fault(trial.batch),
+  ).batch
+}
+
+test "a sample that plays no part is pared from a batch of any length" {
+  batch: List<Size> = List.filled_by(6000, at => at % 4)
+  expect pared(batch, left => left.count(digit => digit == 2) == 1500) == List.filled(1500, Size(2))
+}
+
+test "single items are pared from a batch of up to a thousand" {
+  (length, smallest) = each((1000, 501), (1001, 1001))
+  batch: List<Size> = List.filled_by(length, at => at % 2)
+  expect pared(batch, left => left.sum() == 500 and left.has(0)).size == smallest
+}

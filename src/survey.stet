@@ -316,13 +316,15 @@ fn record<Item: Owned + Copy, Answer: Owned + Copy + Equal>(
   if trial.is_right() {
     found.add_right_batch()
   } else {
-    found.add_finding(look_into(trial, baseline, good, options, edit budget, ask, is_close))
+    finding = look_into(trial, found.findings, baseline, good, options, edit budget, ask, is_close)
+    found.add_finding(finding)
   }
 }
 
 // Diagnoses a wrong trial, with whatever calls are left.
 fn look_into<Item: Owned + Copy, Answer: Owned + Copy + Equal>(
   take trial: Trial<Item, Answer>,
+  known: [Finding<Item, Answer>],
   baseline: Bench<Item, Answer>,
   good: [Size],
   options: Options,
@@ -339,7 +341,7 @@ fn look_into<Item: Owned + Copy, Answer: Owned + Copy + Equal>(
   claim budget.has_run_out or not old budget.has_run_out
 
   twinless = twins.merged(trial, is_close)
-  diagnose.diagnose(trial, twinless, good, options, next => {
+  diagnose.diagnose(trial, twinless, good, known, options, next => {
     invariant budget.cap == old budget.cap and (budget.has_run_out or not old budget.has_run_out)
 
     budget.spend()
