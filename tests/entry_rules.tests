@@ -173,6 +173,13 @@ fn expect_true_finding(service: Service, finding: Finding<Int, Int>, is_cut_shor
       var others = List.filled(items.size, filler)
       others[effect.victim] = items[effect.victim]
       expect service.symptoms(others)[effect.victim] is not none
+
+      for neighbor in 0..items.size {
+        if neighbor == effect.victim or items.size > 8 { continue }
+        var replaced = copy items
+        replaced[neighbor] = filler
+        expect service.symptoms(replaced)[effect.victim] is not none
+      }
     }
     :broken_promise =>
       expect service.symptoms(items).all(found => found is none | some(:partial_success))

@@ -147,6 +147,13 @@ fn expect_true_finding(subject: Subject, finding: Finding<Int, Int>, is_cut_shor
       var others = List.filled(items.size, filler)
       others[effect.victim] = items[effect.victim]
       expect not subject.is_right_at(others, effect.victim)
+
+      for neighbor in 0..items.size {
+        if neighbor == effect.victim or items.size > 8 { continue }
+        var replaced = copy items
+        replaced[neighbor] = filler
+        expect not subject.is_right_at(replaced, effect.victim)
+      }
     }
     :broken_promise => for at, item in items {
       expect subject.is_right_at(items, at)
