@@ -42,6 +42,7 @@ These hold whether my function replies by position, by id or by key.
 - If a wrong batch has samples whose answers are close but not equal, it's tried again with one standing in for the others, since they can hide a permutation or a shift. They're kept if the fault needs them.
 - In a reply of the right length, a shift needs two different outcomes in a row that have moved. A shift has to last to the end of the reply.
 - Neighbors are replaced by good samples, since a bad one could excuse a failure or shorten the batch. The exception is a bad item that gets through under `:per_item`, whose own copies are tried too. So under the other promises, a bad item that any good neighbor pads into a good one is a size effect.
+- Neighbors are only replaced one at a time before a size effect's example would be shown. So a batch that's counted under a size effect with an example as small may be one that a single neighbor cures.
 - If other neighbors change a wrong outcome but none restores it, that's a size effect, and the finding says that they changed it. It doesn't say so of an outcome that also changes when the same batch is repeated.
 - Every wrong batch is shrunk while there are calls left, so a fault past a limit of 100,000 takes about a minute. Answers are only compared by `==`, so a permutation that needs 4,000 different ones takes half a minute, and twice as many take four times as long.
 - Only an example that the report would show, since it's the first or smallest of its sort so far, is pared item by item. If the calls run out then, it keeps the cause and the example that it had, unless the smaller one shows a cause in one reply.

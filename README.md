@@ -214,6 +214,8 @@ Stray labels: "pad"
 
 **The search for a small example has a limit.** Every wrong batch is shrunk by cutting out runs of items, at up to eight places for each width. An example that the report will show is then pared, for as long as it gets smaller and the calls last: all the copies of each sample are left out in turn, then each promised chunk, and then each item. A step is skipped if it has more than 1,000 samples, chunks or items to try. So no single item can be left out of an example of up to 1,000 without losing its fault, but a longer one may have items that play no part. Some quite different batch may still be shorter.
 
+**So has the search for a neighbor to blame.** The victim's neighbors are all replaced at once, by each of up to `partners` good samples and by a mixture. Before a size effect is shown with an example of at most 8 items, each neighbor is also replaced on its own. If you have no more good samples than `partners`, then no good sample in place of a single neighbor puts that example's item right. With a longer example or more samples, one might.
+
 An example has its `items`, their `solos` and `symptoms`, and the `reply`. By id or by key, it also has each item's label in `labels`, and those of the strays in `strays()`. Its `reply` then has the outcomes in the order sent, or else is `:mismatched`, with what each item `received`. Positions count from 0. `"{report}"` is the text above, and so is `report.problems()`, except that it's empty for a pass. If your items or answers can't be interpolated, call `report.describe(show_item, show_answer)`.
 
 A pass is evidence about the batches that were tried, and no proof that your function is right.

@@ -8,6 +8,9 @@ import ./judge { Length, Symptom }
 import ./plan { Batch, Options }
 import ./shrink
 
+// A size effect's example of up to this many items has its neighbors replaced one at a time too.
+const most_items_replaced_singly = 8
+
 pub table Kind    | title: Str {
   permutation     | "Permutation"
   shift           | "Shift"
@@ -76,12 +79,14 @@ pub fn Cause.kind(self) -> Kind {
   }
 }
 
+internal fn Finding.is_like(self, other: Finding<Item, Answer>) -> Bool {
+  @is_of_sort(other.cause.kind(), other.symptom)
+}
+
 // Neighbor effects or size effects with different symptoms are likely to be different bugs. For the
 // other kinds, the symptom only tells which items happened to be in the batch.
-internal fn Finding.is_like(self, other: Finding<Item, Answer>) -> Bool {
-  kind = @cause.kind()
-  kind == other.cause.kind()
-    and (@symptom == other.symptom or kind is not :neighbor_effect | :size_effect)
+fn Finding.is_of_sort(self, kind: Kind, symptom: Symptom) -> Bool {
+  @cause.kind() == kind and (@symptom == symptom or kind is not :neighbor_effect | :size_effect)
 }
 
 // Counts the other's batches too, and keeps the smaller example.
@@ -91,9 +96,14 @@ internal fn Finding.absorb(edit self, take other: Finding<Item, Answer>) {
   @batches = batches
 }
 
-// Whether a report that has the known findings would show this one's example.
-fn Finding.would_be_shown(self, known: [Finding<Item, Answer>]) -> Bool {
-  not known.any(other => other.is_like(self) and other.example.items.size <= @example.items.size)
+// Whether a report that has the known findings would show an example of this sort and length.
+fn would_be_shown<Item: Owned + Copy, Answer: Owned + Copy + Equal>(
+  kind: Kind,
+  symptom: Symptom,
+  length: Size,
+  known: [Finding<Item, Answer>],
+) -> Bool {
+  not known.any(other => other.is_of_sort(kind, symptom) and other.example.items.size <= length)
 }
 
 // Finds a small example of a trial that went wrong, and its cause. `twinless` is its batch from
@@ -110,10 +120,10 @@ pub fn diagnose<Item: Owned + Copy, Answer: Owned + Copy + Equal>(
   require not trial.is_right() and twinless.size == trial.batch.size
   claim result.batches == 1
 
-  var finding = classify(without_twins(trial, twinless, submit), good, options, submit)
+  var finding = classify(without_twins(trial, twinless, submit), good, known, options, submit)
 
   // Hundreds of batches may go wrong in one way, so only an example that will be seen is pared.
-  while finding.would_be_shown(known) {
+  while would_be_shown(finding.cause.kind(), finding.symptom, finding.example.items.size, known) {
     invariant finding.batches == 1
 
     symptom = main_symptom(finding.example)
@@ -122,7 +132,7 @@ pub fn diagnose<Item: Owned + Copy, Answer: Owned + Copy + Equal>(
     if pared.batch.size == finding.example.batch.size { break }
 
     // A cause is worth more than a smaller example, if the calls don't cover both.
-    closer = classify(pared, good, options, submit)
+    closer = classify(pared, good, known, options, submit)
     if closer.cause is :unexplained { break }
     finding = closer
   }
@@ -134,6 +144,7 @@ pub fn diagnose<Item: Owned + Copy, Answer: Owned + Copy + Equal>(
 fn classify<Item: Owned + Copy, Answer: Owned + Copy + Equal>(
   take trial: Trial<Item, Answer>,
   good: [Size],
+  known: [Finding<Item, Answer>],
   options: Options,
   submit: fn([Size]) -> Trial<Item, Answer> fails OutOfCalls,
 ) -> Finding<Item, Answer> {
@@ -147,7 +158,7 @@ fn classify<Item: Owned + Copy, Answer: Owned + Copy + Equal>(
     return Finding { cause, symptom: main_symptom(example), example }
   }
 
-  experiment(example, good, options, submit) catch OutOfCalls(_) {
+  experiment(example, good, known, options, submit) catch OutOfCalls(_) {
     Finding { cause: :unexplained, symptom: main_symptom(example), example }
   }
 }
@@ -221,6 +232,7 @@ fn visible_cause<Item: Owned + Copy, Answer: Owned + Copy + Equal>(
 fn experiment<Item: Owned + Copy, Answer: Owned + Copy + Equal>(
   take example: Trial<Item, Answer>,
   good: [Size],
+  known: [Finding<Item, Answer>],
   options: Options,
   submit: fn([Size]) -> Trial<Item, Answer> fails OutOfCalls,
 ) -> Finding<Item, Answer> {
@@ -239,7 +251,12 @@ fn experiment<Item: Owned + Copy, Answer: Owned + Copy + Equal>(
     // These keep the proofs of the rules on a batch's length well within the prover's limits.
     invariant if changed is some(other) { other.batch.size == example.batch.size }
 
-    for batch in other_company(example, victim, good, options.partners) {
+    var batches = other_company(example, victim, good, options.partners)
+    if would_be_shown(:size_effect, symptom, example.items.size, known) {
+      batches += one_replaced(example.batch, victim, good, options.partners)
+    }
+
+    for batch in batches {
       invariant if changed is some(other) { other.batch.size == example.batch.size }
 
       trial = submit(batch)
@@ -293,8 +310,7 @@ fn other_company<Item: Owned + Copy, Answer: Owned + Copy + Equal>(
 
   sample = example.batch[victim]
   others = good.filter(other => other != sample)
-  count = min(partners, others.size)
-  var fillings = List.filled_by(count, step => List.filled(1, others[step * others.size / count]))
+  var fillings = spread(others, partners).map(other => List.filled(1, other))
   if can_replace_neighbors(example, victim) { fillings.push([sample]) }
   if others.size > 1 { fillings.push(others) }
 
@@ -303,6 +319,33 @@ fn other_company<Item: Owned + Copy, Answer: Owned + Copy + Equal>(
     company.insert(victim, sample)
     company
   })
+}
+
+// The batch with a good sample in place of one of the victim's neighbors, in each way. Replacing
+// them all at once can bring the fault back, as it does for a function that refuses duplicates.
+fn one_replaced(batch: [Size], victim: Size, good: [Size], partners: Length) -> List<Batch> {
+  claim every replaced in result { replaced.size == batch.size }
+
+  // `other_company` has already replaced a pair's only neighbor.
+  if not (2 < batch.size <= most_items_replaced_singly) { return [] }
+
+  var batches = List<Batch>()
+  for neighbor, current in batch {
+    if neighbor == victim { continue }
+    for sample in spread(good, partners) {
+      if sample != current {
+        batches.push(batch[..neighbor] + [sample] + batch[neighbor + 1..])
+      }
+    }
+  }
+
+  batches
+}
+
+// At most this many of the samples, evenly spaced.
+fn spread(samples: [Size], most: Length) -> List<Size> {
+  count = min(most, samples.size)
+  List.filled_by(count, step => samples[step * samples.size / count])
 }
 
 // Whether copies of the victim may stand in for its neighbors. A bad item could seem to be a cure
