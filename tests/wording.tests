@@ -113,3 +113,23 @@ test "answers that can't be interpolated can still be checked and described" {
   text = report.describe(id => "id {id}", row => row.map(at => "row {at}") else "absent")
   expect text.ends_with("0  id 2  absent  row 1\n  1  id 1  row 1   absent")
 }
+
+test "padding in a reason can be seen" {
+  words: List<Text> = ["ox", "heron", "7"]
+  report = check(words, :per_item, batch => {
+    longest = batch.max_by(word => word.size) else return []
+    batch.map(word => {
+      if word == "7" {
+        :failed("not a word: {word.pad_end(longest.size)}")
+      } else {
+        Outcome.ok(word.size)
+      }
+    })
+  })
+
+  expect report.problems().ends_with("""
+      #  item  alone                  in this batch
+      0  "ox"  2                      2
+      1  "7"   failed: not a word: 7  failed: "not a word: 7 "
+    """)
+}
