@@ -1,4 +1,4 @@
-import batchcheck { check, Outcome, TooFewGoodSamples, UnstableSample }
+import batchcheck { check, Options, Outcome, TooFewGoodSamples, UnstableSample }
 import ./subjects { quick, Refused, samples, squares }
 
 // The text of the last finding, without the first line, which has a count.
@@ -132,4 +132,34 @@ test "padding in a reason can be seen" {
       0  "ox"  2                      2
       1  "7"   failed: not a word: 7  failed: "not a word: 7 "
     """)
+}
+
+data Failure { reason: Text }
+
+Failure is Shown {
+  fn text(self) -> Text { @reason }
+}
+
+test "a reason is quoted like an item exactly when its ends couldn't be seen, wherever it's shown" {
+  edges: List<Text> = ["", " ", "\t", "\n", "\u{a0}", "\u{3000}"]
+  (lead, middle, trail) = (edges[each(0..6)], each("", "x", "x y"), edges[each(0..6)])
+  reason = "{lead}{middle}{trail}"
+  is_plain = middle != "" and lead == "" and trail == ""
+  shown: Text = if is_plain { reason } else { "{[reason]}".trim_prefix("[").trim_suffix("]") }
+
+  // The bad sample spoils its neighbor, so the reason is shown once alone and twice in the batch.
+  fails_as_whole = each(false, true)
+  text = check(
+    [1, 2, -1],
+    :per_item,
+    numbers => {
+      if not numbers.has(-1) { return squares(numbers) }
+      if fails_as_whole { fail Failure { reason } }
+      numbers.map(_ => Outcome<Int>.failed(reason))
+    },
+    Options { max_length: 2 },
+  ).problems()
+
+  cell = if fails_as_whole { "call failed: {shown}" } else { "failed: {shown}" }
+  expect text.count(cell) == 3 and text.ends_with(cell)
 }
