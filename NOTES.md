@@ -51,6 +51,7 @@ These hold whether my function replies by position, by id or by key.
 - Each bad sample starts one batch of good ones and ends another, at one past each limit or promised chunk, and at the longest length that the limits or `max_length` call for. A long batch may mishandle just one of them.
 - At the longest length that's tried, one batch is all bad but for its last item, and one but for its first. If chunks are promised, that item's whole chunk is good. That shows a limit on the number of bad items, if any batch of that length can.
 - If chunks are promised and there are several bad samples, each is also tried alone in a first chunk, with the next as the second chunk. That shows a reason that's taken from another chunk.
+- The white space that gets a reason quoted is Unicode's, so it includes a no-break space.
 - The empty batch is never submitted, since it has no item to judge.
 - A cap only stops a check, and doesn't change its order.
 - A pass needs the same cap whether or not two good samples can be told apart, though there's then no such pair to send.

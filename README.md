@@ -216,7 +216,7 @@ Stray labels: "pad"
 
 **So has the search for a neighbor to blame.** The victim's neighbors are all replaced at once, by each of up to `partners` good samples and by a mixture. Before a size effect is shown with an example of at most 8 items, each neighbor is also replaced on its own. If you have no more good samples than `partners`, then no good sample in place of a single neighbor puts that example's item right. With a longer example or more samples, one might.
 
-An example has its `items`, their `solos` and `symptoms`, and the `reply`. By id or by key, it also has each item's label in `labels`, and those of the strays in `strays()`. Its `reply` then has the outcomes in the order sent, or else is `:mismatched`, with what each item `received`. Positions count from 0. `"{report}"` is the text above, and so is `report.problems()`, except that it's empty for a pass. If your items or answers can't be interpolated, call `report.describe(show_item, show_answer)`.
+An example has its `items`, their `solos` and `symptoms`, and the `reply`. By id or by key, it also has each item's label in `labels`, and those of the strays in `strays()`. Its `reply` then has the outcomes in the order sent, or else is `:mismatched`, with what each item `received`. Positions count from 0. `"{report}"` is the text above, and so is `report.problems()`, except that it's empty for a pass. A reason is shown in quotes if it's empty, or begins or ends with white space. If your items or answers can't be interpolated, call `report.describe(show_item, show_answer)`.
 
 A pass is evidence about the batches that were tried, and no proof that your function is right.
 

@@ -178,11 +178,16 @@ fn show_replied<Item: Owned + Copy, Answer: Owned + Copy + Equal>(
 fn show_result<Answer>(solo: Solo<Answer>, show_answer: fn(Answer) -> Text) -> Text {
   match solo {
     :ok(answer) => show_answer(answer)
-    :failed(reason) => "failed: {reason}"
-    :rejected(reason) => "call failed: {reason}"
+    :failed(reason) => "failed: {show_reason(reason)}"
+    :rejected(reason) => "call failed: {show_reason(reason)}"
     :miscounted(0) => "(no outcome)"
     :miscounted(count) => "({count} outcomes)"
   }
+}
+
+// A reason is quoted if its ends couldn't be seen otherwise.
+fn show_reason(reason: Text) -> Text {
+  if reason.is_empty() or unicode.trim(reason) != reason { quoted(reason) } else { reason }
 }
 
 // Shows a value as a list does, which quotes a text, so that padding and empty items can be seen.
