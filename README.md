@@ -26,9 +26,9 @@ test "lengths treats each word as it would alone" {
 The test fails until you take out the `sorted()`, and the report says why:
 
 ```
-324 of 496 batches went wrong (samples: 3 good, 1 bad).
+325 of 498 batches went wrong (samples: 3 good, 1 bad).
 
-Permutation in 324 batches: an item's answer isn't the one that it gets alone.
+Permutation in 325 batches: an item's answer isn't the one that it gets alone.
 The outcomes are the solo results, in another order.
   #  item     alone  in this batch
   0  "ox"     2      5
@@ -100,8 +100,8 @@ With the default options, a correct function gets this far:
 
 | Samples | Lowest cap that passes | Longest batch at a cap of 200 | At 400 | Calls for the whole check |
 |-|-|-|-|-|
-| 3 good, 2 bad | 60 | 11 | 99 | 599 |
-| 8 good, 2 bad | 115 | 3 | 10 | 874 |
+| 3 good, 2 bad | 60 | 11 | 99 | 601 |
+| 8 good, 2 bad | 115 | 3 | 10 | 876 |
 
 A correct function's whole check takes the solo calls plus `report.batches()`. A cap of that many misses no planned batch while your function is right, and still bounds the cost when it isn't.
 
@@ -189,7 +189,7 @@ If each label that was sent has one entry, and there are no others, the reply is
 A missing or doubled item doesn't make the others wrong. A sample that has any of the three alone is a `:miscount`. If it's only missing, it goes in the batches as a bad sample, and otherwise it's left out of them. The text shows the labels, and up to five different stray ones:
 
 ```
-Size effect in 299 batches: an entry has a label that wasn't sent.
+Size effect in 420 batches: an entry has a label that wasn't sent.
 In a batch of 9, replacing items didn't put the reply right.
   #    label  item  alone  in this batch
   0    "9"    1     2      2
@@ -212,7 +212,7 @@ Stray labels: "pad"
 | `:unrepeatable` | The same batch is sometimes right and sometimes wrong, or is wrong for different items |
 | `:unexplained` | The batch went wrong, and `max_calls` ran out before the cause was found |
 
-**The search for a small example has a limit.** Every wrong batch is shrunk by cutting out runs of items, at up to eight places for each width. An example that the report will show is then pared, for as long as it gets smaller and the calls last: all the copies of each sample are left out in turn, then each promised chunk, and then each item. A step is skipped if it has more than 1,000 samples, chunks or items to try. So no single item can be left out of an example of up to 1,000 without losing its fault, but a longer one may have items that play no part. Some quite different batch may still be shorter.
+**The search for a small example has a limit.** Every wrong batch is shrunk by cutting out runs of items, at up to eight places for each width. If it's then the smallest so far with its cause or symptom, it's pared until none of these can be left out, or the calls run out: all the copies of a sample, a promised chunk, or a single item. Each of the three is only tried if there are at most 1,000 of them. So an example of more than 1,000 items may have some that play no part. Blaming a neighbor can then replace some items, though it keeps the length, and some quite different batch may be shorter still.
 
 **So has the search for a neighbor to blame.** The victim's neighbors are all replaced at once, by each of up to `partners` good samples and by a mixture. Before a size effect is shown with an example of at most 8 items, each neighbor is also replaced on its own. If you have no more good samples than `partners`, then no good sample in place of a single neighbor puts that example's item right. With a longer example or more samples, one might.
 
@@ -254,7 +254,9 @@ These are proved for items and answers of type Int, whatever the batch function 
 **A pass,** even one that's cut short
 - A report is a pass exactly when no sample is miscounted, and every call after the solo results were confirmed was judged right for every item.
 - A pass means that your function was given a batch of two or more.
-- It means that two samples could be told apart by their solo results: one is good, and the other is bad or has an answer that's neither equal nor close to the first's. They needn't have been in a batch together.
+- It means that two samples could be told apart by their solo results: one is good, and the other is bad or has an answer that's neither equal nor close to the first's.
+- It means that each bad sample was sent in a pair after a good one, and in another before it.
+- If two good samples can be told apart, it means that two such were sent as a pair.
 - If chunks are promised and a second one is allowed, it means that each bad sample was in a batch where some item succeeded.
 
 **The findings**
@@ -276,8 +278,8 @@ These are proved for items and answers of type Int, whatever the batch function 
 
 **Only tested**
 - Other types, including floats with NaN and infinity.
-- Which batches are planned, beyond the rules above.
-- Which of the other symptoms a wrong item gets, that the most fitting cause is chosen, and that no other neighbor cures a size effect.
+- Which batches are planned, beyond the rules above. That includes the order of the opening ones, and those that show a limit on bad items.
+- Which of the other symptoms a wrong item gets, that the most fitting cause is chosen, and that no other neighbor cures a size effect, even one of up to 8 items.
 - The repeats that confirm an example, and so `:unrepeatable` and whether neighbors changed an outcome.
 - How findings are grouped, and how small their examples are.
 - That a cap which covers a check leaves its report just the same.

@@ -202,6 +202,20 @@ fn check_replies<Item: Owned + Copy, Answer: Owned + Copy + Equal>(
     }
   }
 
+  // And it means that each bad sample was sent before and after a good one, and that two good ones
+  // were sent as a pair that can be told apart, if there are any.
+  claim if succeeds and result.is_independent() {
+    any bench.establish<Item, Answer> returned baseline {
+      baseline.solos.size == samples.size
+        and survey.was_each_bad_paired(baseline)
+        and if blind.has_pair_apart(baseline.solos, is_close) {
+          any bench.Bench<Item, Answer>.submit returned trial {
+            trial.batch is [one, other] and blind.are_apart(baseline.solos, one, other, is_close)
+          }
+        }
+    }
+  }
+
   var budget = Budget.new(options.max_calls)
   baseline = bench.establish(samples, promise, labeled, options.repeats, edit budget, ask, is_close)
   found = survey.survey(baseline, options, edit budget, size_of, ask, is_close)

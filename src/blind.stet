@@ -78,7 +78,16 @@ pub fn pair_apart<Answer: Equal>(
   // Closeness needn't be transitive or symmetric, so each two different answers are tried, both
   // ways round.
   var different = List<Size>()
-  for sample in good {
+  for done, sample in good {
+    invariant every known in different { solos.get(known) is some(:ok(_)) }
+    invariant every earlier in good[..done] {
+      any known in different { solos.get(known) == solos.get(earlier) }
+    }
+
+    invariant every one in different {
+      every other in different { not are_apart(solos, one, other, is_close) }
+    }
+
     if different.any(known => solos[known] == solos[sample]) { continue }
 
     :ok(answer) = solos[sample] else panic("a good sample has an answer")
@@ -104,6 +113,15 @@ pub spec fn are_apart<Answer: Equal>(
     and solos.get(other) is some(:ok(answer))
     and answer != alone
     and not (is_close(answer, alone) and is_close(alone, answer))
+}
+
+pub spec fn has_pair_apart<Answer: Equal>(
+  solos: [Solo<Answer>],
+  is_close: fn(Answer, Answer) -> Bool,
+) -> Bool {
+  any one in 0..solos.size {
+    any other in 0..solos.size { are_apart(solos, one, other, is_close) }
+  }
 }
 
 // A pass needs a batch, and two for each bad sample, or three if a second chunk is promised and

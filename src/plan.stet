@@ -96,7 +96,7 @@ pub fn batches(
 
 // The fewest batches that a pass can rest on, which leaves room for the whole opening.
 pub fn fewest_batches(bad_samples: Size, promise: Promise, options: Options) -> Int {
-  1 + bad_samples * if tested_chunk(promise, options) is none { 2 } else { 3 }
+  if tested_chunk(promise, options) is none { 1 + 2 * bad_samples } else { 1 + 3 * bad_samples }
 }
 
 // The batches that every check starts with. The first shows a mix-up, and the others show how far

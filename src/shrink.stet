@@ -2,6 +2,7 @@
 
 import ./bench { Trial }
 import ./budget { OutOfCalls }
+import ./judge { Length, Promise }
 
 // A fault that needs a long batch survives no cut, and trying every place would take a call for
 // each item. This many still tries every place in a short batch.
@@ -74,9 +75,10 @@ fn cut<Item: Owned + Copy, Answer: Owned + Copy + Equal>(
   none
 }
 
-// Tries leaving out all the copies of each sample, then each promised chunk, and then each item.
-// That finds what `shrink` can't, where the items that a fault needs are scattered among others,
-// but it takes far more calls. If they run out, it returns the smallest so far.
+// Tries leaving out all the copies of each sample, then each promised chunk, and then each item,
+// until none can be. That finds what `shrink` can't, where the items that a fault needs are
+// scattered among others, but it takes far more calls. If they run out, it returns the smallest so
+// far.
 pub fn pare<Item: Owned + Copy, Answer: Owned + Copy + Equal>(
   take trial: Trial<Item, Answer>,
   submit: fn([Size]) -> Trial<Item, Answer> fails OutOfCalls,
@@ -84,36 +86,54 @@ pub fn pare<Item: Owned + Copy, Answer: Owned + Copy + Equal>(
 ) -> Trial<Item, Answer> {
   claim result.batch.size <= old trial.batch.size
 
+  // `shrink` has already tried each item of a short batch.
+  if trial.batch.size <= cuts_per_width and trial.promise is not :per_chunk(_) { return trial }
+
   var smallest = trial
-  samples = Set.of(smallest.batch).keys()
-  if samples.size <= most_parts {
-    for sample in samples {
-      invariant smallest.batch.size <= old trial.batch.size
-
-      rest = smallest.batch.filter(other => other != sample)
-      if rest.is_empty() { continue }
-      smaller = submit(rest) catch OutOfCalls(_) { return smallest }
-      if shows_fault(smaller) { smallest = smaller }
-    }
-  }
-
-  // Leaving out less than a whole chunk moves the later items into other chunks.
-  chunk = if smallest.promise is :per_chunk(length) { length } else { 1 }
-  for width in Set.of([chunk, 1]) {
+  loop {
     invariant smallest.batch.size <= old trial.batch.size
 
-    parts = smallest.batch.size.ceil_div(width)
-    if parts > most_parts { continue }
-    for part in reverse 0..parts {
-      invariant smallest.batch.size <= old trial.batch.size
+    size_before = smallest.batch.size
+    for part in parts(smallest.batch, smallest.promise) {
+      invariant smallest.batch.size <= size_before
 
-      start = part * width
-      rest = smallest.batch[..start] + smallest.batch[min(start + width, smallest.batch.size)..]
-      if rest.is_empty() { continue }
+      rest = without(smallest.batch, part)
+      if rest.is_empty() or rest.size == smallest.batch.size { continue }
       smaller = submit(rest) catch OutOfCalls(_) { return smallest }
       if shows_fault(smaller) { smallest = smaller }
     }
+
+    if smallest.batch.size == size_before { return smallest }
+  }
+}
+
+// Something to leave out of a batch: all the copies of a sample, or a run of items with its start
+// and its width.
+type Part = copies_of(Size) | run(Size, Length)
+
+// The runs are listed from the end, so that leaving one out doesn't move those still to be tried.
+fn parts(batch: [Size], promise: Promise) -> List<Part> {
+  var found = List<Part>()
+  samples = Set.of(batch).keys()
+  if samples.size <= most_parts { found += samples.map(sample => Part.copies_of(sample)) }
+
+  // Leaving out less than a whole chunk moves the later items into other chunks.
+  chunk: Length = if promise is :per_chunk(length) { length } else { 1 }
+  for width in Set<Length>.of([chunk, 1]) {
+    count = batch.size.ceil_div(width)
+    if count > most_parts { continue }
+    for at in reverse 0..count { found.push(:run(at * width, width)) }
   }
 
-  smallest
+  found
+}
+
+// Earlier parts may have taken this one with them, and then the batch comes back as it is.
+fn without(batch: [Size], part: Part) -> List<Size> {
+  claim result.size <= batch.size
+
+  match part {
+    :copies_of(sample) => batch.filter(other => other != sample)
+    :run(start, width) => batch.first_items(start) + batch[min(start + width, batch.size)..]
+  }
 }

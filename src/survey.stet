@@ -68,12 +68,12 @@ pub fn survey<Item: Owned + Copy, Answer: Owned + Copy + Equal>(
     every plan.batches returned planned { result.tally() == planned.size + baseline.solos.size }
   }
 
+  // A whole check always has batches enough for a pass, at one for each call.
   claim if succeeds
       and result.is_independent()
       and not budget.has_run_out
-      and baseline.untried == 0
-      and options.max_length != 1 {
-    result.right_batches >= blind.batches_for_pass(result.bad_samples, baseline.promise, options)
+      and baseline.untried == 0 {
+    options.max_length == 1 or bench.call.calls.size > 3 * result.bad_samples
   }
 
   // It's a pass exactly when no sample is miscounted, and every call came out right.
@@ -87,6 +87,20 @@ pub fn survey<Item: Owned + Copy, Answer: Owned + Copy + Equal>(
       and options.max_length != 1
       and result.right_batches >= 1 {
     any Bench<Item, Answer>.submit returned trial { trial.batch.size >= 2 }
+  }
+
+  // With calls enough for a pass, it means that the pairs which could show a fault were tried.
+  claim if succeeds
+      and result.is_independent()
+      and options.max_length != 1
+      and result.right_batches
+        >= blind.batches_for_pass(result.bad_samples, baseline.promise, options) {
+    was_each_bad_paired(baseline)
+      and if blind.has_pair_apart(baseline.solos, is_close) {
+        any Bench<Item, Answer>.submit returned trial {
+          trial.batch is [one, other] and blind.are_apart(baseline.solos, one, other, is_close)
+        }
+      }
   }
 
   // If chunks are promised and a second one is allowed, then a pass means that each bad sample was
@@ -138,6 +152,7 @@ pub fn survey<Item: Owned + Copy, Answer: Owned + Copy + Equal>(
   ranked = good.sorted_by(index => size_of(baseline.samples[index]))
   apart = blind.pair_apart(baseline.solos, ranked, is_close)
   planned = plan.batches(ranked, bad, apart, baseline.promise, options)
+  prove options.max_length == 1 or planned.size >= 2 * bad.size
   spec before_plan = budget
   run_each(edit found, planned, baseline, ranked, options, edit budget, ask, is_close)
 
@@ -152,11 +167,31 @@ pub fn survey<Item: Owned + Copy, Answer: Owned + Copy + Equal>(
     planned.first() is some(batch) and batch.size >= 2 and was_run(baseline, batch)
   }
 
+  spec fewest = blind.batches_for_pass(bad.size, baseline.promise, options)
+  spec is_opened = options.max_length != 1 and before_plan.covers(fewest) and found.is_independent()
+  prove fewest == plan.fewest_batches(bad.size, baseline.promise, options)
+  prove if is_opened {
+    every batch in planned.first_items(fewest) { was_run(baseline, batch) }
+  }
+
+  prove if is_opened { was_each_bad_paired(baseline) } by {
+    prove every sample in bad {
+      any partner in ranked {
+        was_pair_run<Item, Answer>(partner, sample) and was_pair_run<Item, Answer>(sample, partner)
+      }
+    }
+
+    prove every partner in ranked { baseline.solos.get(partner) is some(:ok(_)) }
+    prove every index, solo in baseline.solos { solo is :ok(_) or bad.has(index) }
+  }
+
+  prove if is_opened and apart is some((one, other)) { was_pair_run<Item, Answer>(one, other) }
+  prove if apart is none { not blind.has_pair_apart(baseline.solos, is_close) }
+
   // The plan gave each bad sample a good second chunk, and a right reply has to let that succeed.
   prove if baseline.promise is :per_chunk(chunk)
       and chunk < (options.max_length else chunk + 1)
-      and before_plan.covers(blind.batches_for_pass(bad.size, baseline.promise, options))
-      and found.is_independent() {
+      and is_opened {
     every sample in bad {
       any Bench<Item, Answer>.submit returned trial {
         trial.batch.has(sample) and has_good_second_chunk(trial)
@@ -168,8 +203,24 @@ pub fn survey<Item: Owned + Copy, Answer: Owned + Copy + Equal>(
     if has_good_second_chunk(trial) and trial.is_right() { has_success(trial) }
   }
 
+  prove if baseline.promise is :per_chunk(chunk)
+      and chunk < (options.max_length else chunk + 1)
+      and is_opened {
+    every index, solo in baseline.solos {
+      solo is :ok(_)
+        or any Bench<Item, Answer>.submit returned trial {
+          trial.batch.has(index) and has_success(trial)
+        }
+    }
+  } by {
+    prove are_all_right<Item, Answer>()
+    prove every index, solo in baseline.solos { solo is :ok(_) or bad.has(index) }
+  }
+
   // A batch may have left something behind, as in a cache, that changes a solo result.
   rechecked = ranked + bad.filter(index => baseline.solos[index] is not :miscounted(_))
+  prove miscounted.size + rechecked.size == baseline.solos.size
+  prove if not has_miscount { baseline.solos.size > bad.size }
   run_each(
     edit found,
     rechecked.map(index => List.filled(1, index)),
@@ -181,8 +232,19 @@ pub fn survey<Item: Owned + Copy, Answer: Owned + Copy + Equal>(
     is_close,
   )
 
+  prove if not budget.has_run_out { found.tally() == planned.size + baseline.solos.size }
   prove if found.is_independent() { before_plan.covers(found.right_batches) }
   found.close(budget)
+  prove found.bad_samples == bad.size
+  prove if found.is_independent() and options.max_length != 1 and found.right_batches >= fewest {
+    is_opened
+  }
+
+  prove if found.is_independent() { found.right_batches == bench.call.calls.size }
+  prove if found.is_independent() and not budget.has_run_out {
+    found.right_batches == planned.size + baseline.solos.size and baseline.solos.size > bad.size
+  }
+
   found
 }
 
@@ -195,6 +257,28 @@ spec fn was_run<Item: Owned + Copy, Answer: Owned + Copy + Equal>(
     trial.batch == batch
       and trial.promise == baseline.promise
       and every at, index in batch { baseline.solos.get(index) == trial.solos[at] }
+  }
+}
+
+// Whether each sample that isn't good has been submitted both after and before a good one.
+pub spec fn was_each_bad_paired<Item: Owned + Copy, Answer: Owned + Copy + Equal>(
+  baseline: Bench<Item, Answer>,
+) -> Bool {
+  every index, solo in baseline.solos {
+    solo is :ok(_) or any partner, other in baseline.solos {
+      other is :ok(_)
+        and was_pair_run<Item, Answer>(partner, index)
+        and was_pair_run<Item, Answer>(index, partner)
+    }
+  }
+}
+
+spec fn was_pair_run<Item: Owned + Copy, Answer: Owned + Copy + Equal>(
+  one: Int,
+  other: Int,
+) -> Bool {
+  any Bench<Item, Answer>.submit returned trial {
+    trial.batch is [first, second] and first == one and second == other
   }
 }
 
@@ -316,7 +400,10 @@ fn record<Item: Owned + Copy, Answer: Owned + Copy + Equal>(
   if trial.is_right() {
     found.add_right_batch()
   } else {
-    finding = look_into(trial, found.findings, baseline, good, options, edit budget, ask, is_close)
+    finding = look_into(trial, found, baseline, good, options, edit budget, ask, is_close)
+    prove budget.cap == old budget.cap
+    prove budget.spent == old budget.spent + bench.call.calls.size
+    prove budget.has_run_out or not old budget.has_run_out
     found.add_finding(finding)
   }
 }
@@ -324,7 +411,7 @@ fn record<Item: Owned + Copy, Answer: Owned + Copy + Equal>(
 // Diagnoses a wrong trial, with whatever calls are left.
 fn look_into<Item: Owned + Copy, Answer: Owned + Copy + Equal>(
   take trial: Trial<Item, Answer>,
-  known: [Finding<Item, Answer>],
+  found: Report<Item, Answer>,
   baseline: Bench<Item, Answer>,
   good: [Size],
   options: Options,
@@ -341,7 +428,7 @@ fn look_into<Item: Owned + Copy, Answer: Owned + Copy + Equal>(
   claim budget.has_run_out or not old budget.has_run_out
 
   twinless = twins.merged(trial, is_close)
-  diagnose.diagnose(trial, twinless, good, known, options, next => {
+  diagnose.diagnose(trial, twinless, good, found.findings, options, next => {
     invariant budget.cap == old budget.cap and (budget.has_run_out or not old budget.has_run_out)
 
     budget.spend()

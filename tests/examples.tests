@@ -53,7 +53,19 @@ fn Scales.run(self, batch: [Int]) -> List<Outcome<Int>> {
 
 fn Scales.is_right(self, batch: [Int]) -> Bool { @run(batch) == imported(@promise, batch) }
 
-test "no item or promised chunk can be left out of an example, however its fault is scattered" (
+// Whether the batch goes wrong, and no longer does if any item or promised chunk is left out.
+fn Scales.needs_all_of(self, batch: [Int]) -> Bool {
+  chunk = if @promise is :per_chunk(length) { length } else { 1 }
+  for width in [1, chunk] {
+    for start in 0..batch.size by width {
+      if not @is_right(batch[..start] + batch[min(start + width, batch.size)..]) { return false }
+    }
+  }
+
+  not @is_right(batch)
+}
+
+test "an example is as short as a batch that needs every item, however its fault is scattered" (
   weights: [Weight; 6],
   most: Most,
   harm: Harm,
@@ -63,12 +75,19 @@ test "no item or promised chunk can be left out of an example, however its fault
   promise: Promise = if chunk is some(length) { :per_chunk(length) } else { :per_item }
   scales = Scales { weights, most, harm, promise }
   options = Options { limits: [40], repeats: 1, seed }
-  for found in check(weighed, promise, batch => scales.run(batch), options).findings {
+  var sent = List<List<Int>>()
+  report = check(weighed, promise, batch => {
+    sent.push(copy batch)
+    scales.run(batch)
+  }, options)
+
+  // There's one symptom, and only its smallest example is sure to have been pared.
+  // To blame a neighbor, others are replaced, and that may leave the example with weight to spare.
+  // It's still as short as the batch that it came from.
+  if report.findings.min_by(each => each.example.items.size) is some(found) {
     items = found.example.items
-    for width in [1, Int(chunk else 1)] {
-      for start in 0..items.size by width {
-        expect scales.is_right(items[..start] + items[min(start + width, items.size)..])
-      }
-    }
+    expect scales.needs_all_of(items)
+      or (found.cause is :neighbor_effect(_)
+        and sent.any(batch => batch.size == items.size and scales.needs_all_of(batch)))
   }
 }
