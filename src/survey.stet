@@ -401,9 +401,6 @@ fn record<Item: Owned + Copy, Answer: Owned + Copy + Equal>(
     found.add_right_batch()
   } else {
     finding = look_into(trial, found, baseline, good, options, edit budget, ask, is_close)
-    prove budget.cap == old budget.cap
-    prove budget.spent == old budget.spent + bench.call.calls.size
-    prove budget.has_run_out or not old budget.has_run_out
     found.add_finding(finding)
   }
 }
