@@ -391,8 +391,12 @@ fn record<Item: Owned + Copy, Answer: Owned + Copy + Equal>(
   ask: fn([Item], [Text]) -> Reply<Answer>,
   is_close: fn(Answer, Answer) -> Bool,
 ) {
+  // These are the parts of `Budget.follows`, which are quicker to prove one by one.
+  claim budget.cap == old budget.cap
+  claim budget.spent == old budget.spent + bench.call.calls.size
+  claim budget.has_run_out or not old budget.has_run_out
+
   claim found.tally() == (old found).tally() + 1
-  claim budget.follows(old budget, bench.call.calls.size)
   claim if found.is_independent() { bench.call.calls.size == 0 }
   claim found.is_independent()
     == ((old found).is_independent() and every symptom in old trial.symptoms { symptom is none })
@@ -418,8 +422,6 @@ fn look_into<Item: Owned + Copy, Answer: Owned + Copy + Equal>(
 ) -> Finding<Item, Answer> {
   require not trial.is_right()
   claim result.batches == 1
-
-  // These are the parts of `Budget.follows`, which are quicker to prove one by one.
   claim budget.cap == old budget.cap
   claim budget.spent == old budget.spent + bench.call.calls.size
   claim budget.has_run_out or not old budget.has_run_out
