@@ -65,7 +65,15 @@ fn Scales.needs_all_of(self, batch: [Int]) -> Bool {
   not @is_right(batch)
 }
 
-test "an example is as short as a batch that needs every item, however its fault is scattered" (
+test "an example is pared even if the other effect has a smaller one with the same symptom" {
+  promise = Promise.per_chunk(9)
+  scales = Scales { weights: [2, 1, 1, 2, 0, 0], most: 6, harm: :fails_good_items, promise }
+  report = check(weighed, promise, batch => scales.run(batch), Options { limits: [40], repeats: 1 })
+  expect not report.is_independent()
+  for found in report.findings { expect scales.needs_all_of(found.example.items) }
+}
+
+test "no item or promised chunk can be left out of an example, however its fault is scattered" (
   weights: [Weight; 6],
   most: Most,
   harm: Harm,
@@ -75,19 +83,7 @@ test "an example is as short as a batch that needs every item, however its fault
   promise: Promise = if chunk is some(length) { :per_chunk(length) } else { :per_item }
   scales = Scales { weights, most, harm, promise }
   options = Options { limits: [40], repeats: 1, seed }
-  var sent = List<List<Int>>()
-  report = check(weighed, promise, batch => {
-    sent.push(copy batch)
-    scales.run(batch)
-  }, options)
-
-  // There's one symptom, and only its smallest example is sure to have been pared.
-  // To blame a neighbor, others are replaced, and that may leave the example with weight to spare.
-  // It's still as short as the batch that it came from.
-  if report.findings.min_by(each => each.example.items.size) is some(found) {
-    items = found.example.items
-    expect scales.needs_all_of(items)
-      or (found.cause is :neighbor_effect(_)
-        and sent.any(batch => batch.size == items.size and scales.needs_all_of(batch)))
+  for found in check(weighed, promise, batch => scales.run(batch), options).findings {
+    expect scales.needs_all_of(found.example.items)
   }
 }
