@@ -45,7 +45,7 @@ These hold whether my function replies by position, by id or by key.
 - Neighbors are only replaced one at a time before a size effect's example would be shown. So a batch that's counted under a size effect with an example as small may be one that a single neighbor cures.
 - If other neighbors change a wrong outcome but none restores it, that's a size effect, and the finding says that they changed it. It doesn't say so of an outcome that also changes when the same batch is repeated.
 - Every wrong batch is shrunk while there are calls left, so a fault past a limit of 100,000 takes about a minute. Answers are only compared by `==`, so a permutation that needs 4,000 different ones takes half a minute, and twice as many take four times as long.
-- An example is pared before its cause is sought, so one that's no smaller than a neighbor or size effect with the same symptom isn't pared, even if it turns out to be the other effect.
+- Only an example that the report would show, since it's the first or smallest of its sort so far, is pared item by item. If the calls run out then, it keeps the cause and the example that it had, unless the smaller one shows a cause in one reply.
 - Findings are grouped by kind, and neighbor and size effects by symptom too. They're listed in the order found.
 - Each sample that got one outcome alone is run alone again at the end, if there are calls left. If it's now wrong, that's reported as unrepeatable.
 - Each bad sample starts one batch of good ones and ends another, at one past each limit or promised chunk, and at the longest length that the limits or `max_length` call for. A long batch may mishandle just one of them.

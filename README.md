@@ -212,7 +212,7 @@ Stray labels: "pad"
 | `:unrepeatable` | The same batch is sometimes right and sometimes wrong, or is wrong for different items |
 | `:unexplained` | The batch went wrong, and `max_calls` ran out before the cause was found |
 
-**The search for a small example has a limit.** Every wrong batch is shrunk by cutting out runs of items, at up to eight places for each width. If it's then the smallest so far with its cause or symptom, it's pared until none of these can be left out, or the calls run out: all the copies of a sample, a promised chunk, or a single item. Each of the three is only tried if there are at most 1,000 of them. So an example of more than 1,000 items may have some that play no part. Blaming a neighbor can then replace some items, though it keeps the length, and some quite different batch may be shorter still.
+**The search for a small example has a limit.** Every wrong batch is shrunk by cutting out runs of items, at up to eight places for each width. An example that the report will show is then pared, for as long as it gets smaller and the calls last: all the copies of each sample are left out in turn, then each promised chunk, and then each item. Each of the three is only tried if there are at most 1,000 of them. So no single item can be left out of an example of up to 1,000 without losing its fault, but a longer one may have items that play no part. Some quite different batch may still be shorter.
 
 **So has the search for a neighbor to blame.** The victim's neighbors are all replaced at once, by each of up to `partners` good samples and by a mixture. Before a size effect is shown with an example of at most 8 items, each neighbor is also replaced on its own. If you have no more good samples than `partners`, then no good sample in place of a single neighbor puts that example's item right. With a longer example or more samples, one might.
 

@@ -106,24 +106,6 @@ fn would_be_shown<Item: Owned + Copy, Answer: Owned + Copy + Equal>(
   not known.any(other => other.is_of_sort(kind, symptom) and other.example.items.size <= length)
 }
 
-// Whether no known finding of this trial's sort has an example as small. If its reply shows no
-// cause, it may turn out to be either effect.
-fn is_smallest_so_far<Item: Owned + Copy, Answer: Owned + Copy + Equal>(
-  trial: Trial<Item, Answer>,
-  known: [Finding<Item, Answer>],
-) -> Bool {
-  require not trial.is_right()
-
-  symptom = main_symptom(trial)
-  if visible_cause(trial) is some(cause) {
-    return would_be_shown(cause.kind(), symptom, trial.items.size, known)
-  }
-
-  [Kind.neighbor_effect, :size_effect].all(
-    kind => would_be_shown(kind, symptom, trial.items.size, known)
-  )
-}
-
 // Finds a small example of a trial that went wrong, and its cause. `twinless` is its batch from
 // `twins.merged`, `good` has the samples that succeed alone, and `known` has the findings so far.
 // There's a finding even if the calls run out.
@@ -138,16 +120,40 @@ pub fn diagnose<Item: Owned + Copy, Answer: Owned + Copy + Equal>(
   require not trial.is_right() and twinless.size == trial.batch.size
   claim result.batches == 1
 
-  plain = without_twins(trial, twinless, submit)
-  symptom = main_symptom(plain)
-  kind = visible_cause(plain)?.kind()
-  var example = shrink.shrink(plain, submit, smaller => shows_fault(smaller, kind, symptom))
+  var finding = classify(without_twins(trial, twinless, submit), good, known, options, submit)
 
-  // Hundreds of batches may go wrong in one way, so only the smallest so far is pared.
-  if is_smallest_so_far(example, known) {
-    example = shrink.pare(example, submit, smaller => shows_fault(smaller, kind, symptom))
+  // Hundreds of batches may go wrong in one way, so only an example that will be seen is pared.
+  while would_be_shown(finding.cause.kind(), finding.symptom, finding.example.items.size, known) {
+    invariant finding.batches == 1
+
+    symptom = main_symptom(finding.example)
+    kind = visible_cause(finding.example)?.kind()
+    pared = shrink.pare(finding.example, submit, smaller => shows_fault(smaller, kind, symptom))
+    if pared.batch.size == finding.example.batch.size { break }
+
+    // A cause is worth more than a smaller example, if the calls don't cover both.
+    closer = classify(pared, good, known, options, submit)
+    if closer.cause is :unexplained { break }
+    finding = closer
   }
 
+  finding
+}
+
+// Shrinks a trial that went wrong, and classifies what's left.
+fn classify<Item: Owned + Copy, Answer: Owned + Copy + Equal>(
+  take trial: Trial<Item, Answer>,
+  good: [Size],
+  known: [Finding<Item, Answer>],
+  options: Options,
+  submit: fn([Size]) -> Trial<Item, Answer> fails OutOfCalls,
+) -> Finding<Item, Answer> {
+  require not trial.is_right()
+  claim result.batches == 1
+
+  symptom = main_symptom(trial)
+  kind = visible_cause(trial)?.kind()
+  example = shrink.shrink(trial, submit, smaller => shows_fault(smaller, kind, symptom))
   if visible_cause(example) is some(cause) {
     return Finding { cause, symptom: main_symptom(example), example }
   }

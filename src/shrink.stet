@@ -75,10 +75,9 @@ fn cut<Item: Owned + Copy, Answer: Owned + Copy + Equal>(
   none
 }
 
-// Tries leaving out all the copies of each sample, then each promised chunk, and then each item,
-// until none can be. That finds what `shrink` can't, where the items that a fault needs are
-// scattered among others, but it takes far more calls. If they run out, it returns the smallest so
-// far.
+// Tries leaving out all the copies of each sample, then each promised chunk, and then each item.
+// That finds what `shrink` can't, where the items that a fault needs are scattered among others,
+// but it takes far more calls. If they run out, it returns the smallest so far.
 pub fn pare<Item: Owned + Copy, Answer: Owned + Copy + Equal>(
   take trial: Trial<Item, Answer>,
   submit: fn([Size]) -> Trial<Item, Answer> fails OutOfCalls,
@@ -86,25 +85,17 @@ pub fn pare<Item: Owned + Copy, Answer: Owned + Copy + Equal>(
 ) -> Trial<Item, Answer> {
   claim result.batch.size <= old trial.batch.size
 
-  // `shrink` has already tried each item of a short batch.
-  if trial.batch.size <= cuts_per_width and trial.promise is not :per_chunk(_) { return trial }
-
   var smallest = trial
-  loop {
+  for part in parts(smallest.batch, smallest.promise) {
     invariant smallest.batch.size <= old trial.batch.size
 
-    size_before = smallest.batch.size
-    for part in parts(smallest.batch, smallest.promise) {
-      invariant smallest.batch.size <= size_before
-
-      rest = without(smallest.batch, part)
-      if rest.is_empty() or rest.size == smallest.batch.size { continue }
-      smaller = submit(rest) catch OutOfCalls(_) { return smallest }
-      if shows_fault(smaller) { smallest = smaller }
-    }
-
-    if smallest.batch.size == size_before { return smallest }
+    rest = without(smallest.batch, part)
+    if rest.is_empty() or rest.size == smallest.batch.size { continue }
+    smaller = submit(rest) catch OutOfCalls(_) { break }
+    if shows_fault(smaller) { smallest = smaller }
   }
+
+  smallest
 }
 
 // Something to leave out of a batch: all the copies of a sample, or a run of items with its start
