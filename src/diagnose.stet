@@ -106,7 +106,11 @@ fn would_be_shown<Item: Owned + Copy, Answer: Owned + Copy + Equal>(
   not known.any(other => other.is_of_sort(kind, symptom) and other.example.items.size <= length)
 }
 
-// Finds a small example of a trial that went wrong, and its cause. `twinless` is its batch from
+internal fn Finding.would_be_shown(self, known: [Finding<Item, Answer>]) -> Bool {
+  would_be_shown(@cause.kind(), @symptom, @example.items.size, known)
+}
+
+// Shrinks a trial that went wrong, and classifies what's left. `twinless` is its batch from
 // `twins.merged`, `good` has the samples that succeed alone, and `known` has the findings so far.
 // There's a finding even if the calls run out.
 pub fn diagnose<Item: Owned + Copy, Answer: Owned + Copy + Equal>(
@@ -118,42 +122,12 @@ pub fn diagnose<Item: Owned + Copy, Answer: Owned + Copy + Equal>(
   submit: fn([Size]) -> Trial<Item, Answer> fails OutOfCalls,
 ) -> Finding<Item, Answer> {
   require not trial.is_right() and twinless.size == trial.batch.size
-  claim result.batches == 1
+  claim result.batches == 1 and result.example.batch.size <= old trial.batch.size
 
-  var finding = classify(without_twins(trial, twinless, submit), good, known, options, submit)
-
-  // Hundreds of batches may go wrong in one way, so only an example that will be seen is pared.
-  while would_be_shown(finding.cause.kind(), finding.symptom, finding.example.items.size, known) {
-    invariant finding.batches == 1
-
-    symptom = main_symptom(finding.example)
-    kind = visible_cause(finding.example)?.kind()
-    pared = shrink.pare(finding.example, submit, smaller => shows_fault(smaller, kind, symptom))
-    if pared.batch.size == finding.example.batch.size { break }
-
-    // A cause is worth more than a smaller example, if the calls don't cover both.
-    closer = classify(pared, good, known, options, submit)
-    if closer.cause is :unexplained { break }
-    finding = closer
-  }
-
-  finding
-}
-
-// Shrinks a trial that went wrong, and classifies what's left.
-fn classify<Item: Owned + Copy, Answer: Owned + Copy + Equal>(
-  take trial: Trial<Item, Answer>,
-  good: [Size],
-  known: [Finding<Item, Answer>],
-  options: Options,
-  submit: fn([Size]) -> Trial<Item, Answer> fails OutOfCalls,
-) -> Finding<Item, Answer> {
-  require not trial.is_right()
-  claim result.batches == 1
-
-  symptom = main_symptom(trial)
-  kind = visible_cause(trial)?.kind()
-  example = shrink.shrink(trial, submit, smaller => shows_fault(smaller, kind, symptom))
+  plain = without_twins(trial, twinless, submit)
+  symptom = main_symptom(plain)
+  kind = visible_cause(plain)?.kind()
+  example = shrink.shrink(plain, submit, smaller => shows_fault(smaller, kind, symptom))
   if visible_cause(example) is some(cause) {
     return Finding { cause, symptom: main_symptom(example), example }
   }
@@ -161,6 +135,16 @@ fn classify<Item: Owned + Copy, Answer: Owned + Copy + Equal>(
   experiment(example, good, known, options, submit) catch OutOfCalls(_) {
     Finding { cause: :unexplained, symptom: main_symptom(example), example }
   }
+}
+
+// Leaves out the parts of the example that its fault doesn't need, for as long as the calls last.
+internal fn Finding.pared_example(
+  self,
+  submit: fn([Size]) -> Trial<Item, Answer> fails OutOfCalls,
+) -> Trial<Item, Answer> {
+  symptom = main_symptom(@example)
+  kind = visible_cause(@example)?.kind()
+  shrink.pare(copy @example, submit, smaller => shows_fault(smaller, kind, symptom))
 }
 
 // Tries the batch again without twins, and returns that trial if the fault doesn't need them.
@@ -237,7 +221,9 @@ fn experiment<Item: Owned + Copy, Answer: Owned + Copy + Equal>(
   submit: fn([Size]) -> Trial<Item, Answer> fails OutOfCalls,
 ) -> Finding<Item, Answer> {
   require not example.is_right()
-  claim if succeeds { result.batches == 1 }
+  claim if succeeds {
+    result.batches == 1 and result.example.batch.size == old example.batch.size
+  }
 
   symptom = main_symptom(example)
   if not is_repeatable(example, options.repeats, submit) { return unrepeatable(example) }

@@ -165,28 +165,8 @@ test "a size effect is unexplained until it's known whether neighbors change the
     sums(numbers)
   })
 
-  // One of those calls was the wrong batch itself, and the last four only try to pare the example.
-  expect diagnosed_within(needed - 6, [0, 1], sums).cause is :unexplained
-  expect diagnosed_within(needed - each(1..=5), [0, 1], sums).cause
+  // One of those calls was the wrong batch itself.
+  expect diagnosed_within(needed - 2, [0, 1], sums).cause is :unexplained
+  expect diagnosed_within(needed - 1, [0, 1], sums).cause
     is :size_effect(SizeEffect { victim: 1, varies_with_neighbors: true })
-}
-
-fn upset_by_twenty_twos(numbers: [Int]) -> List<Int> {
-  has_too_many = numbers.count(number => number == 2) >= 20
-  numbers.map(number => if number == 2 and has_too_many { 9 } else { number })
-}
-
-test "each further call leaves the example as small, while it's pared and after" {
-  batch = plan.in_turn([0, 2, 1, 3, 1], 100)
-  found = List.filled_by(400, calls => diagnosed_within(calls, batch, upset_by_twenty_twos))
-  expect found.map(each => each.example.items.size).reversed().is_sorted()
-  expect found[399].cause is :neighbor_effect(_) and found[399].example.items.size == 20
-}
-
-test "a cause that has been found isn't lost if the calls run out while its example is pared" {
-  batch = plan.in_turn([0, 2, 1, 3, 1], 100)
-  found = List.filled_by(400, calls => diagnosed_within(calls, batch, upset_by_twenty_twos))
-  explained = found.find_where(each => each.cause is :neighbor_effect(_)) else panic("it never was")
-  expect found[explained..].all(each => each.cause is :neighbor_effect(_))
-  expect found[explained].example.items.size > 20
 }

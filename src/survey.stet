@@ -403,14 +403,70 @@ fn record<Item: Owned + Copy, Answer: Owned + Copy + Equal>(
 
   if trial.is_right() {
     found.add_right_batch()
-  } else {
-    finding = look_into(trial, found, baseline, good, options, edit budget, ask, is_close)
-    found.add_finding(finding)
+    return
   }
+
+  var finding = look_into(trial, found, baseline, good, options, edit budget, ask, is_close)
+
+  // Hundreds of batches may go wrong in one way, so only an example that will be seen is pared.
+  while finding.would_be_shown(found.findings) {
+    invariant finding.batches == 1 and finding.example.batch.size <= old trial.batch.size
+    invariant budget.cap == old budget.cap and (budget.has_run_out or not old budget.has_run_out)
+    invariant budget.spent == old budget.spent + bench.call.calls.size
+
+    smaller = pare(finding, baseline, edit budget, ask, is_close) else break
+
+    // allow(slow-guard): a diagnosis goes through the whole trial anyway
+    closer = look_into(smaller, found, baseline, good, options, edit budget, ask, is_close)
+
+    // A cause is worth more than a smaller example, if the calls don't cover both.
+    if closer.cause is :unexplained { break }
+    finding = closer
+  }
+
+  found.add_finding(finding)
 }
 
 // Diagnoses a wrong trial, with whatever calls are left.
 fn look_into<Item: Owned + Copy, Answer: Owned + Copy + Equal>(
+  take trial: Trial<Item, Answer>,
+  found: Report<Item, Answer>,
+  baseline: Bench<Item, Answer>,
+  good: [Size],
+  options: Options,
+  edit budget: Budget,
+  ask: fn([Item], [Text]) -> Reply<Answer>,
+  is_close: fn(Answer, Answer) -> Bool,
+) -> Finding<Item, Answer> {
+  require not trial.is_right()
+  claim result.batches == 1 and result.example.batch.size <= old trial.batch.size
+  claim budget.cap == old budget.cap
+  claim budget.spent == old budget.spent + bench.call.calls.size
+  claim budget.has_run_out or not old budget.has_run_out
+
+  diagnose_on_budget(trial, found, baseline, good, options, edit budget, ask, is_close)
+}
+
+// A smaller trial with the finding's fault, if paring finds one with the calls that are left.
+fn pare<Item: Owned + Copy, Answer: Owned + Copy + Equal>(
+  finding: Finding<Item, Answer>,
+  baseline: Bench<Item, Answer>,
+  edit budget: Budget,
+  ask: fn([Item], [Text]) -> Reply<Answer>,
+  is_close: fn(Answer, Answer) -> Bool,
+) -> Trial<Item, Answer>? {
+  claim if result is some(smaller) { smaller.batch.size < finding.example.batch.size }
+  claim budget.cap == old budget.cap
+  claim budget.spent == old budget.spent + bench.call.calls.size
+  claim budget.has_run_out or not old budget.has_run_out
+
+  pared = pare_on_budget(finding, baseline, edit budget, ask, is_close)
+  if pared.batch.size < finding.example.batch.size { pared } else { none }
+}
+
+// The prover reads the code of a function that has a closure, instead of using its claims. So the
+// last two functions keep the closures out of `look_into` and `pare`, whose claims `record` needs.
+fn diagnose_on_budget<Item: Owned + Copy, Answer: Owned + Copy + Equal>(
   take trial: Trial<Item, Answer>,
   found: Report<Item, Answer>,
   baseline: Bench<Item, Answer>,
@@ -428,6 +484,21 @@ fn look_into<Item: Owned + Copy, Answer: Owned + Copy + Equal>(
 
   twinless = twins.merged(trial, is_close)
   diagnose.diagnose(trial, twinless, good, found.findings, options, next => {
+    invariant budget.cap == old budget.cap and (budget.has_run_out or not old budget.has_run_out)
+
+    budget.spend()
+    baseline.submit(next, ask, is_close)
+  })
+}
+
+fn pare_on_budget<Item: Owned + Copy, Answer: Owned + Copy + Equal>(
+  finding: Finding<Item, Answer>,
+  baseline: Bench<Item, Answer>,
+  edit budget: Budget,
+  ask: fn([Item], [Text]) -> Reply<Answer>,
+  is_close: fn(Answer, Answer) -> Bool,
+) -> Trial<Item, Answer> {
+  finding.pared_example(next => {
     invariant budget.cap == old budget.cap and (budget.has_run_out or not old budget.has_run_out)
 
     budget.spend()

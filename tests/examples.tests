@@ -1,5 +1,5 @@
 // An example has no items that play no part in its fault.
-import batchcheck { check, Options, Outcome, Promise }
+import batchcheck { check, Finding, Options, Outcome, Promise }
 import ./bad_limits { gives_up }
 import ./faulty { Small }
 import ./labeled { imported, only_finding }
@@ -86,4 +86,26 @@ test "no item or promised chunk can be left out of an example, however its fault
   for found in check(weighed, promise, batch => scales.run(batch), options).findings {
     expect scales.needs_all_of(found.example.items)
   }
+}
+
+test "while an example is pared, a further call never loses its cause or makes it longer" {
+  scales = Scales {
+    weights: [0, 1, 0, 0, 1, 0],
+    most: 12,
+    harm: :fails_good_items,
+    promise: :per_item,
+  }
+
+  var found = List<Finding<Int, Int>>()
+  for cap in 100..700 {
+    options = Options { limits: [40], repeats: 1, max_calls: cap }
+    report = check(weighed, :per_item, batch => scales.run(batch), options)
+    if report.findings.first() is some(first) { found.push(first) }
+  }
+
+  lengths = found.map(each => each.example.items.size)
+  explained = found.find_where(each => each.cause is :neighbor_effect(_)) else panic("it never was")
+  expect found[explained..].all(each => each.cause is :neighbor_effect(_))
+  expect lengths.reversed().is_sorted()
+  expect lengths[explained] > 13 and lengths.last() == 13
 }
