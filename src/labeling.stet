@@ -75,6 +75,9 @@ pub spec fn are_distinct(keys: [Text]) -> Bool {
 pub fn Labeling.labels(self, batch: [Size]) -> List<Text> {
   // No two items have the same id, even if they're copies of one sample.
   claim if self is :by_id { result.size == batch.size and are_distinct(result) }
+  claim if self is :by_key(keys) {
+    result.size == batch.size and every at, index in batch { keys.get(index) == result[at] }
+  }
 
   match self {
     :by_position => []

@@ -406,25 +406,26 @@ fn record<Item: Owned + Copy, Answer: Owned + Copy + Equal>(
     return
   }
 
-  var finding = look_into(trial, found, baseline, good, options, edit budget, ask, is_close)
-
-  // Hundreds of batches may go wrong in one way, so only an example that will be seen is pared.
-  while finding.would_be_shown(found.findings) {
-    invariant finding.batches == 1 and finding.example.batch.size <= old trial.batch.size
+  var wrong = trial
+  var earlier: Finding<Item, Answer>? = none
+  loop {
+    invariant wrong.batch.size <= old trial.batch.size
+    invariant if earlier is some(finding) { finding.batches == 1 }
     invariant budget.cap == old budget.cap and (budget.has_run_out or not old budget.has_run_out)
     invariant budget.spent == old budget.spent + bench.call.calls.size
 
-    smaller = pare(finding, baseline, edit budget, ask, is_close) else break
-
     // allow(slow-guard): a diagnosis goes through the whole trial anyway
-    closer = look_into(smaller, found, baseline, good, options, edit budget, ask, is_close)
+    finding = look_into(wrong, found, baseline, good, options, edit budget, ask, is_close)
 
     // A cause is worth more than a smaller example, if the calls don't cover both.
-    if closer.cause is :unexplained { break }
-    finding = closer
-  }
+    if finding.cause is :unexplained { return found.add_finding(earlier else finding) }
 
-  found.add_finding(finding)
+    // Hundreds of batches may go wrong in one way, so only an example that will be seen is pared.
+    if not finding.would_be_shown(found.findings) { return found.add_finding(finding) }
+    wrong =
+      pare(finding, baseline, edit budget, ask, is_close) else return found.add_finding(finding)
+    earlier = finding
+  }
 }
 
 // Diagnoses a wrong trial, with whatever calls are left.
