@@ -25,6 +25,20 @@ test "a lookup that gives up at a bad item fails the next one needlessly" {
   expect found.example.symptoms == [none, :needless_failure]
 }
 
+test "an empty reason that absence stands for is shown in quotes" {
+  report = check_by_key(rows, :per_item, key_of, batch => {
+    by_key(batch[..batch.find_where(row => row < 0) else batch.size])
+  }, absent: :failed(""))
+
+  found = only_finding(report)
+  expect found.cause is :neighbor_effect(_) and found.example.items == [-1, 1]
+  expect report.problems().ends_with("""
+      #  label  item  alone       in this batch
+      0  "-1"   -1    failed: ""  failed: ""
+      1  "1"    1     2           failed: ""
+    """)
+}
+
 fn failures(sent: [Identified<Int>]) -> List<Entry<Int>> {
   by_id(sent.filter(each => each.item < 0))
 }

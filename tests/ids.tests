@@ -42,6 +42,11 @@ test "numbering the entries from 1 is a permutation" {
   expect found.cause is :permutation and found.example.labels == ["2", "1"]
 }
 
+test "numbering the entries from 1 passes if the items are taken last to first" {
+  report = check_by_id(rows, :per_item, sent => numbered_from(1, sent.reversed()))
+  expect report.is_independent() and report.batches() == 546
+}
+
 test "numbering the entries from 0 is a miscount, and no batch is tried" {
   report = check_by_id(rows, :per_item, sent => numbered_from(0, sent))
   found = only_finding(report)

@@ -1,7 +1,8 @@
 // Whatever the samples and the cap, a pass rests on batches that could have shown a fault.
-import batchcheck { BlindCheck, check, Length, Options, Promise, Report }
+import batchcheck { BlindCheck, check, check_by_id, check_by_key, Length, Options, Promise, Report }
 import ./faulty { Small, Tolerance }
-import ./labeled { imported }
+import ./labeled { by_id, by_key, imported, items_of, key_of }
+import ./subjects { rows }
 
 type GoodRows = List<Small> where 2 <= it.size <= 12
 type Few = Size where it <= 4
@@ -93,4 +94,23 @@ test "a pass takes one batch, and two for each bad sample, or three with a secon
   var calls = List<List<Int>>()
   expect setup.checked(lowest - 1, edit calls) fails BlindCheck.too_few_calls
   expect setup.checked(lowest, edit calls).is_independent()
+}
+
+test "by id and by key, the opening pairs are made with the sample that size_of ranks smallest" {
+  options = Options { max_calls: 60 }
+  var calls = List<List<Int>>()
+  report = if each(true, false) {
+    check_by_id(rows, :per_item, sent => {
+      calls.push(items_of(sent))
+      by_id(sent)
+    }, options, size_of: row => -row)
+  } else {
+    check_by_key(rows, :per_item, key_of, batch => {
+      calls.push(copy batch)
+      by_key(batch)
+    }, options, size_of: row => -row)
+  }
+
+  expect report.is_independent()
+  expect calls[55..] == [[3, 2], [3, -1], [-1, 3], [3, -2], [-2, 3]]
 }

@@ -1,5 +1,46 @@
-// README.md's examples of a check by id and by key.
-import batchcheck { Entry, Identified }
+// README.md's examples, and the reports and numbers that it shows.
+import batchcheck { Entry, Identified, Options, Outcome }
+import ./subjects { import_row, rows_up_to }
+
+fn length(word: Str) -> Outcome<Int> {
+  if word.is_empty() { :failed("empty word") } else { :ok(word.size) }
+}
+
+// This sorts the words, and forgets to put the outcomes back in order.
+fn lengths(words: [Text]) -> List<Outcome<Int>> { words.sorted().map(length) }
+
+test "the first example gives the report that's shown, and passes without the sort" {
+  samples: List<Text> = ["ox", "heron", "albatross", ""]
+  expect batchcheck.check(samples, :per_item, lengths).problems() == """
+    325 of 498 batches went wrong (samples: 3 good, 1 bad).
+
+    Permutation in 325 batches: an item's answer isn't the one that it gets alone.
+    The outcomes are the solo results, in another order.
+      #  item     alone  in this batch
+      0  "ox"     2      5
+      1  "heron"  5      2
+    """
+  expect batchcheck.check(samples, :per_item, words => words.map(length)).problems() == ""
+}
+
+// The length of each batch that a correct function is given.
+fn batch_lengths(samples: [Int], options: Options) -> List<Size> {
+  var given = List<Size>()
+  report = batchcheck.check(samples, :per_item, batch => {
+    given.push(batch.size)
+    batch.map(import_row)
+  }, options)
+
+  expect report.is_independent()
+  given
+}
+
+test "a correct function gets as far under each cap as the table says" {
+  (good, at_200, at_400, calls) = each((3, 11, 99, 601), (8, 3, 10, 876))
+  expect batch_lengths(rows_up_to(good), Options { max_calls: 200 }).max() == at_200
+  expect batch_lengths(rows_up_to(good), Options { max_calls: 400 }).max() == at_400
+  expect batch_lengths(rows_up_to(good), Options {}).size == calls
+}
 
 // Lists the messages that were sent, and then those that weren't.
 fn send_all(messages: [Identified<Text>]) -> List<Entry<Int>> {

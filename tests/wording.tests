@@ -1,5 +1,6 @@
 import batchcheck { check, Options, Outcome, TooFewGoodSamples, UnstableSample }
-import ./subjects { quick, Refused, samples, squares }
+import ./labeled { only_finding }
+import ./subjects { import_row, quick, Refused, rows, samples, squares }
 
 // The text of the last finding, without the first line, which has a count.
 fn explained(run: fn([Int]) -> List<Outcome<Int>> fails Refused) -> Text {
@@ -162,4 +163,44 @@ test "a reason is quoted like an item exactly when its ends couldn't be seen, wh
 
   cell = if fails_as_whole { "call failed: {shown}" } else { "failed: {shown}" }
   expect text.count(cell) == 3 and text.ends_with(cell)
+}
+
+test "a broken promise says that the failure didn't spread" {
+  report = check(rows, :all_or_nothing, batch => batch.map(import_row))
+  found = only_finding(report)
+  expect found.cause is :broken_promise and found.example.items == [1, -1]
+  expect found.batches == 262 and report.batches() == 546
+  expect report.problems().lines().has("The failure didn't spread as far as the promise says.")
+}
+
+test "a size effect says so if the neighbors changed the outcome" {
+  report = check([1, 2, 3], :per_item, batch => {
+    List.filled_by(batch.size, at => Outcome.ok(batch[at] * batch[at] + 1 + batch[..at].sum()))
+  })
+
+  found = only_finding(report)
+  expect found.cause is :size_effect(_) and found.example.items == [1, 2]
+  expect report.problems()
+    .lines()
+    .has(
+      "In a batch of 2, item 1 stayed wrong when its neighbors were replaced, though they did change "
+        + "its outcome."
+    )
+}
+
+test "a late shift says how far, and shows the outcomes that have no item" {
+  report = check([1, 2, 3], :per_item, batch => {
+    List.filled(if batch.size >= 2 { 2 } else { 0 }, Outcome.ok(0)) + batch.map(import_row)
+  })
+
+  found = only_finding(report)
+  expect found.cause is :shift(_) and found.example.items == [1, 2]
+  expect report.problems().ends_with("""
+    From item 0 on, the outcomes come 2 places late.
+      #  item       alone  in this batch
+      0  1          2      0
+      1  2          5      0
+      2  (no item)         2
+      3  (no item)         5
+    """)
 }
