@@ -50,9 +50,7 @@ pub fn check_any_function(samples: [Int], promise: Promise, options: Options) ->
 
   // A trial is judged by the tester's promise, and its items are the samples at its indexes.
   claim before Bench<Int, Int>.record(baseline, batch, items, _) {
-    baseline.promise == promise
-      and items.size == batch.size
-      and every at, index in batch { index < samples.size and items[at] == samples[index] }
+    baseline.promise == promise and are_samples_at(items, batch, samples)
   }
 
   // Each sample's solo result is what the function replied when it was given that sample alone.

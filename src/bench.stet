@@ -54,7 +54,7 @@ pub fn establish<Item: Owned + Copy, Answer: Owned + Copy + Equal>(
   repeats: Length,
   edit budget: Budget,
   ask: fn([Item], [Text]) -> Reply<Answer>,
-  is_close: fn(Answer, Answer) -> Bool = are_equal,
+  is_close: fn(Answer, Answer) -> Bool,
 ) -> Bench<Item, Answer> fails UnstableSample {
   claim if succeeds {
     result.samples.size + result.untried == samples.size
@@ -122,13 +122,11 @@ pub fn establish<Item: Owned + Copy, Answer: Owned + Copy + Equal>(
   baseline
 }
 
-pub fn are_equal<Answer: Equal>(answer: Answer, alone: Answer) -> Bool { answer == alone }
-
 pub fn Bench.submit<Item: Owned + Copy, Answer: Owned + Copy + Equal>(
   self,
   batch: [Size],
   ask: fn([Item], [Text]) -> Reply<Answer>,
-  is_close: fn(Answer, Answer) -> Bool = are_equal,
+  is_close: fn(Answer, Answer) -> Bool,
 ) -> Trial<Item, Answer> {
   claim result.batch == batch and result.promise == @promise
   claim every at, index in batch {

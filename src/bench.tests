@@ -1,3 +1,4 @@
+import /batchcheck { is_exact }
 import ./benches { uncapped }
 
 fn moody(words: [Text], _labels: [Text]) -> Reply<Int> {
@@ -25,9 +26,9 @@ test "a solo result is an answer, a failure, a rejection or a miscount" {
 
 test "a trial records what was sent, what came back and which items were wrong" {
   bench = uncapped(moods, moody)
-  expect bench.submit([1, 0, 0], moody).is_right()
+  expect bench.submit([1, 0, 0], moody, is_exact).is_right()
 
-  trial = bench.submit([2, 0], moody)
+  trial = bench.submit([2, 0], moody, is_exact)
   expect trial.items == ["rejected", "fine"]
   expect trial.reply is :rejected(_)
   expect trial.symptoms == [none, :needless_failure]

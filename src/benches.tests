@@ -1,4 +1,5 @@
 // Sets up a bench, for the tests of the modules that use one.
+import /batchcheck { is_exact }
 import ./bench { Bench }
 import ./budget { Budget }
 import ./outcome { Reply }
@@ -9,5 +10,5 @@ pub fn uncapped<Item: Owned + Copy>(
   ask: fn([Item], [Text]) -> Reply<Int>,
 ) -> Bench<Item, Int> {
   var budget = Budget.new(none)
-  bench.establish(samples, :per_item, :by_position, 1, edit budget, ask)
+  bench.establish(samples, :per_item, :by_position, 1, edit budget, ask, is_exact)
 }

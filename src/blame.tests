@@ -1,3 +1,4 @@
+import /batchcheck { is_exact }
 import ./benches { uncapped }
 import ./outcome { Outcome, Reply }
 
@@ -14,9 +15,9 @@ fn isolated(
   run: fn([Int], [Text]) -> Reply<Int>,
 ) -> Blame<Int, Int>? {
   digits = uncapped([0, 1, 2], run)
-  spoiled = digits.submit(wrong, run)
-  restored = digits.submit(right, run)
-  isolate(victim, spoiled, restored, batch => digits.submit(batch, run))
+  spoiled = digits.submit(wrong, run, is_exact)
+  restored = digits.submit(right, run, is_exact)
+  isolate(victim, spoiled, restored, batch => digits.submit(batch, run, is_exact))
 }
 
 test "of several culprits, the example keeps just enough that replacing one is a cure" {

@@ -1,12 +1,13 @@
+import /batchcheck { is_exact }
 import ./benches { uncapped }
 import ./outcome { Outcome, Reply }
 
 // Each of the samples 0 to 3 is its own index, and its own answer when it's alone.
 fn diagnosed(batch: [Size], answers: fn([Int]) -> List<Int>) -> Finding<Int, Int> {
   digits = uncapped([0, 1, 2, 3], succeed)
-  trial = digits.submit(batch, (numbers, labels) => succeed(answers(numbers), labels))
+  trial = digits.submit(batch, (numbers, labels) => succeed(answers(numbers), labels), is_exact)
   diagnose(trial, batch, [0, 1, 2, 3], [], Options {}, next => {
-    digits.submit(next, (numbers, labels) => succeed(answers(numbers), labels))
+    digits.submit(next, (numbers, labels) => succeed(answers(numbers), labels), is_exact)
   })
 }
 
@@ -111,7 +112,7 @@ test "neighbors that only change another item's outcome aren't mentioned" {
 
 test "partners limits how many samples are tried in turn as the neighbors" {
   digits = uncapped([0, 1, 2, 3], succeed)
-  example = digits.submit([0, 1, 2], succeed)
+  example = digits.submit([0, 1, 2], succeed, is_exact)
   expect other_company(example, 0, [0, 1, 2, 3], 1) == [[0, 1, 1], [0, 0, 0], [0, 1, 2]]
 }
 
@@ -122,12 +123,12 @@ fn diagnosed_within(
   answers: fn([Int]) -> List<Int>,
 ) -> Finding<Int, Int> {
   digits = uncapped([0, 1, 2, 3], succeed)
-  trial = digits.submit(batch, (numbers, labels) => succeed(answers(numbers), labels))
+  trial = digits.submit(batch, (numbers, labels) => succeed(answers(numbers), labels), is_exact)
   var left = calls
   diagnose(trial, batch, [0, 1, 2, 3], [], Options {}, next => {
     if left == 0 { fail OutOfCalls {} }
     left -= 1
-    digits.submit(next, (numbers, labels) => succeed(answers(numbers), labels))
+    digits.submit(next, (numbers, labels) => succeed(answers(numbers), labels), is_exact)
   })
 }
 

@@ -81,7 +81,8 @@ pub fn Labeling.labels(self, batch: [Size]) -> List<Text> {
 
   match self {
     :by_position => []
-    // Ids count down, so that a function can't pass by numbering its entries itself.
+    // Ids count down, to catch a function that keeps the items' order and numbers its entries
+    // itself. One that also takes them last to first happens on the right ids.
     :by_id => List.filled_by(batch.size, at => "{batch.size - at}")
     :by_key(keys) => batch.map(index => keys[index])
   }

@@ -1,3 +1,4 @@
+import /batchcheck { is_exact }
 import ./benches { uncapped }
 import ./outcome { Outcome, Reply }
 
@@ -8,8 +9,8 @@ fn echo(numbers: [Int], _labels: [Text]) -> Reply<Int> {
 fn shrunk(batch: [Size], shows_fault: fn([Size]) -> Bool) -> List<Size> {
   digits = uncapped([0, 1, 2, 3], echo)
   shrink(
-    digits.submit(batch, echo),
-    next => digits.submit(next, echo),
+    digits.submit(batch, echo, is_exact),
+    next => digits.submit(next, echo, is_exact),
     trial => shows_fault(trial.batch),
   ).batch
 }
@@ -43,8 +44,8 @@ test "no item can be left out of a short example" (digits: List<Digit>) {
 fn pared(batch: [Size], shows_fault: fn([Size]) -> Bool) -> List<Size> {
   digits = uncapped([0, 1, 2, 3], echo)
   pare(
-    digits.submit(batch, echo),
-    next => digits.submit(next, echo),
+    digits.submit(batch, echo, is_exact),
+    next => digits.submit(next, echo, is_exact),
     trial => shows_fault(trial.batch),
   ).batch
 }

@@ -1,5 +1,5 @@
-// Holds the reports on generated functions that reply with entries to the rules in NOTES.md. What's
-// right is worked out here from the ticket's words, with none of the package's code.
+// Holds the reports on generated functions that reply with entries to the rules in NOTES.md and
+// README.md. What's right is worked out here from their words, with none of the package's code.
 import batchcheck {
   BlindCheck, check, check_by_id, check_by_key, Entry, Finding, Length, Options, Outcome, Promise,
   Report, Symptom, TooFewGoodSamples, Trial,
