@@ -14,8 +14,8 @@ import ./src/diagnose
 import ./src/entries
 import ./src/judge
 import ./src/labeling { Labeling }
+import ./src/options
 import ./src/outcome
-import ./src/plan
 import ./src/report
 import ./src/survey
 
@@ -24,8 +24,8 @@ pub type Outcome<Answer> = outcome.Outcome<Answer>
 pub type Entry<Answer> = entries.Entry<Answer>
 pub type Identified<Item> = labeling.Identified<Item>
 pub type Promise = judge.Promise
-pub type Options = plan.Options
-pub type Length = judge.Length
+pub type Options = options.Options
+pub type Length = options.Length
 
 // What comes back.
 pub type Report<Item, Answer> = report.Report<Item, Answer>

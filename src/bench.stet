@@ -3,8 +3,9 @@
 
 import ./budget { Budget, OutOfCalls }
 import ./entries { Mismatch }
-import ./judge { Length, Promise, Symptom }
+import ./judge { Promise, Symptom }
 import ./labeling { Labeling }
+import ./options { Length }
 import ./outcome { Outcome, Reply, Solo }
 
 // The samples, each with its solo result. Elsewhere a batch is a list of indexes into them.

@@ -2,8 +2,9 @@
 
 import ./bench { Bench }
 import ./judge { Promise }
+import ./options { Options }
 import ./outcome { Solo }
-import ./plan { Options, Pair }
+import ./plan { Pair }
 import ./report { Report }
 
 pub type BlindCheck =

@@ -1,6 +1,6 @@
 // Counts the calls of the function under test, against the tester's cap.
 
-import ./judge { Length }
+import ./options { Length }
 
 pub type Budget {
   pub readonly cap: Length?,

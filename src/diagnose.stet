@@ -4,8 +4,9 @@ import ./alignment { Shift }
 import ./bench { Trial }
 import ./blame { Blame }
 import ./budget { OutOfCalls }
-import ./judge { Length, Symptom }
-import ./plan { Batch, Options }
+import ./judge { Symptom }
+import ./options { Length, Options }
+import ./plan { Batch }
 import ./shrink
 
 // A size effect's example of up to this many items has its neighbors replaced one at a time too.

@@ -1,9 +1,8 @@
 // Decides which items a reply got wrong, from their solo results and the tester's promise.
 
 import ./entries { Received }
+import ./options { Length }
 import ./outcome { Outcome, Reply, Solo }
-
-pub type Length = Size where it >= 1
 
 // How far a bad item's failure spreads.
 pub type Promise =

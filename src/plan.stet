@@ -1,25 +1,8 @@
 // Chooses the batches to try. A batch is a list of indexes into the samples.
 
 import random
-import ./judge { Length, Promise }
-
-pub data Options {
-  // The lengths at which the function might split, pad or switch to another method. A promised
-  // chunk length is tried as one too, whether or not it's listed.
-  limits: List<Length> = [8, 10, 16, 25, 32, 50, 64, 100, 128, 256],
-  // The longest batch that the function accepts. It's tried, and nothing longer is. Without it,
-  // batches reach two and a half times the largest limit or the promised chunk length.
-  max_length: Length? = none,
-  // The most times that the function may be called, for whatever purpose. A check that needs more
-  // is cut short.
-  max_calls: Length? = none,
-  // How many other samples each one is paired with, and are tried in place of its neighbors.
-  partners: Length = 16,
-  // How many more times a solo result or an example has to come out the same to be believed. At
-  // 10, a coin toss gets a neighbor blamed for under one discrepancy in a million.
-  repeats: Length = 10,
-  seed: Int = 0,
-}
+import ./judge { Promise }
+import ./options { is_allowed, Length, Options }
 
 pub type Batch = List<Size>
 pub type Pair = (Size, Size)
@@ -43,9 +26,7 @@ pub fn batches(
 
   // Each bad sample is put on both sides of each limit that a batch may pass, among good ones.
   claim every limit in options.limits {
-    if limit < (options.max_length else limit + 1) {
-      has_bad_at_each_end(result, limit + 1, good, bad)
-    }
+    if options.allows_more_than(limit) { has_bad_at_each_end(result, limit + 1, good, bad) }
   }
 
   // What a pass needs comes first, so it's run under any cap that allows a pass.
@@ -178,10 +159,6 @@ spec fn is_lone_at(batch: Batch, length: Int, position: Int, sample: Size, good:
   batch.size == length and every at, each in batch {
     if at == position { each == sample } else { good.has(each) }
   }
-}
-
-fn is_allowed(length: Int, options: Options) -> Bool {
-  length >= 2 and not (options.max_length is some(longest) and length > longest)
 }
 
 fn pairs_and_duplicates(samples: [Size], partners: Length) -> List<Batch> {

@@ -2,7 +2,7 @@
 
 import ./budget { Budget }
 import ./diagnose { Finding }
-import ./judge { Length }
+import ./options { Length }
 import ./wording
 
 pub type Report<Item: Owned + Copy, Answer: Owned + Copy + Equal> {

@@ -2,7 +2,8 @@
 
 import ./bench { Trial }
 import ./budget { OutOfCalls }
-import ./judge { Length, Promise }
+import ./judge { Promise }
+import ./options { Length }
 
 // A fault that needs a long batch survives no cut, and trying every place would take a call for
 // each item. This many still tries every place in a short batch.

@@ -4,8 +4,9 @@ import ./bench { Bench, Trial }
 import ./blind
 import ./budget { Budget, OutOfCalls }
 import ./diagnose { Finding }
+import ./options { Options }
 import ./outcome { Reply, Solo }
-import ./plan { Batch, Options }
+import ./plan { Batch }
 import ./report { Report }
 import ./twins
 
