@@ -14,6 +14,7 @@ import ./src/diagnose
 import ./src/entries
 import ./src/judge
 import ./src/labeling { Labeling }
+import ./src/opening
 import ./src/options
 import ./src/outcome
 import ./src/report
@@ -178,39 +179,29 @@ fn check_replies<Item: Owned + Copy, Answer: Owned + Copy + Equal>(
         and cap
           < samples.size
             + options.repeats * samples.size
-            + blind.batches_for_pass(found.bad_samples, promise, options) {
+            + opening.batches_for_pass(found.bad_samples, promise, options) {
       fails BlindCheck.too_few_calls
     } else {
       succeeds
     }
   }
 
-  // A pass means that a batch of two or more was tried.
+  // However low the cap, a pass rests on as many batches as the survey's claims about one need.
   claim if succeeds and result.is_independent() {
-    any bench.Bench<Item, Answer>.submit returned trial { trial.batch.size >= 2 }
+    result.right_batches >= opening.batches_for_pass(result.bad_samples, promise, options)
   }
 
-  // However low the cap, it rests on as many batches as the survey's claims about a pass need.
-  claim if succeeds and result.is_independent() {
-    result.right_batches >= blind.batches_for_pass(result.bad_samples, promise, options)
-  }
-
-  // It also means that two samples could be told apart.
-  claim if succeeds and result.is_independent() {
-    any bench.establish<Item, Answer> returned baseline {
-      blind.has_two_apart(baseline.solos, is_close)
-    }
-  }
-
-  // And it means that each bad sample was sent before and after a good one, and that two good ones
-  // were sent as a pair that can be told apart, if there are any.
+  // A pass means that two samples could be told apart. Each bad sample was sent before and after a
+  // good one, and two good ones that can be told apart were sent as a pair, if there are any. So
+  // either way, a batch of two was tried.
   claim if succeeds and result.is_independent() {
     any bench.establish<Item, Answer> returned baseline {
       baseline.solos.size == samples.size
+        and blind.can_show_mix_up(baseline.solos, is_close)
         and survey.was_each_bad_paired(baseline)
-        and if blind.has_pair_apart(baseline.solos, is_close) {
+        and if opening.has_good_pair_apart(baseline.solos, is_close) {
           any bench.Bench<Item, Answer>.submit returned trial {
-            trial.batch is [one, other] and blind.are_apart(baseline.solos, one, other, is_close)
+            trial.batch is [one, other] and opening.are_apart(baseline.solos, one, other, is_close)
           }
         }
     }

@@ -1,12 +1,12 @@
 // Works out why a batch went wrong.
 
 import ./alignment { Shift }
+import ./batch { Batch, in_turn }
 import ./bench { Trial }
 import ./blame { Blame }
 import ./budget { OutOfCalls }
 import ./judge { Symptom }
 import ./options { Length, Options }
-import ./plan { Batch }
 import ./shrink
 
 // A size effect's example of up to this many items has its neighbors replaced one at a time too.
@@ -302,7 +302,7 @@ fn other_company<Item: Owned + Copy, Answer: Owned + Copy + Equal>(
   if others.size > 1 { fillings.push(others) }
 
   fillings.map(filling => {
-    var company = plan.in_turn(filling, example.batch.size - 1)
+    var company = in_turn(filling, example.batch.size - 1)
     company.insert(victim, sample)
     company
   })

@@ -1,11 +1,10 @@
-// Chooses the batches to try. A batch is a list of indexes into the samples.
+// Chooses the batches to try.
 
 import random
+import ./batch { bad_at_start, Batch, in_turn }
 import ./judge { Promise }
 import ./options { is_allowed, Length, Options }
-
-pub type Batch = List<Size>
-pub type Pair = (Size, Size)
+import ./opening { Pair }
 
 // `good` has the samples that succeed alone, from the smallest to the largest, and `bad` has those
 // that fail. `apart` is two good ones whose answers can be told apart, if there are any. No batch
@@ -30,10 +29,10 @@ pub fn batches(
   }
 
   // What a pass needs comes first, so it's run under any cap that allows a pass.
-  spec fewest = fewest_batches(bad.size, promise, options)
+  spec fewest = opening.fewest_batches(bad.size, promise, options)
   claim if options.max_length != 1 {
     result.size + 1 >= fewest
-      and is_enough_for_pass(result.first_items(fewest), good, bad, apart, promise, options)
+      and opening.is_enough_for_pass(result.first_items(fewest), good, bad, apart, promise, options)
   }
 
   if options.max_length == 1 { return [] }
@@ -53,13 +52,13 @@ pub fn batches(
   // The longest length is past any limit that the tester didn't know of, if any length is.
   if tried.last() is some(longest) { planned.extend(bad_at_each_end(longest, good, bad)) }
 
-  if tested_chunk(promise, options) is some(chunk) {
+  if opening.tested_chunk(promise, options) is some(chunk) {
     planned.extend(bad_in_two_chunks(chunk, good, bad))
   }
 
   planned.extend(mostly_bad(longest_allowed(planned, options), good, bad, promise))
 
-  first = opening(good, bad, apart, promise, options)
+  first = opening.batches(good, bad, apart, promise, options)
   opened = Set.of(first)
   allowed = first
     + planned.keys().filter(batch => is_allowed(batch.size, options) and not opened.has(batch))
@@ -73,76 +72,6 @@ pub fn batches(
   }
 
   allowed
-}
-
-// The fewest batches that a pass can rest on, which leaves room for the whole opening.
-pub fn fewest_batches(bad_samples: Size, promise: Promise, options: Options) -> Int {
-  if tested_chunk(promise, options) is none { 1 + 2 * bad_samples } else { 1 + 3 * bad_samples }
-}
-
-// The batches that every check starts with. The first shows a mix-up, and the others show how far
-// each bad sample's failure spreads.
-fn opening(
-  good: [Size],
-  bad: [Size],
-  apart: Pair?,
-  promise: Promise,
-  options: Options,
-) -> List<Batch> {
-  require not good.is_empty() and options.max_length != 1
-  claim every batch in result { is_allowed(batch.size, options) }
-  claim result.size <= fewest_batches(bad.size, promise, options) <= result.size + 1
-  claim is_enough_for_pass(result, good, bad, apart, promise, options)
-
-  var planned = List<Batch>()
-  if apart is some((one, other)) { planned.push([one, other]) }
-  for sample in bad {
-    planned.push([good[0], sample])
-    planned.push([sample, good[0]])
-  }
-
-  if tested_chunk(promise, options) is some(chunk) { planned += bad_at_start(chunk + 1, good, bad) }
-
-  planned
-}
-
-// The pair that can be told apart is there, and each bad sample is paired with a good one both ways
-// round. If a second chunk is allowed, each is also put before a good one, which has to succeed.
-spec fn is_enough_for_pass(
-  planned: [Batch],
-  good: [Size],
-  bad: [Size],
-  apart: Pair?,
-  promise: Promise,
-  options: Options,
-) -> Bool {
-  (if apart is some((one, other)) { has_pair(planned, one, other) })
-    and (every sample in bad {
-      any partner in good {
-        has_pair(planned, partner, sample) and has_pair(planned, sample, partner)
-      }
-    })
-    and if promise is :per_chunk(chunk) and chunk < (options.max_length else chunk + 1) {
-      every sample in bad {
-        any batch in planned { tests_second_chunk(batch, chunk, sample, good) }
-      }
-    }
-}
-
-spec fn has_pair(planned: [Batch], one: Size, other: Size) -> Bool {
-  any batch in planned {
-    batch is [first, second] and first == one and second == other
-  }
-}
-
-// Whether the batch starts with this sample, and its second chunk is just one good sample.
-spec fn tests_second_chunk(batch: Batch, chunk: Length, sample: Size, good: [Size]) -> Bool {
-  batch.size == chunk + 1 and batch[0] == sample and good.has(batch[chunk])
-}
-
-// The promised chunk length, if a batch may have a second chunk.
-fn tested_chunk(promise: Promise, options: Options) -> Length? {
-  if promise is :per_chunk(chunk) and is_allowed(chunk + 1, options) { chunk } else { none }
 }
 
 // Whether each bad sample starts one batch of this length and ends another, with good ones beside
@@ -259,13 +188,6 @@ fn bad_at_each_end(length: Length, good: [Size], bad: [Size]) -> List<Batch> {
   bad_at_start(length, good, bad) + bad.map(sample => varied[..length - 1] + [sample])
 }
 
-fn bad_at_start(length: Length, good: [Size], bad: [Size]) -> List<Batch> {
-  require not good.is_empty()
-
-  varied = in_turn(good, length)
-  bad.map(sample => [sample] + varied[1..])
-}
-
 // A reason that's taken from another chunk shows where a bad item is the only one in its own, and
 // that seldom happens by chance. So each bad sample starts a first chunk of good ones, and the next
 // bad sample is the second chunk.
@@ -301,13 +223,6 @@ fn mostly_bad(length: Size, good: [Size], bad: [Size], promise: Promise) -> List
     in_turn(bad, length - last_chunk) + in_turn(good, last_chunk),
     in_turn(good, chunk) + in_turn(bad, length - chunk),
   ]
-}
-
-// A batch in which the samples take turns.
-pub fn in_turn(samples: [Size], length: Size) -> Batch {
-  require not samples.is_empty()
-
-  List.filled_by(length, at => samples[at % samples.size])
 }
 
 fn drawn(samples: [Size], length: Size, edit rng: random.Rng) -> Batch {

@@ -1,12 +1,13 @@
 // Runs the planned batches, and accounts for each one in a report.
 
+import ./batch { Batch }
 import ./bench { Bench, Trial }
-import ./blind
 import ./budget { Budget, OutOfCalls }
 import ./diagnose { Finding }
+import ./opening
 import ./options { Options }
 import ./outcome { Reply, Solo }
-import ./plan { Batch }
+import ./plan
 import ./report { Report }
 import ./twins
 
@@ -95,11 +96,11 @@ pub fn survey<Item: Owned + Copy, Answer: Owned + Copy + Equal>(
       and result.is_independent()
       and options.max_length != 1
       and result.right_batches
-        >= blind.batches_for_pass(result.bad_samples, baseline.promise, options) {
+        >= opening.batches_for_pass(result.bad_samples, baseline.promise, options) {
     was_each_bad_paired(baseline)
-      and if blind.has_pair_apart(baseline.solos, is_close) {
+      and if opening.has_good_pair_apart(baseline.solos, is_close) {
         any Bench<Item, Answer>.submit returned trial {
-          trial.batch is [one, other] and blind.are_apart(baseline.solos, one, other, is_close)
+          trial.batch is [one, other] and opening.are_apart(baseline.solos, one, other, is_close)
         }
       }
   }
@@ -109,9 +110,8 @@ pub fn survey<Item: Owned + Copy, Answer: Owned + Copy + Equal>(
   claim if succeeds
       and result.is_independent()
       and result.right_batches
-        >= blind.batches_for_pass(result.bad_samples, baseline.promise, options)
-      and baseline.promise is :per_chunk(chunk)
-      and chunk < (options.max_length else chunk + 1) {
+        >= opening.batches_for_pass(result.bad_samples, baseline.promise, options)
+      and opening.is_second_chunk_allowed(baseline.promise, options) {
     every index, solo in baseline.solos {
       solo is :ok(_)
         or any Bench<Item, Answer>.submit returned trial {
@@ -151,7 +151,7 @@ pub fn survey<Item: Owned + Copy, Answer: Owned + Copy + Equal>(
   }
 
   ranked = good.sorted_by(index => size_of(baseline.samples[index]))
-  apart = blind.pair_apart(baseline.solos, ranked, is_close)
+  apart = opening.good_pair_apart(baseline.solos, ranked, is_close)
   planned = plan.batches(ranked, bad, apart, baseline.promise, options)
   prove options.max_length == 1 or planned.size >= 2 * bad.size
   spec before_plan = budget
@@ -168,9 +168,9 @@ pub fn survey<Item: Owned + Copy, Answer: Owned + Copy + Equal>(
     planned.first() is some(batch) and batch.size >= 2 and was_run(baseline, batch)
   }
 
-  spec fewest = blind.batches_for_pass(bad.size, baseline.promise, options)
+  spec fewest = opening.batches_for_pass(bad.size, baseline.promise, options)
   spec is_opened = options.max_length != 1 and before_plan.covers(fewest) and found.is_independent()
-  prove fewest == plan.fewest_batches(bad.size, baseline.promise, options)
+  prove fewest == opening.fewest_batches(bad.size, baseline.promise, options)
   prove if is_opened {
     every batch in planned.first_items(fewest) { was_run(baseline, batch) }
   }
@@ -187,12 +187,10 @@ pub fn survey<Item: Owned + Copy, Answer: Owned + Copy + Equal>(
   }
 
   prove if is_opened and apart is some((one, other)) { was_pair_run<Item, Answer>(one, other) }
-  prove if apart is none { not blind.has_pair_apart(baseline.solos, is_close) }
+  prove if apart is none { not opening.has_good_pair_apart(baseline.solos, is_close) }
 
   // The plan gave each bad sample a good second chunk, and a right reply has to let that succeed.
-  prove if baseline.promise is :per_chunk(chunk)
-      and chunk < (options.max_length else chunk + 1)
-      and is_opened {
+  prove if opening.is_second_chunk_allowed(baseline.promise, options) and is_opened {
     every sample in bad {
       any Bench<Item, Answer>.submit returned trial {
         trial.batch.has(sample) and has_good_second_chunk(trial)
@@ -204,9 +202,7 @@ pub fn survey<Item: Owned + Copy, Answer: Owned + Copy + Equal>(
     if has_good_second_chunk(trial) and trial.is_right() { has_success(trial) }
   }
 
-  prove if baseline.promise is :per_chunk(chunk)
-      and chunk < (options.max_length else chunk + 1)
-      and is_opened {
+  prove if opening.is_second_chunk_allowed(baseline.promise, options) and is_opened {
     every index, solo in baseline.solos {
       solo is :ok(_)
         or any Bench<Item, Answer>.submit returned trial {

@@ -1,8 +1,8 @@
 // Twins are samples whose solo answers are close, but not equal. A reply can't show which of them
 // an answer belongs to, so a batch that has both can hide a permutation or a shift.
 
+import ./batch { Batch }
 import ./bench { Trial }
-import ./plan { Batch }
 
 // The trial's batch, with one sample standing in for each set of twins.
 pub fn merged<Item: Owned + Copy, Answer: Owned + Copy + Equal>(
