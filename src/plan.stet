@@ -1,4 +1,9 @@
-// Chooses the batches to try.
+// Chooses the batches to try. They're run in five stages:
+// 1. the opening, which is what a pass needs;
+// 2. pairs, triples and other batches in which the samples meet;
+// 3. batches of each length that the limits call for;
+// 4. long batches in which a bad sample is alone in its chunk; and
+// 5. two batches that are nearly all bad, and as long as any.
 
 import random
 import ./batch { bad_at_start, Batch, in_turn }
@@ -39,55 +44,41 @@ pub fn batches(
 
   var limits = options.limits
   if promise is :per_chunk(chunk) { limits.push(chunk) }
-
-  var rng = random.new(options.seed), planned = Set<Batch>()
-  pairs = pairs_and_duplicates(good + bad, options.partners)
-  planned.extend(pairs)
-  planned.extend(uneven_sizes(good, bad))
-  tried = lengths(limits, options)
-  for length in tried { planned.extend(of_length(length, good, bad, edit rng)) }
-  across = bad_across_limits(limits, good, bad, options)
-  planned.extend(across)
-
-  // The longest length is past any limit that the tester didn't know of, if any length is.
-  if tried.last() is some(longest) { planned.extend(bad_at_each_end(longest, good, bad)) }
-
-  if opening.tested_chunk(promise, options) is some(chunk) {
-    planned.extend(bad_in_two_chunks(chunk, good, bad))
-  }
-
-  planned.extend(mostly_bad(longest_allowed(planned, options), good, bad, promise))
+  lengths = lengths_called_for(limits, options)
 
   first = opening.batches(good, bad, apart, promise, options)
+  var later = Set<Batch>()
+  later.extend(meetings(good, bad, options.partners))
+  later.extend(of_each_length(lengths, good, bad, options.seed))
+  later.extend(lone_bad_items(limits, lengths.last(), good, bad, promise, options))
+  later.extend(mostly_bad(longest_planned(later, options), good, bad, promise))
+  joined(first, later, options)
+}
+
+// All the short lengths, those around one and two full chunks, and one that ends in half a chunk.
+fn lengths_called_for(limits: [Length], options: Options) -> List<Int> {
+  var wanted: List<Int> = [3, 4, 5, 6, 7]
+  for limit in limits {
+    for full in [Int(limit), 2 * limit] { wanted.extend([full - 1, full, full + 1]) }
+    wanted.push(2 * limit + limit / 2)
+  }
+
+  if options.max_length is some(longest) { wanted.extend([longest - 1, longest]) }
+  Set.of(wanted).keys().filter(length => is_allowed(length, options)).sorted()
+}
+
+// The first batches, and then those of the later ones that are allowed and new.
+fn joined(first: [Batch], later: Set<Batch>, options: Options) -> List<Batch> {
   opened = Set.of(first)
-  allowed = first
-    + planned.keys().filter(batch => is_allowed(batch.size, options) and not opened.has(batch))
-  prove every batch in across {
-    if is_allowed(batch.size, options) { allowed.has(batch) }
-  }
-
-  prove planned.has(pairs[0])
-  prove every limit in limits {
-    if is_allowed(limit + 1, options) { has_bad_at_each_end(allowed, limit + 1, good, bad) }
-  }
-
-  allowed
+  first + later.keys().filter(batch => is_allowed(batch.size, options) and not opened.has(batch))
 }
 
-// Whether each bad sample starts one batch of this length and ends another, with good ones beside
-// it.
-spec fn has_bad_at_each_end(planned: [Batch], length: Int, good: [Size], bad: [Size]) -> Bool {
-  every sample in bad {
-    (any batch in planned { is_lone_at(batch, length, 0, sample, good) })
-      and (any batch in planned { is_lone_at(batch, length, length - 1, sample, good) })
-  }
-}
+// Stage 2: the samples meet each other.
+fn meetings(good: [Size], bad: [Size], partners: Length) -> List<Batch> {
+  require not good.is_empty()
+  claim any batch in result { batch.size == 2 }
 
-// Whether the batch has this length, the sample at this position, and good samples at the others.
-spec fn is_lone_at(batch: Batch, length: Int, position: Int, sample: Size, good: [Size]) -> Bool {
-  batch.size == length and every at, each in batch {
-    if at == position { each == sample } else { good.has(each) }
-  }
+  pairs_and_duplicates(good + bad, partners) + uneven_sizes(good, bad)
 }
 
 fn pairs_and_duplicates(samples: [Size], partners: Length) -> List<Batch> {
@@ -124,16 +115,13 @@ fn uneven_sizes(good: [Size], bad: [Size]) -> List<Batch> {
   planned
 }
 
-// All the short lengths, those around one and two full chunks, and one that ends in half a chunk.
-fn lengths(limits: [Length], options: Options) -> List<Int> {
-  var wanted: List<Int> = [3, 4, 5, 6, 7]
-  for limit in limits {
-    for full in [Int(limit), 2 * limit] { wanted.extend([full - 1, full, full + 1]) }
-    wanted.push(2 * limit + limit / 2)
-  }
+// Stage 3: each length is tried, from the shortest up.
+fn of_each_length(lengths: [Int], good: [Size], bad: [Size], seed: Int) -> List<Batch> {
+  require not good.is_empty()
 
-  if options.max_length is some(longest) { wanted.extend([longest - 1, longest]) }
-  Set.of(wanted).keys().filter(length => is_allowed(length, options)).sorted()
+  var rng = random.new(seed), planned = List<Batch>()
+  for length in lengths { planned += of_length(length, good, bad, edit rng) }
+  planned
 }
 
 fn of_length(length: Length, good: [Size], bad: [Size], edit rng: random.Rng) -> List<Batch> {
@@ -163,7 +151,23 @@ fn of_length(length: Length, good: [Size], bad: [Size], edit rng: random.Rng) ->
   planned
 }
 
-fn bad_across_limits(limits: [Length], good: [Size], bad: [Size], options: Options) -> List<Batch> {
+fn drawn(samples: [Size], length: Size, edit rng: random.Rng) -> Batch {
+  require not samples.is_empty()
+
+  List.filled_by(length, _ => samples[rng.below(samples.size)])
+}
+
+// Stage 4: each bad sample is alone in a chunk. A long batch may mishandle just one kind of bad
+// item. `of_length` only picks some at random, and where it mixes them, the failure of one can hide
+// what another did. So each gets batches of its own, in the first chunk and in the last.
+fn lone_bad_items(
+  limits: [Length],
+  longest_called_for: Int?,
+  good: [Size],
+  bad: [Size],
+  promise: Promise,
+  options: Options,
+) -> List<Batch> {
   require not good.is_empty()
   claim every limit in limits {
     if is_allowed(limit + 1, options) { has_bad_at_each_end(result, limit + 1, good, bad) }
@@ -174,12 +178,16 @@ fn bad_across_limits(limits: [Length], good: [Size], bad: [Size], options: Optio
     if is_allowed(limit + 1, options) { planned += bad_at_each_end(limit + 1, good, bad) }
   }
 
+  // This length is past any limit that the tester didn't know of, if any of the lengths is.
+  if longest_called_for is some(length) { planned += bad_at_each_end(length, good, bad) }
+
+  if opening.tested_chunk(promise, options) is some(chunk) {
+    planned += bad_in_two_chunks(chunk, good, bad)
+  }
+
   planned
 }
 
-// A long batch may mishandle just one kind of bad item. `of_length` only picks some at random, and
-// where it mixes them, the failure of one can hide what another did. So each gets batches of its
-// own, in the first chunk and in the last.
 fn bad_at_each_end(length: Length, good: [Size], bad: [Size]) -> List<Batch> {
   require not good.is_empty()
   claim has_bad_at_each_end(result, length, good, bad)
@@ -199,19 +207,9 @@ fn bad_in_two_chunks(chunk: Length, good: [Size], bad: [Size]) -> List<Batch> {
   List.filled_by(bad.size, at => [bad[at]] + between + [bad[(at + 1) % bad.size]])
 }
 
-// With many samples, a batch of them all may be longer than any that the limits call for.
-fn longest_allowed(planned: Set<Batch>, options: Options) -> Size {
-  var longest: Size = 0
-  for batch in planned {
-    if is_allowed(batch.size, options) { longest = max(longest, batch.size) }
-  }
-
-  longest
-}
-
-// A function may give up once it has met too many bad items, and only a good item that has to
-// succeed shows that. So these have as many bad ones as leave one such, at the end or at the start.
-// Where chunks are promised, its whole chunk has to be good.
+// Stage 5: nearly every item is bad. A function may give up once it has met too many bad items, and
+// only a good item that has to succeed shows that. So these have as many bad ones as leave one
+// such, at the end or at the start. Where chunks are promised, its whole chunk has to be good.
 fn mostly_bad(length: Size, good: [Size], bad: [Size], promise: Promise) -> List<Batch> {
   require not good.is_empty()
 
@@ -225,8 +223,31 @@ fn mostly_bad(length: Size, good: [Size], bad: [Size], promise: Promise) -> List
   ]
 }
 
-fn drawn(samples: [Size], length: Size, edit rng: random.Rng) -> Batch {
-  require not samples.is_empty()
+// With many samples, a batch of them all may be longer than any that the limits call for. The last
+// stage has to match it, to find each limit on bad items that a length which was tried could show.
+fn longest_planned(planned: Set<Batch>, options: Options) -> Size {
+  var longest: Size = 0
+  for batch in planned {
+    if is_allowed(batch.size, options) { longest = max(longest, batch.size) }
+  }
 
-  List.filled_by(length, _ => samples[rng.below(samples.size)])
+  longest
+}
+
+// The rest are words for the claims.
+
+// Whether each bad sample starts one batch of this length and ends another, with good ones beside
+// it.
+spec fn has_bad_at_each_end(planned: [Batch], length: Int, good: [Size], bad: [Size]) -> Bool {
+  every sample in bad {
+    (any batch in planned { is_lone_at(batch, length, 0, sample, good) })
+      and (any batch in planned { is_lone_at(batch, length, length - 1, sample, good) })
+  }
+}
+
+// Whether the batch has this length, the sample at this position, and good samples at the others.
+spec fn is_lone_at(batch: Batch, length: Int, position: Int, sample: Size, good: [Size]) -> Bool {
+  batch.size == length and every at, each in batch {
+    if at == position { each == sample } else { good.has(each) }
+  }
 }
