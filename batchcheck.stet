@@ -10,8 +10,8 @@ import ./src/bench
 import ./src/blame
 import ./src/blind
 import ./src/budget { Budget }
-import ./src/diagnose
 import ./src/entries
+import ./src/finding
 import ./src/judge
 import ./src/labeling { Labeling }
 import ./src/opening
@@ -30,12 +30,12 @@ pub type Length = options.Length
 
 // What comes back.
 pub type Report<Item, Answer> = report.Report<Item, Answer>
-pub type Finding<Item, Answer> = diagnose.Finding<Item, Answer>
-pub type Kind = diagnose.Kind
-pub type Cause<Item, Answer> = diagnose.Cause<Item, Answer>
+pub type Finding<Item, Answer> = finding.Finding<Item, Answer>
+pub type Kind = finding.Kind
+pub type Cause<Item, Answer> = finding.Cause<Item, Answer>
 pub type Shift = alignment.Shift
 pub type Blame<Item, Answer> = blame.Blame<Item, Answer>
-pub type SizeEffect = diagnose.SizeEffect
+pub type SizeEffect = finding.SizeEffect
 pub type Symptom = judge.Symptom
 pub type Trial<Item, Answer> = bench.Trial<Item, Answer>
 pub type Reply<Answer> = outcome.Reply<Answer>

@@ -2,7 +2,7 @@
 import /batchcheck { is_exact }
 import ./bench { Bench }
 import ./budget { Budget }
-import ./outcome { Reply }
+import ./outcome { Outcome, Reply }
 
 // Establishes the solo results, with no cap on the calls.
 pub fn uncapped<Item: Owned + Copy>(
@@ -11,4 +11,9 @@ pub fn uncapped<Item: Owned + Copy>(
 ) -> Bench<Item, Int> {
   var budget = Budget.new(none)
   bench.establish(samples, :per_item, :by_position, 1, edit budget, ask, is_exact)
+}
+
+// Answers each number with itself.
+pub fn echo(numbers: [Int], _labels: [Text]) -> Reply<Int> {
+  :outcomes(numbers.map(number => Outcome.ok(number)))
 }

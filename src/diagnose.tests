@@ -1,18 +1,15 @@
 import /batchcheck { is_exact }
-import ./benches { uncapped }
-import ./outcome { Outcome, Reply }
+import ./alignment { Shift }
+import ./benches { echo, uncapped }
+import ./finding { SizeEffect }
 
 // Each of the samples 0 to 3 is its own index, and its own answer when it's alone.
 fn diagnosed(batch: [Size], answers: fn([Int]) -> List<Int>) -> Finding<Int, Int> {
-  digits = uncapped([0, 1, 2, 3], succeed)
-  trial = digits.submit(batch, (numbers, labels) => succeed(answers(numbers), labels), is_exact)
+  digits = uncapped([0, 1, 2, 3], echo)
+  trial = digits.submit(batch, (numbers, labels) => echo(answers(numbers), labels), is_exact)
   diagnose(trial, batch, [0, 1, 2, 3], [], Options {}, next => {
-    digits.submit(next, (numbers, labels) => succeed(answers(numbers), labels), is_exact)
+    digits.submit(next, (numbers, labels) => echo(answers(numbers), labels), is_exact)
   })
-}
-
-fn succeed(answers: [Int], _labels: [Text]) -> Reply<Int> {
-  :outcomes(answers.map(answer => Outcome.ok(answer)))
 }
 
 test "a sort is a permutation" {
@@ -110,25 +107,19 @@ test "neighbors that only change another item's outcome aren't mentioned" {
   expect found.cause is :size_effect(SizeEffect { victim: 0, varies_with_neighbors: false })
 }
 
-test "partners limits how many samples are tried in turn as the neighbors" {
-  digits = uncapped([0, 1, 2, 3], succeed)
-  example = digits.submit([0, 1, 2], succeed, is_exact)
-  expect other_company(example, 0, [0, 1, 2, 3], 1) == [[0, 1, 1], [0, 0, 0], [0, 1, 2]]
-}
-
 // The same as `diagnosed`, with only this many calls to look into the batch.
 fn diagnosed_within(
   calls: Size,
   batch: [Size],
   answers: fn([Int]) -> List<Int>,
 ) -> Finding<Int, Int> {
-  digits = uncapped([0, 1, 2, 3], succeed)
-  trial = digits.submit(batch, (numbers, labels) => succeed(answers(numbers), labels), is_exact)
+  digits = uncapped([0, 1, 2, 3], echo)
+  trial = digits.submit(batch, (numbers, labels) => echo(answers(numbers), labels), is_exact)
   var left = calls
   diagnose(trial, batch, [0, 1, 2, 3], [], Options {}, next => {
     if left == 0 { fail OutOfCalls {} }
     left -= 1
-    digits.submit(next, (numbers, labels) => succeed(answers(numbers), labels), is_exact)
+    digits.submit(next, (numbers, labels) => echo(answers(numbers), labels), is_exact)
   })
 }
 

@@ -1,7 +1,7 @@
 // Gathers the discrepancies into a few findings.
 
 import ./budget { Budget }
-import ./diagnose { Finding }
+import ./finding { Finding }
 import ./options { Length }
 import ./wording
 
@@ -71,7 +71,7 @@ internal fn Report.add_finding(edit self, take finding: Finding<Item, Answer>) {
   claim @tally() == (old self).tally() + old finding.batches
   claim not @is_independent()
 
-  if @findings.find_where(known => known.is_like(finding)) is some(at) {
+  if @findings.find_where(known => known.sort() == finding.sort()) is some(at) {
     @findings[at].absorb(finding)
   } else {
     @findings.push(finding)

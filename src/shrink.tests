@@ -1,10 +1,5 @@
 import /batchcheck { is_exact }
-import ./benches { uncapped }
-import ./outcome { Outcome, Reply }
-
-fn echo(numbers: [Int], _labels: [Text]) -> Reply<Int> {
-  :outcomes(numbers.map(number => Outcome.ok(number)))
-}
+import ./benches { echo, uncapped }
 
 fn shrunk(batch: [Size], shows_fault: fn([Size]) -> Bool) -> List<Size> {
   digits = uncapped([0, 1, 2, 3], echo)

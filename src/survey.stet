@@ -3,7 +3,8 @@
 import ./batch { Batch }
 import ./bench { Bench, Trial }
 import ./budget { Budget, OutOfCalls }
-import ./diagnose { Finding }
+import ./diagnose
+import ./finding { Finding, would_be_shown }
 import ./opening
 import ./options { Options }
 import ./outcome { Reply, Solo }
@@ -418,7 +419,10 @@ fn record<Item: Owned + Copy, Answer: Owned + Copy + Equal>(
     if finding.cause is :unexplained { return found.add_finding(earlier else finding) }
 
     // Hundreds of batches may go wrong in one way, so only an example that will be seen is pared.
-    if not finding.would_be_shown(found.findings) { return found.add_finding(finding) }
+    if not would_be_shown(finding.sort(), finding.example.items.size, found.findings) {
+      return found.add_finding(finding)
+    }
+
     wrong =
       pare(finding, baseline, edit budget, ask, is_close) else return found.add_finding(finding)
     earlier = finding
@@ -496,7 +500,7 @@ fn pare_on_budget<Item: Owned + Copy, Answer: Owned + Copy + Equal>(
   ask: fn([Item], [Text]) -> Reply<Answer>,
   is_close: fn(Answer, Answer) -> Bool,
 ) -> Trial<Item, Answer> {
-  finding.pared_example(next => {
+  diagnose.pared(finding.example, next => {
     invariant budget.cap == old budget.cap and (budget.has_run_out or not old budget.has_run_out)
 
     budget.spend()

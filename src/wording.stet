@@ -2,7 +2,7 @@
 
 import unicode
 import ./bench { Trial }
-import ./diagnose { Finding }
+import ./finding { Finding }
 import ./judge { Symptom }
 import ./outcome { Solo }
 import ./report { Report }
