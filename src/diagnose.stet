@@ -37,12 +37,22 @@ pub fn diagnose<Item: Owned + Copy, Answer: Owned + Copy + Equal>(
 }
 
 // Leaves out the parts of the example that its fault doesn't need, for as long as the calls last.
-pub fn pared<Item: Owned + Copy, Answer: Owned + Copy + Equal>(
+pub fn pared_example<Item: Owned + Copy, Answer: Owned + Copy + Equal>(
   example: Trial<Item, Answer>,
   submit: fn([Size]) -> Trial<Item, Answer> fails OutOfCalls,
 ) -> Trial<Item, Answer> {
   fault = fault_of(example)
   shrink.pare(copy example, submit, smaller => fault.is_shown_by(smaller))
+}
+
+// The finding for a sample that didn't get exactly one outcome alone, which takes no calls.
+pub fn miscount<Item: Owned + Copy, Answer: Owned + Copy + Equal>(
+  take alone: Trial<Item, Answer>,
+) -> Finding<Item, Answer> {
+  require alone.items.size == 1 and not alone.reply.accounts_for(1)
+  claim result.batches == 1
+
+  Finding.new(:miscount, main_symptom(alone), alone)
 }
 
 // Tries the batch again without twins, and returns that trial if the fault doesn't need them.

@@ -4,13 +4,12 @@ import ./batch { Batch }
 import ./bench { Bench, Trial }
 import ./budget { Budget, OutOfCalls }
 import ./diagnose
-import ./finding { Finding, would_be_shown }
+import ./inquiry { look_into }
 import ./opening
 import ./options { Options }
 import ./outcome { Reply, Solo }
 import ./plan
 import ./report { Report }
-import ./twins
 
 // A neighbor can only be replaced if there's another good sample to put there. And with none at
 // all, a function that fails every item, as when its server is down, would pass.
@@ -125,22 +124,10 @@ pub fn survey<Item: Owned + Copy, Answer: Owned + Copy + Equal>(
   var found = Report<Item, Answer>.new(good.size, bad.size, baseline.untried)
   for at, index in miscounted {
     invariant found.tally() == at and found.is_independent() == (at == 0)
-    invariant at > 0 or (are_all_right<Item, Answer>() and bench.call.calls.size == 0)
-    invariant budget.follows(old budget, bench.call.calls.size)
 
-    record(
-      edit found,
-      baseline.solo_trial(index),
-      baseline,
-      good,
-      options,
-      edit budget,
-      ask,
-      is_close,
-    )
+    found.add_finding(diagnose.miscount(baseline.solo_trial(index)))
   }
 
-  prove found.is_independent() == (not has_miscount and are_all_right<Item, Answer>())
   if good.size < 2 {
     // The samples that weren't tried may well be good.
     if found.is_independent() and baseline.untried == 0 {
@@ -153,25 +140,31 @@ pub fn survey<Item: Owned + Copy, Answer: Owned + Copy + Equal>(
 
   ranked = good.sorted_by(index => size_of(baseline.samples[index]))
   apart = opening.good_pair_apart(baseline.solos, ranked, is_close)
-  planned = plan.batches(ranked, bad, apart, baseline.promise, options)
-  prove options.max_length == 1 or planned.size >= 2 * bad.size
-  spec before_plan = budget
-  run_each(edit found, planned, baseline, ranked, options, edit budget, ask, is_close)
+  var batches = plan.batches(ranked, bad, apart, baseline.promise, options)
+  spec planned = batches
+
+  // A batch may have left something behind, as in a cache, that changes a solo result.
+  rechecked = ranked + bad.filter(index => baseline.solos[index] is not :miscounted(_))
+  batches += rechecked.map(index => List.filled(1, index))
+  run_each(edit found, batches, baseline, ranked, options, edit budget, ask, is_close)
+  found.close(budget)
 
   prove found.is_independent() == (not has_miscount and are_all_right<Item, Answer>())
-
-  prove if not budget.has_run_out { found.tally() == miscounted.size + planned.size }
+  prove every at, batch in planned { batches[at] == batch }
   prove if not budget.has_run_out {
     every batch in planned { was_run(baseline, batch) }
   }
 
-  prove if options.max_length != 1 and before_plan.covers(1) and found.is_independent() {
+  prove if found.is_independent() { (old budget).covers(found.right_batches) }
+
+  // A pass with calls enough has run the opening, which has what the last claims ask for.
+  spec fewest = opening.fewest_batches(bad.size, baseline.promise, options)
+  prove if found.is_independent() and options.max_length != 1 and found.right_batches >= 1 {
     planned.first() is some(batch) and batch.size >= 2 and was_run(baseline, batch)
   }
 
-  spec fewest = opening.batches_for_pass(bad.size, baseline.promise, options)
-  spec is_opened = options.max_length != 1 and before_plan.covers(fewest) and found.is_independent()
-  prove fewest == opening.fewest_batches(bad.size, baseline.promise, options)
+  spec is_opened =
+    found.is_independent() and options.max_length != 1 and found.right_batches >= fewest
   prove if is_opened {
     every batch in planned.first_items(fewest) { was_run(baseline, batch) }
   }
@@ -191,19 +184,7 @@ pub fn survey<Item: Owned + Copy, Answer: Owned + Copy + Equal>(
   prove if apart is none { not opening.has_good_pair_apart(baseline.solos, is_close) }
 
   // The plan gave each bad sample a good second chunk, and a right reply has to let that succeed.
-  prove if opening.is_second_chunk_allowed(baseline.promise, options) and is_opened {
-    every sample in bad {
-      any Bench<Item, Answer>.submit returned trial {
-        trial.batch.has(sample) and has_good_second_chunk(trial)
-      }
-    }
-  }
-
-  prove every trial: Trial<Item, Answer> {
-    if has_good_second_chunk(trial) and trial.is_right() { has_success(trial) }
-  }
-
-  prove if opening.is_second_chunk_allowed(baseline.promise, options) and is_opened {
+  prove if is_opened and opening.is_second_chunk_allowed(baseline.promise, options) {
     every index, solo in baseline.solos {
       solo is :ok(_)
         or any Bench<Item, Answer>.submit returned trial {
@@ -211,93 +192,21 @@ pub fn survey<Item: Owned + Copy, Answer: Owned + Copy + Equal>(
         }
     }
   } by {
+    prove every sample in bad {
+      any Bench<Item, Answer>.submit returned trial {
+        trial.batch.has(sample) and has_good_second_chunk(trial)
+      }
+    }
+
+    prove every trial: Trial<Item, Answer> {
+      if has_good_second_chunk(trial) and trial.is_right() { has_success(trial) }
+    }
+
     prove are_all_right<Item, Answer>()
     prove every index, solo in baseline.solos { solo is :ok(_) or bad.has(index) }
   }
 
-  // A batch may have left something behind, as in a cache, that changes a solo result.
-  rechecked = ranked + bad.filter(index => baseline.solos[index] is not :miscounted(_))
-  prove miscounted.size + rechecked.size == baseline.solos.size
-  prove if not has_miscount { baseline.solos.size > bad.size }
-  run_each(
-    edit found,
-    rechecked.map(index => List.filled(1, index)),
-    baseline,
-    ranked,
-    options,
-    edit budget,
-    ask,
-    is_close,
-  )
-
-  prove if not budget.has_run_out { found.tally() == planned.size + baseline.solos.size }
-  prove if found.is_independent() { before_plan.covers(found.right_batches) }
-  found.close(budget)
-  prove found.bad_samples == bad.size
-  prove if found.is_independent() and options.max_length != 1 and found.right_batches >= fewest {
-    is_opened
-  }
-
-  prove if found.is_independent() { found.right_batches == bench.call.calls.size }
-  prove if found.is_independent() and not budget.has_run_out {
-    found.right_batches == planned.size + baseline.solos.size and baseline.solos.size > bad.size
-  }
-
   found
-}
-
-// Whether the batch has been submitted, and judged by these solo results and this promise.
-spec fn was_run<Item: Owned + Copy, Answer: Owned + Copy + Equal>(
-  baseline: Bench<Item, Answer>,
-  batch: [Size],
-) -> Bool {
-  any Bench<Item, Answer>.submit returned trial {
-    trial.batch == batch
-      and trial.promise == baseline.promise
-      and every at, index in batch { baseline.solos.get(index) == trial.solos[at] }
-  }
-}
-
-// Whether each sample that isn't good has been submitted both after and before a good one.
-pub spec fn was_each_bad_paired<Item: Owned + Copy, Answer: Owned + Copy + Equal>(
-  baseline: Bench<Item, Answer>,
-) -> Bool {
-  every index, solo in baseline.solos {
-    solo is :ok(_) or any partner, other in baseline.solos {
-      other is :ok(_)
-        and was_pair_run<Item, Answer>(partner, index)
-        and was_pair_run<Item, Answer>(index, partner)
-    }
-  }
-}
-
-spec fn was_pair_run<Item: Owned + Copy, Answer: Owned + Copy + Equal>(
-  one: Int,
-  other: Int,
-) -> Bool {
-  any Bench<Item, Answer>.submit returned trial {
-    trial.batch is [first, second] and first == one and second == other
-  }
-}
-
-spec fn has_success<Item: Owned + Copy, Answer: Owned + Copy + Equal>(
-  trial: Trial<Item, Answer>,
-) -> Bool {
-  trial.reply is :outcomes(outcomes) and any outcome in outcomes { outcome is :ok(_) }
-}
-
-// Whether the trial's second chunk is just one good sample.
-spec fn has_good_second_chunk<Item: Owned + Copy, Answer: Owned + Copy + Equal>(
-  trial: Trial<Item, Answer>,
-) -> Bool {
-  trial.promise is :per_chunk(chunk)
-    and trial.solos.size == chunk + 1
-    and trial.solos[chunk] is :ok(_)
-}
-
-// Whether every trial that has been submitted so far came out right.
-spec fn are_all_right<Item: Owned + Copy, Answer: Owned + Copy + Equal>() -> Bool {
-  every Bench<Item, Answer>.submit returned trial { trial.is_right() }
 }
 
 fn grouped<Answer>(solos: [Solo<Answer>]) -> Groups {
@@ -375,11 +284,12 @@ fn run_each<Item: Owned + Copy, Answer: Owned + Copy + Equal>(
 
     budget.spend() catch OutOfCalls(_) { return }
     trial = baseline.submit(batch, ask, is_close)
-    record(edit found, trial, baseline, good, options, edit budget, ask, is_close)
+    enter(edit found, trial, baseline, good, options, edit budget, ask, is_close)
   }
 }
 
-fn record<Item: Owned + Copy, Answer: Owned + Copy + Equal>(
+// Counts the trial in the report, under its cause if it went wrong.
+fn enter<Item: Owned + Copy, Answer: Owned + Copy + Equal>(
   edit found: Report<Item, Answer>,
   take trial: Trial<Item, Answer>,
   baseline: Bench<Item, Answer>,
@@ -389,121 +299,70 @@ fn record<Item: Owned + Copy, Answer: Owned + Copy + Equal>(
   ask: fn([Item], [Text]) -> Reply<Answer>,
   is_close: fn(Answer, Answer) -> Bool,
 ) {
-  // These are the parts of `Budget.follows`, which are quicker to prove one by one.
-  claim budget.cap == old budget.cap
-  claim budget.spent == old budget.spent + bench.call.calls.size
-  claim budget.has_run_out or not old budget.has_run_out
-
+  claim budget.follows(old budget, bench.call.calls.size)
   claim found.tally() == (old found).tally() + 1
   claim if found.is_independent() { bench.call.calls.size == 0 }
   claim found.is_independent()
     == ((old found).is_independent() and every symptom in old trial.symptoms { symptom is none })
 
-  if trial.is_right() {
-    found.add_right_batch()
-    return
+  if trial.is_right() { return found.add_right_batch() }
+
+  finding = look_into(trial, found.findings, baseline, good, options, edit budget, ask, is_close)
+  found.add_finding(finding)
+}
+
+// The rest are words for the claims.
+
+// Whether the batch has been submitted, and judged by these solo results and this promise.
+spec fn was_run<Item: Owned + Copy, Answer: Owned + Copy + Equal>(
+  baseline: Bench<Item, Answer>,
+  batch: [Size],
+) -> Bool {
+  any Bench<Item, Answer>.submit returned trial {
+    trial.batch == batch
+      and trial.promise == baseline.promise
+      and every at, index in batch { baseline.solos.get(index) == trial.solos[at] }
   }
+}
 
-  var wrong = trial
-  var earlier: Finding<Item, Answer>? = none
-  loop {
-    invariant wrong.batch.size <= old trial.batch.size
-    invariant if earlier is some(finding) { finding.batches == 1 }
-    invariant budget.cap == old budget.cap and (budget.has_run_out or not old budget.has_run_out)
-    invariant budget.spent == old budget.spent + bench.call.calls.size
-
-    // allow(slow-guard): a diagnosis goes through the whole trial anyway
-    finding = look_into(wrong, found, baseline, good, options, edit budget, ask, is_close)
-
-    // A cause is worth more than a smaller example, if the calls don't cover both.
-    if finding.cause is :unexplained { return found.add_finding(earlier else finding) }
-
-    // Hundreds of batches may go wrong in one way, so only an example that will be seen is pared.
-    if not would_be_shown(finding.sort(), finding.example.items.size, found.findings) {
-      return found.add_finding(finding)
+// Whether each sample that isn't good has been submitted both after and before a good one.
+pub spec fn was_each_bad_paired<Item: Owned + Copy, Answer: Owned + Copy + Equal>(
+  baseline: Bench<Item, Answer>,
+) -> Bool {
+  every index, solo in baseline.solos {
+    solo is :ok(_) or any partner, other in baseline.solos {
+      other is :ok(_)
+        and was_pair_run<Item, Answer>(partner, index)
+        and was_pair_run<Item, Answer>(index, partner)
     }
-
-    wrong =
-      pare(finding, baseline, edit budget, ask, is_close) else return found.add_finding(finding)
-    earlier = finding
   }
 }
 
-// Diagnoses a wrong trial, with whatever calls are left.
-fn look_into<Item: Owned + Copy, Answer: Owned + Copy + Equal>(
-  take trial: Trial<Item, Answer>,
-  found: Report<Item, Answer>,
-  baseline: Bench<Item, Answer>,
-  good: [Size],
-  options: Options,
-  edit budget: Budget,
-  ask: fn([Item], [Text]) -> Reply<Answer>,
-  is_close: fn(Answer, Answer) -> Bool,
-) -> Finding<Item, Answer> {
-  require not trial.is_right()
-  claim result.batches == 1 and result.example.batch.size <= old trial.batch.size
-  claim budget.cap == old budget.cap
-  claim budget.spent == old budget.spent + bench.call.calls.size
-  claim budget.has_run_out or not old budget.has_run_out
-
-  diagnose_on_budget(trial, found, baseline, good, options, edit budget, ask, is_close)
+spec fn was_pair_run<Item: Owned + Copy, Answer: Owned + Copy + Equal>(
+  one: Int,
+  other: Int,
+) -> Bool {
+  any Bench<Item, Answer>.submit returned trial {
+    trial.batch is [first, second] and first == one and second == other
+  }
 }
 
-// A smaller trial with the finding's fault, if paring finds one with the calls that are left.
-fn pare<Item: Owned + Copy, Answer: Owned + Copy + Equal>(
-  finding: Finding<Item, Answer>,
-  baseline: Bench<Item, Answer>,
-  edit budget: Budget,
-  ask: fn([Item], [Text]) -> Reply<Answer>,
-  is_close: fn(Answer, Answer) -> Bool,
-) -> Trial<Item, Answer>? {
-  claim if result is some(smaller) { smaller.batch.size < finding.example.batch.size }
-  claim budget.cap == old budget.cap
-  claim budget.spent == old budget.spent + bench.call.calls.size
-  claim budget.has_run_out or not old budget.has_run_out
-
-  pared = pare_on_budget(finding, baseline, edit budget, ask, is_close)
-  if pared.batch.size < finding.example.batch.size { pared } else { none }
+spec fn has_success<Item: Owned + Copy, Answer: Owned + Copy + Equal>(
+  trial: Trial<Item, Answer>,
+) -> Bool {
+  trial.reply is :outcomes(outcomes) and any outcome in outcomes { outcome is :ok(_) }
 }
 
-// The prover reads the code of a function that has a closure, instead of using its claims. So the
-// last two functions keep the closures out of `look_into` and `pare`, whose claims `record` needs.
-fn diagnose_on_budget<Item: Owned + Copy, Answer: Owned + Copy + Equal>(
-  take trial: Trial<Item, Answer>,
-  found: Report<Item, Answer>,
-  baseline: Bench<Item, Answer>,
-  good: [Size],
-  options: Options,
-  edit budget: Budget,
-  ask: fn([Item], [Text]) -> Reply<Answer>,
-  is_close: fn(Answer, Answer) -> Bool,
-) -> Finding<Item, Answer> {
-  require not trial.is_right()
-  claim result.batches == 1
-  claim budget.cap == old budget.cap
-  claim budget.spent == old budget.spent + bench.call.calls.size
-  claim budget.has_run_out or not old budget.has_run_out
-
-  twinless = twins.merged(trial, is_close)
-  diagnose.diagnose(trial, twinless, good, found.findings, options, next => {
-    invariant budget.cap == old budget.cap and (budget.has_run_out or not old budget.has_run_out)
-
-    budget.spend()
-    baseline.submit(next, ask, is_close)
-  })
+// Whether the trial's second chunk is just one good sample.
+spec fn has_good_second_chunk<Item: Owned + Copy, Answer: Owned + Copy + Equal>(
+  trial: Trial<Item, Answer>,
+) -> Bool {
+  trial.promise is :per_chunk(chunk)
+    and trial.solos.size == chunk + 1
+    and trial.solos[chunk] is :ok(_)
 }
 
-fn pare_on_budget<Item: Owned + Copy, Answer: Owned + Copy + Equal>(
-  finding: Finding<Item, Answer>,
-  baseline: Bench<Item, Answer>,
-  edit budget: Budget,
-  ask: fn([Item], [Text]) -> Reply<Answer>,
-  is_close: fn(Answer, Answer) -> Bool,
-) -> Trial<Item, Answer> {
-  diagnose.pared(finding.example, next => {
-    invariant budget.cap == old budget.cap and (budget.has_run_out or not old budget.has_run_out)
-
-    budget.spend()
-    baseline.submit(next, ask, is_close)
-  })
+// Whether every trial that has been submitted so far came out right.
+spec fn are_all_right<Item: Owned + Copy, Answer: Owned + Copy + Equal>() -> Bool {
+  every Bench<Item, Answer>.submit returned trial { trial.is_right() }
 }
