@@ -1,7 +1,8 @@
 // Functions that answer by leaving an item out.
 import batchcheck { BlindCheck, check_by_id, check_by_key, Entry, Identified, Outcome }
-import ./labeled { by_id, by_key, for_each_copy, key_of, only_finding }
-import ./subjects { kinds, quick, rows }
+import ./labeled { by_id, by_key, for_each_copy, key_of }
+import ./reports { kinds, only_finding }
+import ./subjects { quick, rows }
 
 const not_found: Outcome<Int> = :failed("not found")
 

@@ -2,8 +2,8 @@
 // does.
 import batchcheck { check, Length, Options, Outcome, Promise }
 import ./faulty { Small }
-import ./labeled { imported, only_finding }
-import ./subjects { rows_up_to }
+import ./reports { only_finding }
+import ./subjects { keeping, rows_up_to }
 
 // Which of the good items fail once there are too many bad ones.
 pub type Reach = all | later
@@ -14,7 +14,7 @@ pub fn gives_up(
   reach: Reach = :all,
   promise: Promise = :per_item,
 ) -> List<Outcome<Int>> {
-  var outcomes = imported(promise, batch)
+  var outcomes = keeping(promise, batch)
   var counted = if reach == :all { batch.count(row => row < 0) } else { 0 }
   for at, row in batch {
     if row < 0 and reach == :later { counted += 1 }
@@ -56,7 +56,7 @@ fn can_be_seen(most: Size, reach: Reach, promise: Promise, length: Size) -> Bool
   for start in 0..length {
     for end in start + 1..=length {
       batch = List.filled_by(length, at => if start <= at < end { 1 } else { -1 })
-      if successes(gives_up(most, batch, reach, promise)) != successes(imported(promise, batch)) {
+      if successes(gives_up(most, batch, reach, promise)) != successes(keeping(promise, batch)) {
         return true
       }
     }
@@ -85,7 +85,7 @@ test "a limit on bad items passes only if no batch of the longest length tried c
     var longest = 0
     _ = check(samples, promise, batch => {
       longest = max(longest, batch.size)
-      imported(promise, batch)
+      keeping(promise, batch)
     }, options)
 
     most = max(longest - spare, 0)

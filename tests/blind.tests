@@ -1,14 +1,13 @@
 // A check that could have seen no mix-up is refused, and doesn't pass.
 import batchcheck { check, Length, Options, Outcome, TooFewGoodSamples, UnstableSample }
 import ./faulty { Small, Tolerance }
-import ./subjects { import_row, kinds, rows }
+import ./reports { kinds }
+import ./subjects { import_row, imports, rows }
 
 const no_batch = "max_length is 1, so no batch could be tried. Set it to 2 or more"
 
 const samples_alike = "no sample fails alone and all their answers are equal or close, so a "
   + "mix-up couldn't be seen. Add a sample with a different answer, or a bad one"
-
-fn imports(batch: [Int]) -> List<Outcome<Int>> { batch.map(import_row) }
 
 fn sorts(batch: [Int]) -> List<Outcome<Int>> { imports(batch.sorted()) }
 

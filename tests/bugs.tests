@@ -1,7 +1,8 @@
 // The usual tricks of bulk functions, each done wrong.
 import batchcheck { check, Options, Outcome, Report, Shift, TooFewGoodSamples, UnstableSample }
 import random
-import ./subjects { kinds, quick, Refused, samples, square, squares }
+import ./reports { kinds }
+import ./subjects { quick, Refused, samples, square, squares }
 
 fn checked(run: fn([Int]) -> List<Outcome<Int>> fails Refused) -> Report<Int, Int> {
   check(samples, :per_item, run, quick)

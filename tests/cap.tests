@@ -3,8 +3,9 @@ import batchcheck {
   BlindCheck, check, check_by_id, check_by_key, Length, Options, Outcome, Promise, Report,
   TooFewGoodSamples, UnstableSample,
 }
-import ./labeled { by_id, by_key, imported, items_of, key_of, only_finding, under_ids }
-import ./subjects { import_row, kinds, Refused, rows, rows_up_to }
+import ./labeled { by_id, by_key, items_of, key_of }
+import ./reports { kinds, only_finding }
+import ./subjects { imports, keeping, Refused, rows, rows_up_to }
 
 data Counted { report: Report<Int, Int>, calls: Size }
 
@@ -28,15 +29,13 @@ fn counted(
   Counted { report, calls }
 }
 
-fn imports(batch: [Int]) -> List<Outcome<Int>> { batch.map(import_row) }
-
 fn reverses(batch: [Int]) -> List<Outcome<Int>> { imports(batch).reversed() }
 
 fn overshoots(batch: [Int]) -> List<Outcome<Int>> {
   batch.map(row => :ok(row * row + if batch.size > 1 { 2 } else { 1 }))
 }
 
-fn rolls_back(batch: [Int]) -> List<Outcome<Int>> { imported(:all_or_nothing, batch) }
+fn rolls_back(batch: [Int]) -> List<Outcome<Int>> { keeping(:all_or_nothing, batch) }
 
 test "a cap that covers the check changes nothing" {
   Counted { report, calls } = counted(rows, each(none, 601, 602), imports)
@@ -193,7 +192,7 @@ test "a failure that spreads past its chunk never passes, whichever bad sample c
   fatal = each(-1, -2)
   cap = each(62, 63, 65, 100, 200, 500)
   report = counted(rows, cap, batch => {
-    imported(if batch.has(fatal) { :all_or_nothing } else { :per_chunk(chunk) }, batch)
+    keeping(if batch.has(fatal) { :all_or_nothing } else { :per_chunk(chunk) }, batch)
   }, :per_chunk(chunk)).report
 
   expect report.findings.any(found => found.symptom == :needless_failure)
@@ -204,18 +203,18 @@ test "where chunks are promised, a pass takes a third batch for each bad sample"
   expect counted(
     rows,
     each(56, 61),
-    batch => imported(promise, batch),
+    batch => keeping(promise, batch),
     promise,
   ) fails BlindCheck.too_few_calls
 
   cap = each(62, 100)
-  Counted { report, calls } = counted(rows, cap, batch => imported(promise, batch), promise)
+  Counted { report, calls } = counted(rows, cap, batch => keeping(promise, batch), promise)
   expect calls == cap and report.is_independent() and report.batches() == cap - 55
 }
 
 test "two batches for each bad sample will do where no second chunk is allowed" {
   options = Options { max_length: 3, max_calls: 60 }
-  report = check(rows, :per_chunk(3), batch => imported(:per_chunk(3), batch), options)
+  report = check(rows, :per_chunk(3), batch => keeping(:per_chunk(3), batch), options)
   expect report.is_independent() and report.batches() == 5
 }
 
@@ -259,12 +258,7 @@ test "a pass takes one batch, and two for each bad sample, however the function 
 
 test "the lowest cap that passes a promise of chunks tests it" {
   promise = Promise.per_chunk(100)
-  expect counted(
-    rows,
-    61,
-    batch => imported(promise, batch),
-    promise,
-  ) fails BlindCheck.too_few_calls
-  expect counted(rows, 62, batch => imported(promise, batch), promise).report.is_independent()
+  expect counted(rows, 61, batch => keeping(promise, batch), promise) fails BlindCheck.too_few_calls
+  expect counted(rows, 62, batch => keeping(promise, batch), promise).report.is_independent()
   expect not counted(rows, 62, rolls_back, promise).report.is_independent()
 }

@@ -1,16 +1,12 @@
 // The chunk length in a promise is a limit, whether or not the tester lists it.
 import batchcheck { check, Options, Outcome, Report }
-import ./subjects { kinds, squares }
+import ./reports { kinds }
+import ./subjects { all_rolled_back, imports, keeping }
 
-const rows: List<Int> = [1, 2, 3, -1]
+const one_bad: List<Int> = [1, 2, 3, -1]
 
 fn fails_whole_batch(numbers: [Int]) -> List<Outcome<Int>> {
-  if numbers.any(number => number < 0) { return numbers.map(_ => :failed("rolled back")) }
-  squares(numbers)
-}
-
-fn fails_by_chunk(length: Size, numbers: [Int]) -> List<Outcome<Int>> {
-  numbers.chunks(length).map(fails_whole_batch).join([])
+  keeping(:all_or_nothing, numbers, all_rolled_back)
 }
 
 fn expect_spread_too_far(report: Report<Int, Int>, example_size: Size) {
@@ -20,12 +16,12 @@ fn expect_spread_too_far(report: Report<Int, Int>, example_size: Size) {
 
 test "a failure that spreads past a long chunk is found with the default options" {
   length = each(639, 640, 1000)
-  expect_spread_too_far(check(rows, :per_chunk(length), fails_whole_batch), length + 1)
+  expect_spread_too_far(check(one_bad, :per_chunk(length), fails_whole_batch), length + 1)
 }
 
 test "a failure that spreads past its chunk is found whatever limits are listed" {
   options = each(Options { limits: [10] }, Options { limits: [] })
-  expect_spread_too_far(check(rows, :per_chunk(50), fails_whole_batch, options), 51)
+  expect_spread_too_far(check(one_bad, :per_chunk(50), fails_whole_batch, options), 51)
 }
 
 test "a failure that spreads for only one of several bad samples is found" {
@@ -35,7 +31,11 @@ test "a failure that spreads for only one of several bad samples is found" {
     several,
     :per_chunk(50),
     numbers => {
-      if numbers.has(fatal) { fails_whole_batch(numbers) } else { fails_by_chunk(50, numbers) }
+      if numbers.has(fatal) {
+        fails_whole_batch(numbers)
+      } else {
+        keeping(:per_chunk(50), numbers, all_rolled_back)
+      }
     },
     Options { limits: [], max_length: 51 },
   )
@@ -44,7 +44,8 @@ test "a failure that spreads for only one of several bad samples is found" {
 }
 
 test "chunks that are shorter than promised break the promise" {
-  report = check(rows, :per_chunk(1000), numbers => fails_by_chunk(700, numbers))
+  report =
+    check(one_bad, :per_chunk(1000), numbers => keeping(:per_chunk(700), numbers, all_rolled_back))
   expect report.findings.any(finding => {
     finding.cause is :broken_promise and finding.example.items.size == 701
   })
@@ -52,9 +53,9 @@ test "chunks that are shorter than promised break the promise" {
 
 test "a kept promise passes at the lengths around its chunk" {
   var lengths = Set<Int>()
-  report = check(rows, :per_chunk(1000), numbers => {
+  report = check(one_bad, :per_chunk(1000), numbers => {
     lengths.add(numbers.size)
-    fails_by_chunk(1000, numbers)
+    keeping(:per_chunk(1000), numbers, all_rolled_back)
   })
 
   expect report.is_independent()
@@ -62,11 +63,18 @@ test "a kept promise passes at the lengths around its chunk" {
 }
 
 test "listing the chunk length as a limit adds no batches" {
-  unlisted =
-    check(rows, :per_chunk(50), numbers => fails_by_chunk(50, numbers), Options { limits: [10] })
-  listed = check(rows, :per_chunk(50), numbers => fails_by_chunk(50, numbers), Options {
-    limits: [10, 50],
-  })
+  unlisted = check(
+    one_bad,
+    :per_chunk(50),
+    numbers => keeping(:per_chunk(50), numbers, all_rolled_back),
+    Options { limits: [10] },
+  )
+  listed = check(
+    one_bad,
+    :per_chunk(50),
+    numbers => keeping(:per_chunk(50), numbers, all_rolled_back),
+    Options { limits: [10, 50] },
+  )
 
   expect unlisted.is_independent() and listed.is_independent()
   expect unlisted.batches() == listed.batches()
@@ -76,7 +84,7 @@ test "a function that accepts only one chunk may fail the whole batch" {
   (length, max_length) = each((1000, 1000), (1_000_000_000, 20))
   var longest = 0
   report = check(
-    rows,
+    one_bad,
     :per_chunk(length),
     numbers => {
       longest = max(longest, numbers.size)
@@ -89,8 +97,8 @@ test "a function that accepts only one chunk may fail the whole batch" {
 }
 
 test "a promise without chunks adds no batches" {
-  expect "{check(rows, :per_item, squares)}"
+  expect "{check(one_bad, :per_item, imports)}"
     == "0 of 498 batches went wrong (samples: 3 good, 1 bad)."
-  expect check(rows, :all_or_nothing, fails_whole_batch).batches() == 498
-  expect check(rows, :stops_at_first_failure, squares).batches() == 498
+  expect check(one_bad, :all_or_nothing, fails_whole_batch).batches() == 498
+  expect check(one_bad, :stops_at_first_failure, imports).batches() == 498
 }

@@ -7,7 +7,8 @@ import batchcheck {
 import random
 import ./faulty { Defects, Excuse, must_fail, Quirks, Refusal, Small, Subject }
 import ./labeled { arranged, items_of, key_of, Order, under_ids }
-import ./subjects { kinds, Refused, samples }
+import ./reports { kinds, summary }
+import ./subjects { Refused, samples }
 
 // A fault in the entries. Those with a position spare a reply that doesn't reach it.
 type Slip =
@@ -269,12 +270,6 @@ test "the rules hold where reasons are shared or moved, and entries slip" (
     subject = Subject { promise, defects: [], excuse }
     expect_true_report(Service { subject, is_by_key: false, slips, absence: none })
   }
-}
-
-fn summary(report: Report<Int, Int>) -> List<Text> {
-  report.findings.map(finding => {
-    "{finding.cause.kind()}, {finding.symptom} in {finding.batches}: {finding.example.items}"
-  })
 }
 
 // The subject's outcomes, cut or padded to one for each item.

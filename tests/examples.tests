@@ -2,8 +2,8 @@
 import batchcheck { check, Finding, Options, Outcome, Promise }
 import ./bad_limits { gives_up }
 import ./faulty { Small }
-import ./labeled { imported, only_finding }
-import ./subjects { import_row, rows_up_to }
+import ./reports { only_finding }
+import ./subjects { import_row, keeping, rows_up_to }
 
 fn limits_threes(most: Size, batch: [Int]) -> List<Outcome<Int>> {
   has_too_many = batch.count(row => row == 3) > most
@@ -41,7 +41,7 @@ data Scales { weights: [Weight; 6], most: Most, harm: Harm, promise: Promise }
 const weighed = rows_up_to(4)
 
 fn Scales.run(self, batch: [Int]) -> List<Outcome<Int>> {
-  outcomes = imported(@promise, batch)
+  outcomes = keeping(@promise, batch)
   weight = batch.sum(row => Int(@weights[weighed.find(row) else panic("it's a sample")]))
   if weight <= @most { return outcomes }
   match @harm {
@@ -51,7 +51,7 @@ fn Scales.run(self, batch: [Int]) -> List<Outcome<Int>> {
   }
 }
 
-fn Scales.is_right(self, batch: [Int]) -> Bool { @run(batch) == imported(@promise, batch) }
+fn Scales.is_right(self, batch: [Int]) -> Bool { @run(batch) == keeping(@promise, batch) }
 
 // Whether the batch goes wrong, and no longer does if any item or promised chunk is left out.
 fn Scales.needs_all_of(self, batch: [Int]) -> Bool {

@@ -1,15 +1,12 @@
 // The proofs are about Ints. A float can also be infinite, or NaN, which doesn't equal itself.
-import batchcheck { check, Kind, Options, Outcome, Promise, Report, UnstableSample }
+import batchcheck { check, Options, Outcome, Promise, UnstableSample }
 import ./faulty { Defects, Refusal, Subject }
+import ./reports { kinds, summary }
 import ./subjects { quick, samples }
 
 const nan = 0.0 / 0.0
 
 fn succeed(answers: [F64]) -> List<Outcome<F64>> { answers.map(answer => Outcome.ok(answer)) }
-
-fn kinds<Item: Owned + Copy>(report: Report<Item, F64>) -> List<Kind> {
-  report.findings.map(finding => finding.cause.kind())
-}
 
 test "padding of NaN that's left in the reply isn't a permutation" {
   report = check([1.0, 2.0], :per_item, numbers => {
@@ -58,12 +55,6 @@ fn as_floats(outcomes: [Outcome<Int>]) -> List<Outcome<F64>> {
     :ok(16) => :ok(F64.infinity())
     :ok(answer) => :ok(F64(answer) + F64(outcomes.size + at) * 1e-9)
     :failed(reason) => :failed(reason)
-  })
-}
-
-fn summary<Answer: Owned + Copy + Equal>(report: Report<Int, Answer>) -> List<Text> {
-  report.findings.map(finding => {
-    "{finding.cause.kind()}, {finding.symptom} in {finding.batches}: {finding.example.items}"
   })
 }
 

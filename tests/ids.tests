@@ -1,8 +1,9 @@
 // Functions that reply by id.
 import batchcheck { check_by_id, Entry, Identified, Outcome, Symptom, UnstableSample }
 import random
-import ./labeled { arranged, by_id, imported, items_of, only_finding, Order, promises, under_ids }
-import ./subjects { import_row, kinds, quick, Refused, rows }
+import ./labeled { arranged, by_id, items_of, Order, under_ids }
+import ./reports { kinds, only_finding }
+import ./subjects { import_row, keeping, promises, quick, Refused, rows }
 
 test "a function that keeps its promise passes, in whatever order it lists its entries" {
   promise = each(promises)
@@ -169,7 +170,7 @@ test "failing every item for a bad one breaks a promise of chunks" {
 
 test "giving the bad items their reasons in reverse is a permutation" {
   report = check_by_id(rows, :all_or_nothing, sent => {
-    var outcomes = imported(:all_or_nothing, items_of(sent))
+    var outcomes = keeping(:all_or_nothing, items_of(sent))
     var bad = items_of(sent).filter(row => row < 0)
     for at, each in sent {
       if each.item < 0 and bad.pop() is some(last) { outcomes[at] = import_row(last) }

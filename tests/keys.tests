@@ -1,8 +1,9 @@
 // Functions that reply by key.
 import batchcheck { check_by_key, Entry, Promise, PromiseNeedsIds, RepeatedKey }
 import random
-import ./labeled { arranged, by_key, for_each_copy, key_of, only_finding, Order }
-import ./subjects { import_row, kinds, quick, Refused, rows }
+import ./labeled { arranged, by_key, for_each_copy, key_of, Order }
+import ./reports { kinds, only_finding }
+import ./subjects { import_row, quick, Refused, rows }
 
 test "a function that answers each key once passes, in whatever order it lists its entries" {
   promise: Promise = each(:per_item, :all_or_nothing)

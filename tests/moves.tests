@@ -1,7 +1,7 @@
 // Functions whose answers are right, but are put in the wrong places in a long batch.
 import batchcheck { BlindCheck, check, Options, Outcome, Report }
 import ./faulty { Margin, Small }
-import ./subjects { kinds }
+import ./reports { kinds, summary }
 
 type Reorder = reverse | rotate | swap_chunks
 type Move = reorder(Reorder) | lose(Small) | add_stray(Small) | lag
@@ -58,9 +58,9 @@ test "answers that only change places are a permutation, whatever the tolerance"
   expect kinds(report).all(kind => kind == :permutation)
 }
 
-fn summary(answers: [Int], move: Move, limit: Small, margin: Margin, seed: Int) -> List<Text> {
+fn findings_on(answers: [Int], move: Move, limit: Small, margin: Margin, seed: Int) -> List<Text> {
   report = checked(answers, move, limit, margin, seed) catch BlindCheck(why) { return ["{why}"] }
-  report.findings.map(finding => "{finding.cause.kind()}, {finding.symptom} in {finding.batches}")
+  summary(report, has_examples: false)
 }
 
 test "answers that differ only by rounding get the findings that equal ones do" (
@@ -71,5 +71,5 @@ test "answers that differ only by rounding get the findings that equal ones do" 
 ) {
   exact = answers.map(answer => answer / 7 * 100)
   rounded = answers.map(answer => answer / 7 * 100 + answer % 7)
-  expect summary(rounded, move, limit, 6, seed) == summary(exact, move, limit, 0, seed)
+  expect findings_on(rounded, move, limit, 6, seed) == findings_on(exact, move, limit, 0, seed)
 }

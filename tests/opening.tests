@@ -1,8 +1,8 @@
 // Whatever the samples and the cap, a pass rests on batches that could have shown a fault.
 import batchcheck { BlindCheck, check, check_by_id, check_by_key, Length, Options, Promise, Report }
 import ./faulty { Small, Tolerance }
-import ./labeled { by_id, by_key, imported, items_of, key_of }
-import ./subjects { rows }
+import ./labeled { by_id, by_key, items_of, key_of }
+import ./subjects { keeping, rows }
 
 type GoodRows = List<Small> where 2 <= it.size <= 12
 type Few = Size where it <= 4
@@ -43,7 +43,7 @@ fn Setup.checked(self, max_calls: Length?, edit calls: List<List<Int>>) -> Repor
     @promise,
     batch => {
       calls.push(copy batch)
-      imported(@promise, batch)
+      keeping(@promise, batch)
     },
     Options { max_length: Length(@longest), partners: Length(@partners), repeats: 1, max_calls },
     row => if @is_ranked_downward { -row } else { row },

@@ -2,39 +2,33 @@
 import batchcheck { BlindCheck, check, Length, Options, Outcome, Promise }
 import sim
 import tasks
-import ./subjects { kinds, quick, Refused, samples, squares }
+import ./reports { kinds }
+import ./subjects { imports, is_bad, keeping, promises, quick, Refused, samples }
 
-const promises: List<Promise> = [:per_item, :stops_at_first_failure, :per_chunk(3), :all_or_nothing]
-
-// A function that keeps the given promise.
-fn keeping(promise: Promise, numbers: [Int]) -> List<Outcome<Int>> {
-  first_bad = numbers.find_where(number => number < 0) else return squares(numbers)
-  skipped = List.filled(numbers.size, Outcome<Int>.failed("item {first_bad} is bad"))
-  match promise {
-    :per_item => squares(numbers)
-    :stops_at_first_failure => squares(numbers[..first_bad + 1]) + skipped[first_bad + 1..]
-    :per_chunk(length) =>
-      numbers.chunks(length).map(chunk => keeping(:all_or_nothing, chunk)).join([])
-    :all_or_nothing => skipped
-  }
+// Keeps the promise. The items that fail together share a reason, which depends on the batch.
+fn citing(promise: Promise, numbers: [Int]) -> List<Outcome<Int>> {
+  keeping(promise, numbers, group => {
+    first_bad = group.find_where(is_bad) else panic("the group has a bad item")
+    List.filled(group.size, Outcome<Int>.failed("item {first_bad} is bad"))
+  })
 }
 
 fn refuses_bad_items(numbers: [Int]) -> List<Outcome<Int>> {
   if numbers.any(number => number < 0) { fail Refused {} }
-  squares(numbers)
+  imports(numbers)
 }
 
 test "a function passes under the promise that it keeps, and under no other" {
   promised = promises[each(0..4)]
   kept = promises[each(0..4)]
-  report = check(samples, promised, numbers => keeping(kept, numbers), quick)
+  report = check(samples, promised, numbers => citing(kept, numbers), quick)
   expect report.is_independent() == (promised == kept)
 }
 
 type FewNumbers = List<i8> where it.size <= 8
 
 test "a kept promise passes with any samples" (promise: Promise, more: FewNumbers, seed: Int) {
-  report = check(more.map(Int) + [1, 2], promise, numbers => keeping(promise, numbers), Options {
+  report = check(more.map(Int) + [1, 2], promise, numbers => citing(promise, numbers), Options {
     ..quick,
     max_length: 40,  // A generated chunk length may be in the billions.
     seed,
@@ -66,7 +60,7 @@ test "a promise of chunks passes exactly when it's kept in every batch that's al
     numbers => {
       expect numbers.size <= allowed
       is_spared = only_with is some(bad) and not numbers.has(bad)
-      keeping(if is_spared { :per_chunk(promised) } else { behavior }, numbers)
+      citing(if is_spared { :per_chunk(promised) } else { behavior }, numbers)
     },
     Options { limits: limits.map(limit => Length(limit)), max_length, repeats: 1, seed },
   ) catch BlindCheck(why) {
@@ -82,16 +76,16 @@ test "a promise of chunks passes exactly when it's kept in every batch that's al
 type Slip = contained_in_its_piece | unnoticed_in_later_pieces | undoes_earlier_pieces | fails_all
 
 fn slipping(slip: Slip, promise: Promise, limit: Short, numbers: [Int]) -> List<Outcome<Int>> {
-  if numbers.size <= limit { return keeping(promise, numbers) }
+  if numbers.size <= limit { return citing(promise, numbers) }
 
   later = numbers[limit..]
   match slip {
-    :contained_in_its_piece => numbers.chunks(limit).map(piece => keeping(promise, piece)).join([])
+    :contained_in_its_piece => numbers.chunks(limit).map(piece => citing(promise, piece)).join([])
     :unnoticed_in_later_pieces =>
-      keeping(promise, numbers[..limit] + later.map(number => number.abs()))
+      citing(promise, numbers[..limit] + later.map(number => number.abs()))
     :undoes_earlier_pieces =>
-      keeping(if later.any(number => number < 0) { :all_or_nothing } else { promise }, numbers)
-    :fails_all => keeping(:all_or_nothing, numbers)
+      citing(if later.any(number => number < 0) { :all_or_nothing } else { promise }, numbers)
+    :fails_all => citing(:all_or_nothing, numbers)
   }
 }
 
@@ -100,7 +94,7 @@ fn can_be_seen(slip: Slip, promise: Promise, limit: Short, max_length: Short) ->
   for length in 1..=max_length {
     for position in 0..length {
       numbers = List.filled_by(length, at => if at == position { -1 } else { 1 })
-      promised = keeping(promise, numbers).map(outcome => outcome is :ok(_))
+      promised = citing(promise, numbers).map(outcome => outcome is :ok(_))
       if slipping(slip, promise, limit, numbers).map(outcome => outcome is :ok(_)) != promised {
         return true
       }
@@ -123,7 +117,7 @@ test "a slip past a limit for just one bad sample passes only if no allowed batc
     promise,
     numbers => {
       is_spared = numbers.any(number => number < 0 and number != only_with)
-      if is_spared { keeping(promise, numbers) } else { slipping(slip, promise, limit, numbers) }
+      if is_spared { citing(promise, numbers) } else { slipping(slip, promise, limit, numbers) }
     },
     Options { limits: [limit], max_length, repeats: 1, seed },
   ) catch BlindCheck(why) {
@@ -148,7 +142,7 @@ test "a failure that spreads too far is blamed on the bad item" {
 }
 
 test "being atomic only within a chunk breaks a promise of all or nothing" {
-  report = check(samples, :all_or_nothing, numbers => keeping(:per_chunk(8), numbers), quick)
+  report = check(samples, :all_or_nothing, numbers => citing(:per_chunk(8), numbers), quick)
   expect kinds(report) == [:broken_promise] and report.findings[0].example.items.size == 9
 }
 
@@ -158,7 +152,7 @@ test "being atomic only within a chunk for one of several bad samples breaks the
   (chunk, options) = each((500, Options {}), (100, Options { limits: [100], max_length: 101 }))
   report = check([1, 2, 3, -1, -2, -3, -4, -5, -6, -7, -8], :all_or_nothing, numbers => {
     _ = refuses_bad_items(numbers.filter(number => number != noticed_late))
-    keeping(:per_chunk(chunk), numbers)
+    citing(:per_chunk(chunk), numbers)
   }, options)
 
   expect kinds(report) == [:broken_promise] and report.findings[0].example.items.size == chunk + 1
@@ -166,8 +160,8 @@ test "being atomic only within a chunk for one of several bad samples breaks the
 
 test "the items after a stop still need outcomes" {
   report = check(samples, :stops_at_first_failure, numbers => {
-    first_bad = numbers.find_where(number => number < 0) else return squares(numbers)
-    squares(numbers[..first_bad + 1])
+    first_bad = numbers.find_where(number => number < 0) else return imports(numbers)
+    imports(numbers[..first_bad + 1])
   }, quick)
 
   expect kinds(report) == [:neighbor_effect] and report.findings[0].symptom == :miscounted
@@ -176,7 +170,7 @@ test "the items after a stop still need outcomes" {
 test "a bad item that gets through is a lost failure, and not a broken promise" {
   report = check(samples, :all_or_nothing, numbers => {
     _ = refuses_bad_items(numbers.first_items(8))
-    squares(numbers.map(number => number.abs()))
+    imports(numbers.map(number => number.abs()))
   }, quick)
 
   expect kinds(report) == [:size_effect] and report.findings[0].symptom == :lost_failure
@@ -185,7 +179,7 @@ test "a bad item that gets through is a lost failure, and not a broken promise" 
 
 test "a bad item that's given another's reason is a neighbor effect" {
   report = check(samples, :per_item, numbers => {
-    squares(numbers.map(number => if number < 0 { numbers.min() else number } else { number }))
+    imports(numbers.map(number => if number < 0 { numbers.min() else number } else { number }))
   }, quick)
 
   expect kinds(report) == [:neighbor_effect] and report.findings[0].symptom == :wrong_reason
@@ -198,7 +192,7 @@ test "a panic counts as a failure if the tester isolates the call" {
     :per_item,
     numbers => tasks.isolated(() => {
       if numbers.size > 3 { panic("the buffer is full") }
-      squares(numbers)
+      imports(numbers)
     }),
     Options { max_length: 4 },
   )

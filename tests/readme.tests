@@ -1,6 +1,6 @@
 // README.md's examples, and the reports and numbers that it shows.
 import batchcheck { Entry, Identified, Options, Outcome }
-import ./subjects { import_row, rows_up_to }
+import ./subjects { imports, rows_up_to }
 
 fn length(word: Str) -> Outcome<Int> {
   if word.is_empty() { :failed("empty word") } else { :ok(word.size) }
@@ -28,7 +28,7 @@ fn batch_lengths(samples: [Int], options: Options) -> List<Size> {
   var given = List<Size>()
   report = batchcheck.check(samples, :per_item, batch => {
     given.push(batch.size)
-    batch.map(import_row)
+    imports(batch)
   }, options)
 
   expect report.is_independent()

@@ -1,36 +1,21 @@
 // Items that fail together may share a reason, but a reason mustn't move to another item.
 import batchcheck { check, Length, Options, Outcome, Promise }
 import random
-import ./faulty { must_fail, Small }
-import ./subjects { import_row, rows }
+import ./faulty { Small }
+import ./subjects { all_rolled_back, import_row, is_bad, keeping, own_failures, rolled_back, rows }
 
-const rolled_back = Outcome<Int>.failed("rolled back")
-
-fn is_bad(row: Int) -> Bool { row < 0 }
-
-// Keeps the promise. Each item that fails gets the outcome that `failure_at` has for its position.
-fn importing(
-  promise: Promise,
-  batch: [Int],
-  failure_at: fn(Int) -> Outcome<Int>,
-) -> List<Outcome<Int>> {
-  List.filled_by(batch.size, at => {
-    has_failed = is_bad(batch[at]) or must_fail(promise, batch, at, is_bad)
-    if has_failed { failure_at(at) } else { import_row(batch[at]) }
-  })
-}
-
-fn own_failure(row: Int) -> Outcome<Int> {
-  if is_bad(row) { import_row(row) } else { rolled_back }
+// Each row of the group fails as this bad one does alone.
+fn all_like(bad: Int?, group: [Int]) -> List<Outcome<Int>> {
+  List.filled(group.size, import_row(bad else panic("a row is bad")))
 }
 
 test "bad items that get each other's reasons are a permutation" {
   promise = each(Promise.all_or_nothing, :per_chunk(1), :per_chunk(3))
   report = check(rows, promise, batch => {
     var bad = batch.filter(is_bad)
-    importing(promise, batch, at => {
-      if is_bad(batch[at]) { import_row(bad.pop() else panic("it's listed")) } else { rolled_back }
-    })
+    keeping(promise, batch, group => group.map(row => {
+      if is_bad(row) { import_row(bad.pop() else panic("it's listed")) } else { rolled_back }
+    }))
   })
 
   expect report.findings.any(finding => {
@@ -40,7 +25,11 @@ test "bad items that get each other's reasons are a permutation" {
 
 test "a reason that moves to a good item is wrong for the bad one" {
   report = check([1, 2, -1], :all_or_nothing, batch => {
-    importing(:all_or_nothing, batch, at => own_failure(batch[(at - 1).floor_mod(batch.size)]))
+    keeping(
+      :all_or_nothing,
+      batch,
+      group => own_failures(group.last_items(1) + group[..group.size - 1]),
+    )
   })
 
   expect report.findings.any(finding => {
@@ -51,7 +40,7 @@ test "a reason that moves to a good item is wrong for the bad one" {
 test "the first bad item's reason may be shared, but not with another chunk's lone bad item" {
   promise = each(Promise.all_or_nothing, :stops_at_first_failure, :per_chunk(1), :per_chunk(3))
   report = check(rows, promise, batch => {
-    importing(promise, batch, _ => import_row(batch.first_where(is_bad) else panic("one failed")))
+    keeping(promise, batch, group => all_like(batch.first_where(is_bad), group))
   })
 
   expect report.is_independent() == (promise is not :per_chunk(_))
@@ -61,10 +50,7 @@ test "the first bad item's reason may be shared, but not with another chunk's lo
 test "a reason that's taken from another chunk is found though chunks are long" {
   length = each(50, 100, 1000)
   report = check(rows, :per_chunk(length), batch => {
-    first_bad = batch.first_where(is_bad) else return batch.map(import_row)
-    batch.chunks(length)
-      .map(chunk => importing(:all_or_nothing, chunk, _ => import_row(first_bad)))
-      .join([])
+    keeping(:per_chunk(length), batch, chunk => all_like(batch.first_where(is_bad), chunk))
   })
 
   expect report.findings.any(finding => {
@@ -73,23 +59,24 @@ test "a reason that's taken from another chunk is found though chunks are long" 
 }
 
 test "every item may give a general reason, even alone" {
-  report = check(rows, :per_chunk(3), batch => importing(:per_chunk(3), batch, _ => rolled_back))
+  report = check(rows, :per_chunk(3), batch => keeping(:per_chunk(3), batch, all_rolled_back))
   expect report.problems() == ""
 }
 
 test "a chunk may share the reason of its last bad item" {
-  report = check(rows, :per_chunk(3), batch => importing(:per_chunk(3), batch, at => {
-    chunk = batch[at - at % 3..].first_items(3)
-    import_row(chunk.last_where(is_bad) else panic("one failed"))
-  }))
+  report = check(rows, :per_chunk(3), batch => {
+    keeping(:per_chunk(3), batch, chunk => all_like(chunk.last_where(is_bad), chunk))
+  })
 
   expect report.problems() == ""
 }
 
 test "only a chunk's first bad item need give its reason, though the rest give that of a sample" {
-  report = check(rows, :per_chunk(3), batch => importing(:per_chunk(3), batch, at => {
-    is_first = not batch[at - at % 3..at].any(is_bad)
-    if is_first and batch[at] != -1 { own_failure(batch[at]) } else { rolled_back }
+  report = check(rows, :per_chunk(3), batch => keeping(:per_chunk(3), batch, chunk => {
+    first_bad = chunk.find_where(is_bad)
+    List.filled_by(chunk.size, at => {
+      if at == first_bad and chunk[at] != -1 { import_row(chunk[at]) } else { rolled_back }
+    })
   }))
 
   expect report.problems() == ""
@@ -101,12 +88,12 @@ type Sharing = own_reasons | that_of_one_bad_item | general_reason
 fn failed_together(group: [Int], edit rng: random.Rng) -> List<Outcome<Int>> {
   sharing = Sharing.all[rng.below(Sharing.all.size)]
   bad = group.filter(is_bad)
-  shared = import_row(bad[rng.below(bad.size)])
-  group.map(row => match sharing {
-    :own_reasons => own_failure(row)
-    :that_of_one_bad_item => shared
-    :general_reason => rolled_back
-  })
+  chosen = bad[rng.below(bad.size)]
+  match sharing {
+    :own_reasons => own_failures(group)
+    :that_of_one_bad_item => all_like(chosen, group)
+    :general_reason => all_rolled_back(group)
+  }
 }
 
 test "a kept promise passes however each group of items that fail together shares its reasons" (
@@ -120,11 +107,7 @@ test "a kept promise passes however each group of items that fail together share
     promise,
     batch => {
       if batch is [row] { return [import_row(row)] }
-      batch.chunks(chunk else batch.size)
-        .map(group => {
-          if group.any(is_bad) { failed_together(group, edit rng) } else { group.map(import_row) }
-        })
-        .join([])
+      keeping(promise, batch, group => failed_together(group, edit rng))
     },
     Options { limits: [8], seed },
   )
@@ -150,11 +133,13 @@ test "one reason for every chunk passes only if no allowed batch could show it" 
     :per_chunk(chunk),
     batch => {
       bad = batch.filter(is_bad)
-      importing(:per_chunk(chunk), batch, _ => import_row(match source {
-        :first_bad_item => bad[0]
-        :last_bad_item => bad[bad.size - 1]
-        :lowest_row => bad.min() else panic("one failed")
-      }))
+      chosen = match source {
+        :first_bad_item => bad.first()
+        :last_bad_item => bad.last()
+        :lowest_row => bad.min()
+      }
+
+      keeping(:per_chunk(chunk), batch, group => all_like(chosen, group))
     },
     Options { limits: [], max_length: neighbors.map(most => Length(most + 1)), repeats: 1, seed },
   )

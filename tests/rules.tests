@@ -5,7 +5,8 @@ import batchcheck {
   TooFewGoodSamples, Trial,
 }
 import ./faulty { Defects, Excuse, Margin, must_fail, Quirks, Refusal, Small, Subject, Tolerance }
-import ./subjects { kinds, samples }
+import ./reports { kinds }
+import ./subjects { samples }
 
 // A call that fails as a whole is a failure of each item.
 fn Subject.outcomes(self, numbers: [Int]) -> List<Outcome<Int>> {

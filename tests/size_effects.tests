@@ -1,12 +1,12 @@
 // A fault is only put down to a batch's length if no one neighbor cures it.
 import batchcheck { check, Options, Outcome, Promise }
-import ./labeled { imported }
-import ./subjects { kinds, Refused, rows_up_to }
+import ./reports { kinds }
+import ./subjects { keeping, Refused, rows_up_to }
 
 test "refusing duplicates is a neighbor effect, though most other neighbors are duplicates too" {
   report = check(rows_up_to(2), :stops_at_first_failure, batch => {
     if Set.of(batch).size < batch.size { fail Refused {} }
-    imported(:stops_at_first_failure, batch)
+    keeping(:stops_at_first_failure, batch)
   })
 
   expect not report.is_independent() and kinds(report).all(kind => kind == :neighbor_effect)
@@ -24,7 +24,7 @@ fn Fussy.run(self, batch: [Int]) -> List<Outcome<Int>> {
   var mixed = Int(@seed)
   for row in batch { mixed = (mixed * 31 + row + 3) % 65_521 }
 
-  outcomes = imported(@promise, batch)
+  outcomes = keeping(@promise, batch)
   if batch.size < @shortest or mixed % @rarity == 0 { return outcomes }
   outcomes.map(outcome => if outcome is :ok(_) { :failed("fussy") } else { outcome })
 }
@@ -41,7 +41,7 @@ test "no good sample in place of one neighbor cures a size effect of up to eight
       for replacement in 1..=good {
         var batch = copy found.example.items
         batch[neighbor] = replacement
-        expect fussy.run(batch)[effect.victim] != imported(fussy.promise, batch)[effect.victim]
+        expect fussy.run(batch)[effect.victim] != keeping(fussy.promise, batch)[effect.victim]
       }
     }
   }

@@ -1,7 +1,8 @@
 // What has to repeat for a sample's solo result to be believed.
 import batchcheck { check, Options, Outcome, Promise, TooFewGoodSamples, UnstableSample }
 import ./faulty { Defects, Quirks, Refusal, Subject }
-import ./subjects { import_row, rows, samples }
+import ./reports { summary }
+import ./subjects { import_row, imports, rows, samples }
 
 data Refused { request: Int }
 
@@ -14,7 +15,7 @@ test "a call that fails as a whole may have a new request number each time" {
   report = check(rows, :all_or_nothing, batch => {
     request += 1
     if batch.any(row => row < 0) { fail Refused { request } }
-    batch.map(import_row)
+    imports(batch)
   })
 
   expect report.problems() == "" and report.bad_samples == 2
@@ -37,12 +38,12 @@ test "a solo call that fails as a whole, and later returns an outcome, is unstab
   var has_refused = false
   expect check(rows, :all_or_nothing, batch => {
     if batch == [-1] and not replace(edit has_refused, true) { fail Refused { request: 1 } }
-    batch.map(import_row)
+    imports(batch)
   }) fails UnstableSample { index: 3 }
 }
 
 // What a check makes of the subject, if the number in its failed calls goes up by `step` each time.
-fn summary(subject: Subject, step: Int, seed: Int) -> List<Text> {
+fn findings_on(subject: Subject, step: Int, seed: Int) -> List<Text> {
   var request = 0
   report = check(
     samples,
@@ -56,9 +57,7 @@ fn summary(subject: Subject, step: Int, seed: Int) -> List<Text> {
     return ["{refusal}"]
   }
 
-  report.findings.map(finding => {
-    "{finding.cause.kind()}, {finding.symptom} in {finding.batches}: {finding.example.items}"
-  })
+  summary(report)
 }
 
 test "a function gets the same findings whether or not its failed calls are numbered" (
@@ -70,5 +69,5 @@ test "a function gets the same findings whether or not its failed calls are numb
   seed: Int,
 ) {
   subject = Subject { promise, defects, refusal, is_faulty_alone, quirks }
-  expect summary(subject, 1, seed) == summary(subject, 0, seed)
+  expect findings_on(subject, 1, seed) == findings_on(subject, 0, seed)
 }

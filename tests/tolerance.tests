@@ -1,5 +1,6 @@
 import batchcheck { check, Options, Outcome, UnstableSample }
 import random
+import ./reports { kinds }
 import ./subjects { quick }
 
 fn is_close(answer: F64, alone: F64) -> Bool { (answer - alone).abs() < 0.001 }
@@ -19,7 +20,7 @@ test "rounding is a size effect, unless the tester allows for it" {
 test "a permutation is recognized through rounding" {
   report =
     check([5.0, 1.0], :per_item, numbers => halves(numbers.reversed()), quick, is_close: is_close)
-  expect report.findings.map(finding => finding.cause.kind()) == [:permutation]
+  expect kinds(report) == [:permutation]
 }
 
 // The first two answers are close to each other.
@@ -34,7 +35,7 @@ test "chunks that change places are a permutation, though two answers are close"
     is_close: is_close,
   )
 
-  expect report.findings.map(finding => finding.cause.kind()) == [:permutation]
+  expect kinds(report) == [:permutation]
 }
 
 test "losing the first outcome of a long batch is a shift, though two answers are close" {
@@ -56,7 +57,7 @@ test "a fault that needs both of two close answers is still blamed on one of the
     )
   }, quick, is_close: is_close)
 
-  expect report.findings.map(finding => finding.cause.kind()) == [:neighbor_effect]
+  expect kinds(report) == [:neighbor_effect]
   expect report.findings[0].example.items == [1.0, 1.001]
 }
 
@@ -65,7 +66,7 @@ test "an error beyond the tolerance is still found" {
     halves(numbers.map(number => number + (numbers[0] - number) / 100.0))
   }, quick, is_close: is_close)
 
-  expect report.findings.map(finding => finding.cause.kind()) == [:neighbor_effect]
+  expect kinds(report) == [:neighbor_effect]
 }
 
 test "the tolerance applies to solo results too" {

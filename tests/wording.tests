@@ -1,6 +1,6 @@
 import batchcheck { check, Options, Outcome, TooFewGoodSamples, UnstableSample }
-import ./labeled { only_finding }
-import ./subjects { import_row, quick, Refused, rows, samples, squares }
+import ./reports { only_finding }
+import ./subjects { imports, quick, Refused, rows, samples, squares }
 
 // The text of the last finding, without the first line, which has a count.
 fn explained(run: fn([Int]) -> List<Outcome<Int>> fails Refused) -> Text {
@@ -166,7 +166,7 @@ test "a reason is quoted like an item exactly when its ends couldn't be seen, wh
 }
 
 test "a broken promise says that the failure didn't spread" {
-  report = check(rows, :all_or_nothing, batch => batch.map(import_row))
+  report = check(rows, :all_or_nothing, imports)
   found = only_finding(report)
   expect found.cause is :broken_promise and found.example.items == [1, -1]
   expect found.batches == 262 and report.batches() == 546
@@ -190,7 +190,7 @@ test "a size effect says so if the neighbors changed the outcome" {
 
 test "a late shift says how far, and shows the outcomes that have no item" {
   report = check([1, 2, 3], :per_item, batch => {
-    List.filled(if batch.size >= 2 { 2 } else { 0 }, Outcome.ok(0)) + batch.map(import_row)
+    List.filled(if batch.size >= 2 { 2 } else { 0 }, Outcome.ok(0)) + imports(batch)
   })
 
   found = only_finding(report)
