@@ -3,11 +3,19 @@ import ./alignment { Shift }
 import ./benches { echo, uncapped }
 import ./finding { SizeEffect }
 
-// Each of the samples 0 to 3 is its own index, and its own answer when it's alone.
-fn diagnosed(batch: [Size], answers: fn([Int]) -> List<Int>) -> Finding<Int, Int> {
+// Each of the samples 0 to 3 is its own index, and its own answer when it's alone. `calls` is how
+// many may be made to look into the batch.
+fn diagnosed(
+  batch: [Size],
+  answers: fn([Int]) -> List<Int>,
+  calls: Size? = none,
+) -> Finding<Int, Int> {
   digits = uncapped([0, 1, 2, 3], echo)
   trial = digits.submit(batch, (numbers, labels) => echo(answers(numbers), labels), is_exact)
+  var made = 0
   diagnose(trial, batch, [0, 1, 2, 3], [], Options {}, next => {
+    if calls == made { fail OutOfCalls {} }
+    made += 1
     digits.submit(next, (numbers, labels) => echo(answers(numbers), labels), is_exact)
   })
 }
@@ -107,25 +115,9 @@ test "neighbors that only change another item's outcome aren't mentioned" {
   expect found.cause is :size_effect(SizeEffect { victim: 0, varies_with_neighbors: false })
 }
 
-// The same as `diagnosed`, with only this many calls to look into the batch.
-fn diagnosed_within(
-  calls: Size,
-  batch: [Size],
-  answers: fn([Int]) -> List<Int>,
-) -> Finding<Int, Int> {
-  digits = uncapped([0, 1, 2, 3], echo)
-  trial = digits.submit(batch, (numbers, labels) => echo(answers(numbers), labels), is_exact)
-  var left = calls
-  diagnose(trial, batch, [0, 1, 2, 3], [], Options {}, next => {
-    if left == 0 { fail OutOfCalls {} }
-    left -= 1
-    digits.submit(next, (numbers, labels) => echo(answers(numbers), labels), is_exact)
-  })
-}
-
 test "a cause that the reply shows is kept when the calls run out, with the smallest example so far" {
   (calls, smallest) = each((0, 6), (1, 2))
-  found = diagnosed_within(calls, [3, 2, 1, 0, 1, 2], numbers => numbers.sorted())
+  found = diagnosed([3, 2, 1, 0, 1, 2], numbers => numbers.sorted(), calls)
   expect found.cause is :permutation and found.example.items.size == smallest
 }
 
@@ -135,14 +127,14 @@ fn upset_by_two(numbers: [Int]) -> List<Int> {
 
 test "a neighbor effect is unexplained until the last call that confirms it" {
   // It takes 2 cuts, 10 repeats, 2 replacements and 20 confirmations.
-  found = diagnosed_within(each(0..34), [1, 2], upset_by_two)
+  found = diagnosed([1, 2], upset_by_two, calls: each(0..34))
   expect found.cause is :unexplained and found.symptom == :wrong_answer
   expect found.example.items == [1, 2]
-  expect diagnosed_within(34, [1, 2], upset_by_two).cause is :neighbor_effect(_)
+  expect diagnosed([1, 2], upset_by_two, calls: 34).cause is :neighbor_effect(_)
 }
 
 test "an unexplained batch has the smallest example so far" {
-  found = diagnosed_within(1, [1, 2, 0, 0, 0, 0], upset_by_two)
+  found = diagnosed([1, 2, 0, 0, 0, 0], upset_by_two, calls: 1)
   expect found.cause is :unexplained and found.example.items == [1, 2]
 }
 
@@ -158,7 +150,7 @@ test "a size effect is unexplained until it's known whether neighbors change the
   })
 
   // One of those calls was the wrong batch itself.
-  expect diagnosed_within(needed - 2, [0, 1], sums).cause is :unexplained
-  expect diagnosed_within(needed - 1, [0, 1], sums).cause
+  expect diagnosed([0, 1], sums, calls: needed - 2).cause is :unexplained
+  expect diagnosed([0, 1], sums, calls: needed - 1).cause
     is :size_effect(SizeEffect { victim: 1, varies_with_neighbors: true })
 }

@@ -192,33 +192,40 @@ fn expect_true_finding(service: Service, finding: Finding<Int, Int>, is_cut_shor
 
 const brief = Options { max_length: 10, repeats: 1 }
 
-// Checks the service, and keeps each batch that it's given.
-fn Service.checked(self, order: Order, edit submitted: Set<List<Int>>) -> Report<Int, Int> {
+// Checks the service, and lists the batches that it's given.
+fn Service.checked(
+  self,
+  edit calls: List<List<Int>>,
+  order: Order = :as_sent,
+  max_calls: Length? = none,
+) -> Report<Int, Int> {
+  options = Options { ..brief, max_calls }
   var rng = random.new(0)
   if @is_by_key {
     return check_by_key(samples, @subject.promise, key_of, numbers => {
-      submitted.add(numbers)
+      calls.push(copy numbers)
       arranged(@entries(numbers) else fail Refused {}, order, edit rng)
-    }, brief, absent: @absent())
+    }, options, absent: @absent())
   }
 
   check_by_id(samples, @subject.promise, sent => {
     numbers = items_of(sent)
-    submitted.add(numbers)
+    calls.push(numbers)
     expect sent.map(each => each.id) == @labels(numbers)
     arranged(@entries(numbers) else fail Refused {}, order, edit rng)
-  }, brief, absent: @absent())
+  }, options, absent: @absent())
 }
 
 fn expect_true_report(service: Service) {
-  var submitted = Set<List<Int>>()
+  var calls = List<List<Int>>()
   good = samples.count(sample => service.solo(sample) is some(:ok(_)))
   miscounted = samples.filter(sample => not service.sorted([sample]).is_regular())
-  report = service.checked(:as_sent, edit submitted) catch TooFewGoodSamples(_) {
+  report = service.checked(edit calls) catch TooFewGoodSamples(_) {
     expect good < 2 and miscounted.is_empty()
     return
   }
 
+  submitted = Set.of(calls)
   expect report.is_independent() == submitted.all(batch => service.is_right(batch))
   expect report.good_samples == good and kinds(report).has(:miscount) != miscounted.is_empty()
   for sample in samples {
@@ -232,7 +239,7 @@ fn expect_true_report(service: Service) {
     expect_true_finding(service, finding)
   }
 
-  expect "{service.checked(:shuffled, edit submitted)}" == "{report}"
+  expect "{service.checked(edit calls, :shuffled)}" == "{report}"
 }
 
 test "by id, every finding is true, every wrong reply leads to one, and order doesn't matter" (
@@ -310,22 +317,6 @@ test "with one entry for each id, a function gets the findings that it would by 
   expect by_id == by_position
 }
 
-// Checks the service under a cap, and lists the batches that it's given.
-fn Service.capped(self, max_calls: Length?, edit calls: List<List<Int>>) -> Report<Int, Int> {
-  options = Options { ..brief, max_calls }
-  if @is_by_key {
-    return check_by_key(samples, @subject.promise, key_of, numbers => {
-      calls.push(copy numbers)
-      @entries(numbers) else fail Refused {}
-    }, options, absent: @absent())
-  }
-
-  check_by_id(samples, @subject.promise, sent => {
-    calls.push(items_of(sent))
-    @entries(items_of(sent)) else fail Refused {}
-  }, options, absent: @absent())
-}
-
 test "by id and by key, a cap stops a check just where it has to, and hides no wrong reply" (
   is_by_key: Bool,
   is_atomic: Bool,
@@ -337,12 +328,12 @@ test "by id and by key, a cap stops a check just where it has to, and hides no w
   promise: Promise = if is_atomic { :all_or_nothing } else { :per_item }
   service = Service { subject: Subject { promise, defects }, is_by_key, slips, absence }
   var needed = List<List<Int>>()
-  whole = service.capped(none, edit needed)
+  whole = service.checked(edit needed)
 
   // The first 10 calls are of the samples alone.
   for cap in [11 + Int(place) % needed.size, needed.size - 1, needed.size] {
     var calls = List<List<Int>>()
-    report = service.capped(cap, edit calls) catch BlindCheck(why) {
+    report = service.checked(edit calls, max_calls: cap) catch BlindCheck(why) {
       expect why == :too_few_calls and cap < 11 + 2 * whole.bad_samples
       expect calls == needed.first_items(cap) and calls.all(batch => service.is_right(batch))
       continue
