@@ -67,6 +67,12 @@ test "findings are returned though max_length is 1" {
   expect kinds(report) == [:miscount]
 }
 
+test "a check with fewer than two good samples is refused" {
+  expect check(rows[..0], :per_item, imports) fails TooFewGoodSamples { found: 0 }
+  expect check([-1, -2], :per_item, imports) fails TooFewGoodSamples { found: 0 }
+  expect check([-1, 2], :per_item, imports) fails TooFewGoodSamples { found: 1 }
+}
+
 test "the other refusals come first" {
   alone = Options { max_length: 1 }
   expect check([1, -1], :per_item, sorts, alone) fails TooFewGoodSamples { found: 1 }

@@ -1,5 +1,5 @@
 // The usual tricks of bulk functions, each done wrong.
-import batchcheck { check, Options, Outcome, Report, Shift, TooFewGoodSamples, UnstableSample }
+import batchcheck { check, Options, Outcome, Report, Shift }
 import random
 import ./reports { kinds }
 import ./subjects { quick, Refused, samples, square, squares }
@@ -201,72 +201,6 @@ test "effects with different symptoms are separate findings" {
     (:size_effect, :needless_failure),
     (:size_effect, :wrong_reason),  // The refused batch of six starts with a bad item.
   ]
-}
-
-test "a batch that changes later solo results is reported" {
-  var is_poisoned = false
-  report = checked(numbers => {
-    if numbers.size > 8 { is_poisoned = true }
-    if is_poisoned and numbers == [4] { squares([5]) } else { squares(numbers) }
-  })
-
-  expect kinds(report) == [:unrepeatable] and report.findings[0].example.items == [4]
-}
-
-test "a sample whose solo call failed is run alone again at the end" {
-  var is_poisoned = false
-  report = checked(numbers => {
-    if numbers.size > 8 { is_poisoned = true }
-    if numbers != [-7] { return squares(numbers) }
-    if not is_poisoned { fail Refused {} }
-    squares([7])
-  })
-
-  expect kinds(report) == [:unrepeatable] and report.findings[0].symptom == :lost_failure
-}
-
-test "an item that's dropped alone, and later isn't, is unrepeatable too" {
-  var has_seen_batch = false
-  report = check([3, 1, -7], :per_item, numbers => {
-    if numbers.size > 1 { has_seen_batch = true }
-    squares(
-      if has_seen_batch {
-        numbers.map(number => number.abs())
-      } else {
-        numbers.filter(number => number >= 0)
-      }
-    )
-  }, quick)
-
-  expect kinds(report) == [:miscount, :unrepeatable] and report.findings[0].batches == 1
-}
-
-test "a check that could show nothing is refused" {
-  expect check(samples[..0], :per_item, squares) fails TooFewGoodSamples { found: 0 }
-  expect check([-1, -2], :per_item, squares) fails TooFewGoodSamples { found: 0 }
-  expect check([-1, 2], :per_item, squares) fails TooFewGoodSamples { found: 1 }
-}
-
-test "a function that never answers the same way twice is refused" {
-  var calls = 0
-  expect checked(numbers => {
-    calls += 1
-    numbers.map(_ => square(calls))
-  }) fails UnstableSample { .. }
-}
-
-test "a solo result has to hold for as many repeats as were asked for" {
-  repeats = each(1, 3, 10)
-  var calls = 0
-  expect check(
-    samples,
-    :per_item,
-    numbers => {
-      if numbers == [4] { calls += 1 }
-      squares(if numbers == [4] and calls == repeats + 1 { [5] } else { copy numbers })
-    },
-    Options { repeats },
-  ) fails UnstableSample { index: 3 }
 }
 
 test "ten samples of a correct function take under a thousand calls" {

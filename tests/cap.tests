@@ -210,6 +210,7 @@ test "where chunks are promised, a pass takes a third batch for each bad sample"
   cap = each(62, 100)
   Counted { report, calls } = counted(rows, cap, batch => keeping(promise, batch), promise)
   expect calls == cap and report.is_independent() and report.batches() == cap - 55
+  expect not counted(rows, cap, rolls_back, promise).report.is_independent()
 }
 
 test "two batches for each bad sample will do where no second chunk is allowed" {
@@ -254,11 +255,4 @@ test "a pass takes one batch, and two for each bad sample, however the function 
   (good, lowest) = each((3, 60), (8, 115))
   expect checked_correctly(way, rows_up_to(good), lowest - 1) fails BlindCheck.too_few_calls
   expect checked_correctly(way, rows_up_to(good), lowest).is_independent()
-}
-
-test "the lowest cap that passes a promise of chunks tests it" {
-  promise = Promise.per_chunk(100)
-  expect counted(rows, 61, batch => keeping(promise, batch), promise) fails BlindCheck.too_few_calls
-  expect counted(rows, 62, batch => keeping(promise, batch), promise).report.is_independent()
-  expect not counted(rows, 62, rolls_back, promise).report.is_independent()
 }
