@@ -35,6 +35,7 @@ pub fn look_into<Item: Owned + Copy, Answer: Owned + Copy + Equal>(
     invariant if earlier is some(finding) { finding.batches == 1 }
     invariant budget.follows(old budget, bench.call.calls.size)
 
+    // allow(slow-guard): a diagnosis goes through the whole trial anyway
     finding = diagnose_on_budget(wrong, known, baseline, good, options, edit budget, ask, is_close)
 
     // A cause is worth more than a smaller example, if the calls don't cover both.

@@ -68,9 +68,11 @@ fn lengths_called_for(limits: [Length], options: Options) -> List<Int> {
 }
 
 // The first batches, and then those of the later ones that are allowed and new.
-fn joined(first: [Batch], later: Set<Batch>, options: Options) -> List<Batch> {
+fn joined(take first: List<Batch>, take later: Set<Batch>, options: Options) -> List<Batch> {
   opened = Set.of(first)
-  first + later.keys().filter(batch => is_allowed(batch.size, options) and not opened.has(batch))
+  var rest = later.keys()
+  rest.retain(batch => is_allowed(batch.size, options) and not opened.has(batch))
+  first + rest
 }
 
 // Stage 2: the samples meet each other.
