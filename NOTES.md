@@ -42,12 +42,14 @@ These are the ones that neither SPEC.md nor README.md gives.
 - A permutation is looked for first, then a shift, then a broken promise. One reply shows these, so they needn't repeat, and they're kept when the calls run out. Any other cause is unexplained until its last confirming call, including those that tell whether neighbors changed a size effect's outcome.
 - In a reply of the right length, a shift needs two different outcomes in a row that have moved.
 - If a wrong batch has samples whose answers are close but not equal, it's tried again with one standing in for the others, since they can hide a permutation or a shift. They're kept if the fault needs them.
+- A victim's neighbors are all replaced at once, by each of up to `partners` samples and by a mixture. They're only replaced one at a time before a size effect's example of up to 8 items would be shown. So a batch that's only counted under a size effect may be one that a single neighbor cures.
 - Neighbors are replaced by good samples, since a bad one could excuse a failure or shorten the batch. The exception is a bad item that gets through under `:per_item`, whose own copies are tried too. So under the other promises, a bad item that any good neighbor pads into a good one is a size effect.
 - A replacement is a cure once the victim is right, even if another item is still missing or doubled. But it has to put the count right by position, and to leave no stray by id or by key.
 - If other neighbors change a wrong outcome but none restores it, that's a size effect, and the finding says that they changed it. It doesn't say so of an outcome that also changes when the same batch is repeated.
 
 ### Findings and examples
 - Findings are grouped by kind, and neighbor and size effects by symptom too. They're listed in the order found.
-- Only an example that's the first or smallest of its sort so far is pared, or has its neighbors replaced one at a time. So a batch that's counted under a size effect may be one that a single neighbor cures.
+- Every wrong batch is shrunk by cutting out runs of items, at up to eight places for each width.
+- An example that will be shown, since it's the first or smallest of its sort so far, is then pared for as long as it gets smaller. All the copies of each sample are left out in turn, then each promised chunk, and then each item. Each of the three is only tried if there are at most 1,000 of them.
 - If the calls run out while an example is pared, the finding keeps the cause and the example that it had, unless the smaller one shows a cause in one reply.
-- Every wrong batch is shrunk, so a fault past a limit of 100,000 takes about a minute. Answers are only compared by `==`, so a permutation that needs 4,000 different ones takes half a minute, and twice as many take four times as long.
+- Shrinking is slow for long batches, so a fault past a limit of 100,000 takes about a minute. Answers are only compared by `==`, so a permutation that needs 4,000 different ones takes half a minute, and twice as many take four times as long.

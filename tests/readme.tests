@@ -23,6 +23,16 @@ test "the first example gives the report that's shown, and passes without the so
   expect batchcheck.check(samples, :per_item, words => words.map(length)).problems() == ""
 }
 
+test "without the sort and under a cap, the first example gives the report that's shown" {
+  samples: List<Text> = ["ox", "heron", "albatross", ""]
+  report =
+    batchcheck.check(samples, :per_item, words => words.map(length), Options { max_calls: 100 })
+  expect "{report}" == """
+    0 of 56 batches went wrong (samples: 3 good, 1 bad).
+    Stopped at the cap of 100 calls.
+    """
+}
+
 // The length of each batch that a correct function is given.
 fn batch_lengths(samples: [Int], options: Options) -> List<Size> {
   var given = List<Size>()
@@ -60,6 +70,30 @@ test "send_all treats each message as it would alone" {
   samples: List<Text> = ["ox", "heron", "albatross", ""]
   report = batchcheck.check_by_id(samples, :per_item, send_all)
   expect report.problems() == ""
+}
+
+fn send_padded(messages: [Identified<Text>]) -> List<Entry<Int>> {
+  var entries = send_all(messages)
+  if entries.size > 8 {
+    entries.grow_to(entries.size.round_up(8), Entry { label: "pad", outcome: :ok(0) })
+  }
+
+  entries
+}
+
+test "padding that's left in the reply gives the report that's shown" {
+  samples: List<Text> = ["ox", "heron", "albatross", ""]
+  expect batchcheck.check_by_id(samples, :per_item, send_padded).problems() == """
+    279 of 498 batches went wrong (samples: 3 good, 1 bad).
+
+    Size effect in 279 batches: an entry has a label that wasn't sent.
+    In a batch of 9, replacing items didn't put the reply right.
+      #    label  item         alone  in this batch
+      0    "9"    "ox"         2      2
+      ...
+      8    "1"    "albatross"  9      9
+    Stray labels: "pad"
+    """
 }
 
 const birds: List<Text> = ["albatross", "heron", "wren"]
