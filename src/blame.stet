@@ -51,25 +51,13 @@ pub fn isolate<Item: Owned + Copy, Answer: Owned + Copy + Equal>(
     }
   }
 
-  blame_if_different(victim, low, spoiled, restored)
-}
+  if spoiled.batch[low] == restored.batch[low] { return none }
 
-// The batches are the same but for the neighbor, which is to blame if it does differ. This stands
-// apart from `isolate`, so that the long proofs that read through that needn't prove Blame's
-// claims.
-fn blame_if_different<Item: Owned + Copy, Answer: Owned + Copy + Equal>(
-  victim: Size,
-  neighbor: Size,
-  take spoiled: Trial<Item, Answer>,
-  take restored: Trial<Item, Answer>,
-) -> Blame<Item, Answer>? {
-  proved require spoiled.batch.size == restored.batch.size
-  proved require victim < spoiled.batch.size and neighbor < spoiled.batch.size
-  proved require not spoiled.is_right_at(victim) and restored.is_right_at(victim)
-  proved require every at, sample in spoiled.batch {
-    if at != neighbor or at == victim { sample == restored.batch[at] }
-  }
-
-  if spoiled.batch[neighbor] == restored.batch[neighbor] { return none }
-  Blame { victim, neighbor, spoiled, restored }
+  // These are Blame's claims, one by one, for the long proofs that read through this function.
+  prove spoiled.batch.size == restored.batch.size
+  prove high == low + 1 and victim != low
+  prove victim < spoiled.batch.size and low < spoiled.batch.size
+  prove every at, sample in spoiled.batch { (sample != restored.batch[at]) == (at == low) }
+  prove spoiled.symptoms[victim] is not none and restored.symptoms[victim] is none
+  Blame { victim, neighbor: low, spoiled, restored }
 }

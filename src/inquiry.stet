@@ -1,8 +1,9 @@
 // Looks into a wrong batch, and pays for each call that this takes.
 //
 // The prover needs this shape. It can count a closure's calls through one diagnosis or one paring,
-// but not through a loop around them, so each has a function with a claim on the budget. An
-// invariant in either closure would make it read the code there instead of using that claim.
+// but not through a loop around them, so each has a function with a claim on the budget. It also
+// reads the code of a function whose closure has an invariant, instead of using its claims. That's
+// why the diagnosis has two functions, with the claims on the outer one.
 
 import ./bench { Bench, Trial }
 import ./budget { Budget }
@@ -63,14 +64,27 @@ fn diagnose_on_budget<Item: Owned + Copy, Answer: Owned + Copy + Equal>(
 ) -> Finding<Item, Answer> {
   require not trial.is_right()
   claim result.batches == 1 and result.example.batch.size <= old trial.batch.size
+  claim budget.follows(old budget, bench.call.calls.size)
 
-  // These are the parts of `Budget.follows`, which is too much to prove in one go here.
-  claim budget.cap == old budget.cap
-  claim budget.spent == old budget.spent + bench.call.calls.size
-  claim budget.has_run_out or not old budget.has_run_out
+  diagnose_with_invariant(trial, known, baseline, good, options, edit budget, ask, is_close)
+}
+
+fn diagnose_with_invariant<Item: Owned + Copy, Answer: Owned + Copy + Equal>(
+  take trial: Trial<Item, Answer>,
+  known: [Finding<Item, Answer>],
+  baseline: Bench<Item, Answer>,
+  good: [Size],
+  options: Options,
+  edit budget: Budget,
+  ask: fn([Item], [Text]) -> Reply<Answer>,
+  is_close: fn(Answer, Answer) -> Bool,
+) -> Finding<Item, Answer> {
+  require not trial.is_right()
 
   twinless = twins.merged(trial, is_close)
   diagnose.diagnose(trial, twinless, good, known, options, batch => {
+    invariant budget.cap == old budget.cap and (budget.has_run_out or not old budget.has_run_out)
+
     budget.spend()
     baseline.submit(batch, ask, is_close)
   })

@@ -50,9 +50,20 @@ pub fn batches(
   var later = Set<Batch>()
   later.extend(meetings(good, bad, options.partners))
   later.extend(of_each_length(lengths, good, bad, options.seed))
-  later.extend(lone_bad_items(limits, lengths.last(), good, bad, promise, options))
+  lone = lone_bad_items(limits, lengths.last(), good, bad, promise, options)
+  later.extend(lone)
   later.extend(mostly_bad(longest_planned(later, options), good, bad, promise))
-  joined(first, later, options)
+  planned = joined(first, later, options)
+
+  prove every batch in lone {
+    if is_allowed(batch.size, options) { planned.has(batch) }
+  }
+
+  prove every limit in limits {
+    if is_allowed(limit + 1, options) { has_bad_at_each_end(planned, limit + 1, good, bad) }
+  }
+
+  planned
 }
 
 // All the short lengths, those around one and two full chunks, and one that ends in half a chunk.
@@ -69,6 +80,12 @@ fn lengths_called_for(limits: [Length], options: Options) -> List<Int> {
 
 // The first batches, and then those of the later ones that are allowed and new.
 fn joined(take first: List<Batch>, take later: Set<Batch>, options: Options) -> List<Batch> {
+  claim result.starts_with(old first)
+  claim every batch in result { (old first).has(batch) or is_allowed(batch.size, options) }
+  claim every batch in old later {
+    if is_allowed(batch.size, options) { result.has(batch) }
+  }
+
   opened = Set.of(first)
   var rest = later.keys()
   rest.retain(batch => is_allowed(batch.size, options) and not opened.has(batch))
