@@ -55,6 +55,7 @@ pub fn batches(
   later.extend(mostly_bad(longest_planned(later, options), good, bad, promise))
   planned = joined(first, later, options)
 
+  // The batches of stage 4 are all kept, and they meet the claim on limits.
   prove every batch in lone {
     if is_allowed(batch.size, options) { planned.has(batch) }
   }

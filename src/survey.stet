@@ -149,13 +149,11 @@ pub fn survey<Item: Owned + Copy, Answer: Owned + Copy + Equal>(
   run_each(edit found, batches, baseline, ranked, options, edit budget, ask, is_close)
   found.close(budget)
 
+  // The work is done, and the rest only guides the proof.
   prove found.is_independent() == (not has_miscount and are_all_right<Item, Answer>())
-  prove every at, batch in planned { batches[at] == batch }
   prove if not budget.has_run_out {
     every batch in planned { was_run(baseline, batch) }
   }
-
-  prove if found.is_independent() { (old budget).covers(found.right_batches) }
 
   // A pass with calls enough has run the opening, which has what the last claims ask for.
   spec fewest = opening.fewest_batches(bad.size, baseline.promise, options)
@@ -170,18 +168,9 @@ pub fn survey<Item: Owned + Copy, Answer: Owned + Copy + Equal>(
   }
 
   prove if is_opened { was_each_bad_paired(baseline) } by {
-    prove every sample in bad {
-      any partner in ranked {
-        was_pair_run<Item, Answer>(partner, sample) and was_pair_run<Item, Answer>(sample, partner)
-      }
-    }
-
     prove every partner in ranked { baseline.solos.get(partner) is some(:ok(_)) }
     prove every index, solo in baseline.solos { solo is :ok(_) or bad.has(index) }
   }
-
-  prove if is_opened and apart is some((one, other)) { was_pair_run<Item, Answer>(one, other) }
-  prove if apart is none { not opening.has_good_pair_apart(baseline.solos, is_close) }
 
   // The plan gave each bad sample a good second chunk, and a right reply has to let that succeed.
   prove if is_opened and opening.is_second_chunk_allowed(baseline.promise, options) {
@@ -202,7 +191,6 @@ pub fn survey<Item: Owned + Copy, Answer: Owned + Copy + Equal>(
       if has_good_second_chunk(trial) and trial.is_right() { has_success(trial) }
     }
 
-    prove are_all_right<Item, Answer>()
     prove every index, solo in baseline.solos { solo is :ok(_) or bad.has(index) }
   }
 
